@@ -1,0 +1,29 @@
+"""Answers the port in book.stet with the older module."""
+from backorders import BackOrderBook
+from stet import Account
+
+
+class Book:
+    def __init__(self):
+        self.book = BackOrderBook()
+
+    @staticmethod
+    def open():
+        return Book()
+
+    def add_pharmacy(self, name, usual):
+        self.book.add_pharmacy(name, usual)
+
+    def order(self, name, cartons):
+        self.book.place_order(name, cartons)
+
+    def accounts(self):
+        book = self.book
+        return [
+            Account(usual=book.usual_demand[name], on_order=book.back_orders[name], owed=book.fractions_owed[name])
+            for name in book.pharmacies()
+        ]
+
+    def ration(self, cartons):
+        shares = self.book.ration(cartons)
+        return [shares[name] for name in self.book.pharmacies()]

@@ -1,0 +1,29 @@
+// The older Python order book, legacy/backorders.py. book.py answers the port.
+//
+// The calls have no time limit, since they only compute and the command has nothing else to do
+// while they run.
+
+pub type Cartons = Int where it >= 0
+
+// Fractions of a carton are counted in millionths.
+pub const millionths_per_carton = 1_000_000
+
+// One pharmacy's entry in the book.
+pub data Account {
+  usual: Cartons,
+  on_order: Cartons,
+  owed: Int,  // In millionths. It's negative if rounding has favored the pharmacy.
+}
+
+pub foreign type Book
+
+// Every list has an item for each pharmacy, in the order in which they were added.
+pub port BackOrders {
+  Book.open() -> Book
+  Book.add_pharmacy(edit self, name: Str, usual: Cartons)
+  Book.order(edit self, name: Str, cartons: Cartons)
+  Book.accounts(self) readonly -> List<Account>
+
+  // The old division. It enters its own shares and fractions in the book, and returns the shares.
+  Book.ration(edit self, cartons: Cartons) -> List<Cartons>
+}
