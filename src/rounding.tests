@@ -1,0 +1,60 @@
+fn cartons_for(stock: Cartons, wants: [(Cartons, Int)]) -> List<Int> {
+  split(stock, wants.map(((cartons, owed)) => Want { cartons, owed }))
+    .map(portion => portion.cartons)
+}
+
+expect cartons_for(5, []) == []
+expect cartons_for(5, [(0, 0), (0, 0)]) == [0, 0]
+expect cartons_for(0, [(3, 900_000), (4, 0)]) == [0, 0]
+expect cartons_for(9, [(3, 0), (4, 0)]) == [3, 4]
+
+test "the fractions say who gained and who lost by rounding" {
+  expect split(3, [Want { cartons: 9, owed: 0 }, Want { cartons: 1, owed: 0 }])
+    == [Portion { cartons: 3, fraction: -300_000 }, Portion { cartons: 0, fraction: 300_000 }]
+}
+
+test "a debt from earlier rounds wins the spare carton" {
+  expect cartons_for(3, [(9, -300_000), (1, 300_000)]) == [2, 1]
+}
+
+test "a debt earns nothing for a pharmacy that wants nothing, or whose share is whole" {
+  expect cartons_for(2, [(0, 5_000_000), (2, 5_000_000), (1, 1), (1, 0)]) == [0, 1, 1, 0]
+}
+
+test "a tie goes to the smaller want, and then to the first" {
+  expect cartons_for(2, [(3, 0), (1, 0)]) == [1, 1]
+  expect cartons_for(1, [(1, 0), (1, 0)]) == [1, 0]
+}
+
+test "the largest numbers are split exactly" {
+  most = Int.max_value()
+  expect cartons_for(most - 1, [(most - 2, 0), (2, 0)]) == [most - 3, 2]
+}
+
+test "over many rounds, everyone stays within two cartons of their exact share" (
+  sizes: [u8; 6],
+  deliveries: List<u8>,
+) {
+  total = sizes.sum(size => Int(size))
+  var wants = sizes.map(size => Want { cartons: size, owed: 0 })
+  var received = List.filled(sizes.size, 0), given = 0
+  for stock in deliveries.repeat(10) {
+    given += min(Int(stock), total)
+    for index, portion in split(stock, wants) {
+      wants[index].owed += portion.fraction
+      received[index] += portion.cartons
+      expect (received[index] * total - given * sizes[index]).abs() <= 2 * total
+    }
+  }
+}
+
+test "the smallest pharmacy gets exactly its turns" {
+  var wants = [60, 39, 1].map(cartons => Want { cartons, owed: 0 }), received = 0
+  for _ in 0..100 {
+    portions = split(7, wants)
+    for index, portion in portions { wants[index].owed += portion.fraction }
+    received += portions[2].cartons
+  }
+
+  expect received == 7
+}
