@@ -1,0 +1,83 @@
+// The new division. It meets usual demand first, and only then what was ordered beyond that.
+import ./book { Cartons }
+import ./rounding { Want }
+
+// `due` is the part of the back order that was within usual demand when it was placed.
+pub data Need { on_order: Cartons, due: Cartons, owed: Int } where due <= on_order
+
+// `fraction` is what the rounding adds to the pharmacy's debt, in millionths.
+pub data Share { due: Cartons = 0, extra: Cartons = 0, fraction: Int = 0 }
+
+pub fn Share.cartons(self) -> Cartons { @due + @extra }
+
+pub data Division { shares: List<Share>, held_back: Cartons }
+
+pub fn divide(stock: Cartons, needs: [Need]) -> Division {
+  claim result.shares.size == needs.size
+
+  // No carton is lost or invented.
+  claim result.shares.sum(share => share.due + share.extra) + result.held_back == stock
+
+  // Nobody gets more than they have on order.
+  claim every i in 0..needs.size {
+    result.shares[i].due <= needs[i].due
+      and result.shares[i].extra <= needs[i].on_order - needs[i].due
+  }
+
+  // Nothing is held back while somebody is waiting.
+  claim if result.held_back > 0 {
+    every i in 0..needs.size {
+      result.shares[i].due + result.shares[i].extra == needs[i].on_order
+    }
+  }
+
+  // Nobody gets anything beyond usual demand while somebody is short of theirs.
+  claim if is_anyone_short(result, needs) {
+    every share in result.shares { share.extra == 0 }
+  }
+
+  // Usual demand is met by `split`, which sees nothing of what was ordered beyond it.
+  spec portions = rounding.split(stock, usual_wants(needs))
+  claim every i in 0..needs.size {
+    result.shares[i].due == portions[i].cartons
+      and result.shares[i].fraction == portions[i].fraction
+  }
+
+  due = rounding.split(stock, usual_wants(needs))
+  left = stock - due.sum(portion => portion.cartons)
+
+  // These cartons neither pay nor earn a debt. If they did, an inflated order in a good round could
+  // win a spare carton in a short one.
+  extra =
+    rounding.split(left, needs.map(need => Want { cartons: need.on_order - need.due, owed: 0 }))
+
+  Division {
+    shares: List.filled_by(needs.size, i => Share {
+      due: due[i].cartons,
+      extra: extra[i].cartons,
+      fraction: due[i].fraction,
+    }),
+    held_back: left - extra.sum(portion => portion.cartons),
+  }
+}
+
+fn usual_wants(needs: [Need]) -> List<Want> {
+  needs.map(need => Want { cartons: need.due, owed: need.owed })
+}
+
+pub spec fn is_anyone_short(division: Division, needs: [Need]) -> Bool {
+  division.shares.size == needs.size
+    and any i in 0..needs.size { division.shares[i].due < needs[i].due }
+}
+
+// However much anyone orders beyond usual demand, no share changes while somebody is short.
+pub proof fn inflating_gains_nothing(stock: Cartons, honest: [Need], inflated: [Need]) {
+  require honest.size == inflated.size
+  require every i in 0..honest.size {
+    honest[i].due == inflated[i].due and honest[i].owed == inflated[i].owed
+  }
+
+  claim if is_anyone_short(divide(stock, inflated), inflated) {
+    divide(stock, inflated).shares == divide(stock, honest).shares
+  }
+}

@@ -1,0 +1,23 @@
+// Each pair is what a pharmacy has on order, and how much of that is within usual demand.
+fn outcome(stock: Cartons, orders: [(Cartons, Cartons)]) -> (List<Int>, Int) {
+  division = divide(stock, orders.map(((on_order, due)) => Need { on_order, due, owed: 0 }))
+  (division.shares.map(share => share.cartons()), division.held_back)
+}
+
+expect outcome(7, []) == ([], 7)
+expect outcome(0, [(5, 5)]) == ([0], 0)
+
+test "a short delivery is shared by usual demand, whatever was ordered beyond it" {
+  expect outcome(10, [(each(10, 11, 400), 10), (10, 10)]) == ([5, 5], 0)
+  expect outcome(20, [(400, 10), (10, 10)]) == ([10, 10], 0)
+}
+
+test "once usual demand is met, the rest goes to larger orders, and then is held back" {
+  expect outcome(24, [(16, 10), (12, 10)]) == ([13, 11], 0)
+  expect outcome(30, [(16, 10), (12, 10)]) == ([16, 12], 2)
+}
+
+test "cartons beyond usual demand neither pay nor earn a debt" {
+  needs = [Need { on_order: 3, due: 1, owed: 0 }, Need { on_order: 2, due: 1, owed: 900_000 }]
+  expect divide(3, needs).shares == [Share { due: 1, extra: 1 }, Share { due: 1 }]
+}
