@@ -1,0 +1,95 @@
+// Reads a file of events. Each line is one event, and # begins a comment.
+import ./book { Cartons }
+
+pub data Pharmacy { name: Text, usual: Cartons }
+
+// Pharmacies and lots are named by their positions in the History's lists.
+pub type Event = order(pharmacy: Size, cartons: Cartons) | deliver(lot: Size, cartons: Cartons)
+
+pub data History {
+  pharmacies: List<Pharmacy> = [],
+  lots: List<Text> = [],
+  events: List<Event> = [],
+}
+
+pub table Problem   | message: Str {
+  unknown_event     | "expected pharmacy, order or deliver"
+  bad_pharmacy      | "expected: pharmacy NAME USUAL"
+  bad_order         | "expected: order PHARMACY CARTONS"
+  bad_delivery      | "expected: deliver LOT CARTONS"
+  bad_cartons       | "cartons have to be a whole number from 0 to 2^63 - 1"
+  bad_name          | "a name can't contain control characters"
+  too_many_cartons  | "the orders or the deliveries add up to more than 2^63 - 1 cartons"
+  unknown_pharmacy  | "no earlier line adds that pharmacy"
+  repeated_pharmacy | "an earlier line adds that pharmacy"
+  repeated_lot      | "an earlier delivery has that lot's name"
+}
+
+pub data BadLine { number: Int, problem: Problem }
+
+// Every later sum of cartons is at most `ordered` or `delivered`, so it fits in an Int if they do.
+type Reader {
+  history: History = History {},
+  pharmacy_ids: Map<Text, Size> = Map(),
+  lot_ids: Map<Text, Size> = Map(),
+  ordered: Cartons = 0,
+  delivered: Cartons = 0,
+}
+
+pub fn parse(text: Str) -> History {
+  var reader = Reader {}
+  for index, line in text.trim_prefix("\u{feff}").lines() {
+    (event, _) = line.cut('#')
+    reader.read(event.words().list()) catch problem { fail BadLine { number: index + 1, problem } }
+  }
+
+  take reader.history
+}
+
+fn Reader.read(edit self, words: [Str]) {
+  match words {
+    [] => {}
+    ["pharmacy", name, usual] => @add_pharmacy(name, parse_cartons(usual))
+    ["order", name, cartons] => @add_order(@pharmacy_named(name), parse_cartons(cartons))
+    ["deliver", lot, cartons] => @add_delivery(lot, parse_cartons(cartons))
+    ["pharmacy", ..] => fail Problem.bad_pharmacy
+    ["order", ..] => fail Problem.bad_order
+    ["deliver", ..] => fail Problem.bad_delivery
+    else => fail Problem.unknown_event
+  }
+}
+
+fn Reader.add_pharmacy(edit self, name: Str, usual: Cartons) {
+  check_name(name)
+  if @pharmacy_ids.has(name) { fail Problem.repeated_pharmacy }
+  @pharmacy_ids[name] = @history.pharmacies.size
+  @history.pharmacies.push(Pharmacy { name, usual })
+}
+
+fn Reader.add_order(edit self, pharmacy: Size, cartons: Cartons) {
+  @ordered = @ordered.checked_add(cartons) else fail Problem.too_many_cartons
+  @history.events.push(:order(pharmacy, cartons))
+}
+
+fn Reader.add_delivery(edit self, name: Str, cartons: Cartons) {
+  check_name(name)
+  if @lot_ids.has(name) { fail Problem.repeated_lot }
+  @delivered = @delivered.checked_add(cartons) else fail Problem.too_many_cartons
+  lot = @history.lots.size
+  @lot_ids[name] = lot
+  @history.lots.push(name)
+  @history.events.push(:deliver(lot, cartons))
+}
+
+fn Reader.pharmacy_named(self, name: Str) -> Size {
+  @pharmacy_ids.get(name) else fail Problem.unknown_pharmacy
+}
+
+fn check_name(name: Str) {
+  if name.chars.any(char => char.is_unsafe_to_print()) { fail Problem.bad_name }
+}
+
+fn parse_cartons(word: Str) -> Cartons {
+  number = word.parse_digits(10) else fail Problem.bad_cartons
+  Cartons.of(number) else fail Problem.bad_cartons
+}

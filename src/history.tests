@@ -1,0 +1,41 @@
+test "events are read in order, past comments, blank lines and a byte-order mark" {
+  text = "\u{feff}pharmacy Élm 3 # a village\r\n\n  order\tÉlm 4\n# a gap\ndeliver L1 0"
+  expect parse(text) == History {
+    pharmacies: [Pharmacy { name: "Élm", usual: 3 }],
+    lots: ["L1"],
+    events: [:order(0, 4), :deliver(0, 0)],
+  }
+}
+
+expect parse("") == History {}
+
+// Returns what's wrong with a line that follows a few good ones.
+fn problem_with(line: Str) -> Problem? {
+  _ = parse("pharmacy Elm 3\norder Elm 1\ndeliver L1 1\n{line}") catch bad {
+    expect bad.number == 4
+    return bad.problem
+  }
+
+  none
+}
+
+test "a line of the wrong shape is refused" {
+  expect problem_with("sell Elm 1") == :unknown_event
+  expect problem_with("pharmacy Elm Street 2") == :bad_pharmacy
+  expect problem_with("order Elm") == :bad_order
+  expect problem_with("deliver 5") == :bad_delivery
+}
+
+test "names have to be known, unique and printable" {
+  expect problem_with("order Oak 1") == :unknown_pharmacy
+  expect problem_with("pharmacy Elm 1") == :repeated_pharmacy
+  expect problem_with("deliver L1 1") == :repeated_lot
+  expect problem_with("{each("pharmacy", "deliver")} a\x1bb 1") == :bad_name
+}
+
+test "cartons are whole numbers whose totals fit" {
+  expect problem_with("order Elm {each("-1", "1.5", "x", "9223372036854775808")}") == :bad_cartons
+  event = each("order Elm", "deliver L2")
+  expect problem_with("{event} 9223372036854775806") is none
+  expect problem_with("{event} 9223372036854775807") == :too_many_cartons
+}
