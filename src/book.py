@@ -17,6 +17,12 @@ class Book:
     def order(self, name, cartons):
         self.book.place_order(name, cartons)
 
+    def reduce_order(self, name, cartons):
+        self.book.reduce_order(name, cartons)
+
+    def add_fraction(self, name, millionths):
+        self.book.add_fraction(name, millionths)
+
     def accounts(self):
         book = self.book
         return [

@@ -22,6 +22,8 @@ pub port BackOrders {
   Book.open() -> Book
   Book.add_pharmacy(edit self, name: Str, usual: Cartons)
   Book.order(edit self, name: Str, cartons: Cartons)
+  Book.reduce_order(edit self, name: Str, cartons: Cartons)  // It panics if fewer are on order.
+  Book.add_fraction(edit self, name: Str, millionths: Int)
   Book.accounts(self) readonly -> List<Account>
 
   // The old division. It enters its own shares and fractions in the book, and returns the shares.

@@ -1,0 +1,106 @@
+// Applies events to the Python order book and to the warehouse, with either division.
+import ./book { Book, Cartons }
+import ./demand { Demand }
+import ./division { Need, Share }
+import ./history { Event, Pharmacy }
+import ./stock { Shipment, Stock }
+
+pub type Method = legacy | fair
+
+pub type Distributor {
+  method: Method,
+  book: Book,
+  names: List<Text>,
+  demands: List<Demand>,
+  pub readonly stock: Stock,
+}
+
+pub fn Distributor.new(method: Method, pharmacies: [Pharmacy]) -> Distributor {
+  var book = Book.open()
+  for pharmacy in pharmacies { book.add_pharmacy(pharmacy.name, pharmacy.usual) }
+  Distributor {
+    method,
+    book,
+    names: pharmacies.map(pharmacy => pharmacy.name),
+    demands: pharmacies.map(pharmacy => Demand.new(pharmacy.usual)),
+    stock: Stock.new(),
+  }
+}
+
+// Returns the shipments that the event made.
+pub fn Distributor.apply(edit self, event: Event) -> List<Shipment> {
+  match event {
+    :order(pharmacy, cartons) => {
+      @book.order(@names[pharmacy], cartons)
+      @demands[pharmacy].order(cartons)
+      []
+    }
+    :deliver(_, cartons) => @deliver(cartons)
+  }
+}
+
+pub fn Distributor.accounts(self) -> List<book.Account> { @book.accounts() }
+
+// Divides the delivery and whatever was held back before it, and ends the round. Each lot is
+// divided by itself, so that every carton and every rounding debt can be traced to one lot.
+fn Distributor.deliver(edit self, cartons: Cartons) -> List<Shipment> {
+  @stock.receive(cartons)
+  var shipments = List<Shipment>()
+  while @stock.next_batch() is some(batch) {
+    shares = match @method {
+      :legacy => @divide_as_before(batch.cartons)
+      :fair => @divide_fairly(batch.cartons)
+    }
+
+    for pharmacy, share in shares {
+      if share == Share {} { continue }
+      shipment = Shipment { lot: batch.lot, pharmacy, share }
+      @ship(shipment)
+      shipments.push(shipment)
+    }
+
+    is_everyone_served = shares.sum(share => share.cartons()) < batch.cartons
+    if is_everyone_served { break }
+  }
+
+  for pharmacy, account in @book.accounts() { @demands[pharmacy].begin_round(account.usual) }
+  shipments
+}
+
+// Enters the new division's shares in the book, and returns them.
+fn Distributor.divide_fairly(edit self, cartons: Cartons) -> List<Share> {
+  var needs = List<Need>()
+  for pharmacy, account in @book.accounts() {
+    needs.push(Need { on_order: account.on_order, due: @demands[pharmacy].due, owed: account.owed })
+  }
+
+  shares = division.divide(cartons, needs).shares
+  for pharmacy, share in shares {
+    @book.reduce_order(@names[pharmacy], share.cartons())
+    @book.add_fraction(@names[pharmacy], share.fraction)
+  }
+
+  shares
+}
+
+// The old division enters its own shares in the book, so its fractions are read back from there.
+fn Distributor.divide_as_before(edit self, cartons: Cartons) -> List<Share> {
+  before = @book.accounts()
+  rations = @book.ration(cartons)
+  var shares = List<Share>()
+  for pharmacy, after in @book.accounts() {
+    due = min(rations[pharmacy], @demands[pharmacy].due)
+    shares.push(Share {
+      due,
+      extra: rations[pharmacy] - due,
+      fraction: after.owed - before[pharmacy].owed,
+    })
+  }
+
+  shares
+}
+
+fn Distributor.ship(edit self, shipment: Shipment) {
+  @stock.ship(shipment)
+  @demands[shipment.pharmacy].supply(shipment.share.due)
+}

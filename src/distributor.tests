@@ -1,0 +1,47 @@
+// These tests run on the real Python book.
+
+data Outcome { received: List<Int>, on_order: List<Int>, held: Int }
+
+// The pharmacies are Big, whose usual demand is 9, and Small, whose is 1. Events are separated by
+// semicolons.
+fn outcome(events: Str, method: Method = :fair) -> Outcome {
+  parsed = history.parse("pharmacy Big 9\npharmacy Small 1\n" + events.replace(";", "\n"))
+  var distributor = Distributor(method, parsed.pharmacies), received: List<Int> = [0, 0]
+  for event in parsed.events {
+    for shipment in distributor.apply(event) {
+      received[shipment.pharmacy] += shipment.share.cartons()
+    }
+  }
+
+  Outcome {
+    received,
+    on_order: distributor.accounts().map(account => account.on_order),
+    held: distributor.stock.held,
+  }
+}
+
+test "what's left of a delivery is held, and goes out with the next" {
+  method = each(Method.all)
+  expect outcome("order Big 2; deliver A 5", method)
+    == Outcome { received: [2, 0], on_order: [0, 0], held: 3 }
+  expect outcome("order Big 2; deliver A 5; order Big 4; order Small 1; deliver B 1", method).held
+    == 0
+}
+
+test "a small pharmacy gets its turn, which the old division never gave it" {
+  // By now Small is owed 1/10 + 1/9 + 1/8 + 1/7 of a carton, which is just under half.
+  events = "order Big 9; order Small 1; deliver A 1; deliver B 1; deliver C 1; deliver D 1"
+  expect outcome(events).received == [4, 0]
+  expect outcome("{events}; deliver E 1").received == [4, 1]
+  expect outcome("{events}; deliver E 1", :legacy).received == [5, 0]
+}
+
+test "an inflated order gains nothing, even in pieces or by waiting" {
+  order = each("order Small 1", "order Small 90", "order Small 1; order Small 1")
+  expect outcome("order Big 9; {order}; deliver A 5; order Big 9; deliver B 13").received == [17, 1]
+}
+
+test "usual demand from earlier rounds is met before anything beyond usual demand" {
+  expect outcome("order Big 9; deliver A 0; order Big 9; order Small 50; deliver B 20").received
+    == [18, 2]
+}

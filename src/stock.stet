@@ -1,0 +1,64 @@
+// The warehouse's record of each delivery, or lot: who got its cartons, and how many are left.
+import ./book { Cartons }
+import ./division { Share }
+
+pub data Shipment { lot: Size, pharmacy: Size, share: Share }
+
+pub type Lot {
+  pub readonly received: Cartons,
+  pub readonly held: Cartons,
+  pub readonly shipments: List<Shipment> = [],
+}
+  // No carton is lost or invented.
+  claim @shipments.sum(shipment => shipment.share.due + shipment.share.extra) + @held == @received
+
+fn Lot.ship(edit self, shipment: Shipment) {
+  require shipment.share.due + shipment.share.extra <= @held
+
+  @held -= shipment.share.cartons()
+  @shipments.push(shipment)
+}
+
+pub type Stock {
+  pub readonly lots: List<Lot> = [],
+  pub readonly held: Cartons = 0,
+  oldest_held: Size = 0,
+}
+  claim @held == @lots.sum(lot => lot.held)
+  claim @oldest_held <= @lots.size and every i in 0..@oldest_held { @lots[i].held == 0 }
+  claim @oldest_held == @lots.size or @lots[@oldest_held].held > 0
+
+// Cartons of one lot that are ready to go out.
+pub data Batch { lot: Size, cartons: Cartons }
+
+pub fn Stock.new() -> Stock { Stock {} }
+
+pub fn Stock.receive(edit self, cartons: Cartons) {
+  claim @held == old @held + cartons
+
+  @lots.push(Lot { received: cartons, held: cartons })
+  @held += cartons
+  @oldest_held = first_held(@lots, @oldest_held)
+}
+
+// The oldest cartons go out first.
+pub fn Stock.next_batch(self) -> Batch? {
+  claim (result is none) == (@held == 0)
+  claim if result is some(batch) { 0 < batch.cartons <= @lots[batch.lot].held }
+
+  if @held == 0 { return none }
+  Batch { lot: @oldest_held, cartons: @lots[@oldest_held].held }
+}
+
+pub fn Stock.ship(edit self, shipment: Shipment) {
+  claim @held == old @held - shipment.share.due - shipment.share.extra
+
+  @lots[shipment.lot].ship(shipment)
+  @held -= shipment.share.cartons()
+  @oldest_held = first_held(@lots, @oldest_held)
+}
+
+// Returns the first lot at or after `from` that has cartons left, or else the number of lots.
+fn first_held(lots: [Lot], from: Size) -> Size {
+  from + (lots[from..].find_where(lot => lot.held > 0) else lots.size - from)
+}
