@@ -33,6 +33,8 @@ pub data Batch { lot: Size, cartons: Cartons }
 
 pub fn Stock.new() -> Stock { Stock {} }
 
+pub fn Stock.received(self) -> Cartons { @lots.sum(lot => lot.received) }
+
 pub fn Stock.receive(edit self, cartons: Cartons) {
   claim @held == old @held + cartons
 
