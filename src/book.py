@@ -23,12 +23,12 @@ class Book:
     def add_fraction(self, name, millionths):
         self.book.add_fraction(name, millionths)
 
-    def accounts(self):
+    def account(self, name):
         book = self.book
-        return [
-            Account(usual=book.usual_demand[name], on_order=book.back_orders[name], owed=book.fractions_owed[name])
-            for name in book.pharmacies()
-        ]
+        return Account(usual=book.usual_demand[name], on_order=book.back_orders[name], owed=book.fractions_owed[name])
+
+    def accounts(self):
+        return [self.account(name) for name in self.book.pharmacies()]
 
     def ration(self, cartons):
         shares = self.book.ration(cartons)

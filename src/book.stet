@@ -24,6 +24,7 @@ pub port BackOrders {
   Book.order(edit self, name: Str, cartons: Cartons)
   Book.reduce_order(edit self, name: Str, cartons: Cartons)  // It panics if fewer are on order.
   Book.add_fraction(edit self, name: Str, millionths: Int)
+  Book.account(self, name: Str) readonly -> Account
   Book.accounts(self) readonly -> List<Account>
 
   // The old division. It enters its own shares and fractions in the book, and returns the shares.

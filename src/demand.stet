@@ -25,6 +25,22 @@ pub fn Demand.order(edit self, cartons: Cartons) {
   @allowance -= counted
 }
 
+// Cuts the back order down to `keeping` cartons, of which as many as possible stay due. A
+// cancellation says what to keep, and not how many to drop, since otherwise an inflated order could
+// soak it up. What's dropped from `due` may be ordered again, within this round's usual demand.
+pub fn Demand.cancel(edit self, keeping: Cartons, usual: Cartons) {
+  require @allowance <= usual
+  claim @due == min(old @due, keeping)
+  claim @allowance <= usual
+
+  // Canceling and ordering again can't make more cartons due.
+  claim @due + @allowance <= old (@due + @allowance)
+
+  dropped = @due - min(@due, keeping)
+  @due -= dropped
+  @allowance += min(dropped, usual - @allowance)
+}
+
 pub fn Demand.supply(edit self, cartons: Cartons) {
   require cartons <= @due
 

@@ -35,11 +35,24 @@ pub fn Distributor.apply(edit self, event: Event) -> List<Shipment> {
       @demands[pharmacy].order(cartons)
       []
     }
+    :cancel(pharmacy, keeping) => {
+      @cancel(pharmacy, keeping)
+      []
+    }
     :deliver(_, cartons) => @deliver(cartons)
   }
 }
 
 pub fn Distributor.accounts(self) -> List<book.Account> { @book.accounts() }
+
+fn Distributor.cancel(edit self, pharmacy: Size, keeping: Cartons) {
+  account = @book.account(@names[pharmacy])
+  if account.on_order > keeping {
+    @book.reduce_order(@names[pharmacy], account.on_order - keeping)
+  }
+
+  @demands[pharmacy].cancel(keeping, account.usual)
+}
 
 // Divides the delivery and whatever was held back before it, and ends the round. Each lot is
 // divided by itself, so that every carton and every rounding debt can be traced to one lot.

@@ -4,7 +4,10 @@ import ./book { Cartons }
 pub data Pharmacy { name: Text, usual: Cartons }
 
 // Pharmacies and lots are named by their positions in the History's lists.
-pub type Event = order(pharmacy: Size, cartons: Cartons) | deliver(lot: Size, cartons: Cartons)
+pub type Event =
+  | order(pharmacy: Size, cartons: Cartons)
+  | deliver(lot: Size, cartons: Cartons)
+  | cancel(pharmacy: Size, keeping: Cartons)
 
 pub data History {
   pharmacies: List<Pharmacy> = [],
@@ -13,9 +16,10 @@ pub data History {
 }
 
 pub table Problem   | message: Str {
-  unknown_event     | "expected pharmacy, order or deliver"
+  unknown_event     | "expected pharmacy, order, cancel or deliver"
   bad_pharmacy      | "expected: pharmacy NAME USUAL"
   bad_order         | "expected: order PHARMACY CARTONS"
+  bad_cancel        | "expected: cancel PHARMACY, or cancel PHARMACY keep CARTONS"
   bad_delivery      | "expected: deliver LOT CARTONS"
   bad_cartons       | "cartons have to be a whole number from 0 to 2^63 - 1"
   bad_name          | "a name can't contain control characters"
@@ -52,9 +56,14 @@ fn Reader.read(edit self, words: [Str]) {
     ["pharmacy", name, usual] => @add_pharmacy(name, parse_cartons(usual))
     ["order", name, cartons] => @add_order(@pharmacy_named(name), parse_cartons(cartons))
     ["deliver", lot, cartons] => @add_delivery(lot, parse_cartons(cartons))
+    ["cancel", name] => @history.events.push(:cancel(@pharmacy_named(name), 0))
+    ["cancel", name, "keep", cartons] => {
+      @history.events.push(:cancel(@pharmacy_named(name), parse_cartons(cartons)))
+    }
     ["pharmacy", ..] => fail Problem.bad_pharmacy
     ["order", ..] => fail Problem.bad_order
     ["deliver", ..] => fail Problem.bad_delivery
+    ["cancel", ..] => fail Problem.bad_cancel
     else => fail Problem.unknown_event
   }
 }
