@@ -12,6 +12,7 @@ pub type Distributor {
   book: Book,
   names: List<Text>,
   demands: List<Demand>,
+  reserve: Cartons = 0,  // How many cartons deliveries leave for urgent requests.
   pub readonly stock: Stock,
 }
 
@@ -39,6 +40,11 @@ pub fn Distributor.apply(edit self, event: Event) -> List<Shipment> {
       @cancel(pharmacy, keeping)
       []
     }
+    :reserve(cartons) => {
+      @reserve = cartons
+      []
+    }
+    :urgent(pharmacy, cartons) => @send_urgently(pharmacy, cartons)
     :deliver(_, cartons) => @deliver(cartons)
   }
 }
@@ -54,12 +60,29 @@ fn Distributor.cancel(edit self, pharmacy: Size, keeping: Cartons) {
   @demands[pharmacy].cancel(keeping, account.usual)
 }
 
+// Sends what it can at once, from all that's held back. Only cartons that are due can be sent, or a
+// pharmacy could inflate its order and call it urgent.
+fn Distributor.send_urgently(edit self, pharmacy: Size, cartons: Cartons) -> List<Shipment> {
+  var shipments = List<Shipment>(), wanted = min(cartons, @demands[pharmacy].due)
+  while wanted > 0 {
+    batch = @stock.next_batch(0) else break
+    sent = min(wanted, batch.cartons)
+    shipment = Shipment { lot: batch.lot, pharmacy, share: Share { due: sent } }
+    @book.reduce_order(@names[pharmacy], sent)
+    @ship(shipment)
+    shipments.push(shipment)
+    wanted -= sent
+  }
+
+  shipments
+}
+
 // Divides the delivery and whatever was held back before it, and ends the round. Each lot is
 // divided by itself, so that every carton and every rounding debt can be traced to one lot.
 fn Distributor.deliver(edit self, cartons: Cartons) -> List<Shipment> {
   @stock.receive(cartons)
   var shipments = List<Shipment>()
-  while @stock.next_batch() is some(batch) {
+  while @stock.next_batch(@reserve) is some(batch) {
     shares = match @method {
       :legacy => @divide_as_before(batch.cartons)
       :fair => @divide_fairly(batch.cartons)

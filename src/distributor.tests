@@ -63,3 +63,25 @@ test "a canceled order can be placed again, but usual demand counts only once" {
   events = "order Small 1; deliver A 0; cancel Small; order Small 9; order Big 9; deliver B 10"
   expect outcome(events).received == [9, 1]
 }
+
+test "a delivery fills the reserve first, and a lower reserve frees cartons for the next" {
+  method = each(Method.all)
+  events = "reserve 3; order Big 9; deliver A 2; deliver B 5"
+  expect outcome(events, method) == Outcome { received: [4, 0], on_order: [5, 0], held: 3 }
+  expect outcome("{events}; reserve 1; deliver C 0", method)
+    == Outcome { received: [6, 0], on_order: [3, 0], held: 1 }
+}
+
+test "an urgent request is met at once, as far as the reserve goes" {
+  method = each(Method.all)
+  events = "reserve 3; deliver A 1; deliver B 2; order Big 9"
+  expect outcome("{events}; urgent Big 2", method)
+    == Outcome { received: [2, 0], on_order: [7, 0], held: 1 }
+  expect outcome("{events}; urgent Big 8", method)
+    == Outcome { received: [3, 0], on_order: [6, 0], held: 0 }
+}
+
+test "an urgent request gets nothing that wasn't ordered, or is beyond usual demand" {
+  expect outcome("reserve 3; deliver A 3; urgent Small 3").received == [0, 0]
+  expect outcome("reserve 3; deliver A 3; order Small 9; urgent Small 3").received == [0, 1]
+}

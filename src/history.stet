@@ -8,6 +8,8 @@ pub type Event =
   | order(pharmacy: Size, cartons: Cartons)
   | deliver(lot: Size, cartons: Cartons)
   | cancel(pharmacy: Size, keeping: Cartons)
+  | reserve(cartons: Cartons)
+  | urgent(pharmacy: Size, cartons: Cartons)
 
 pub data History {
   pharmacies: List<Pharmacy> = [],
@@ -16,11 +18,13 @@ pub data History {
 }
 
 pub table Problem   | message: Str {
-  unknown_event     | "expected pharmacy, order, cancel or deliver"
+  unknown_event     | "expected pharmacy, order, cancel, deliver, reserve or urgent"
   bad_pharmacy      | "expected: pharmacy NAME USUAL"
   bad_order         | "expected: order PHARMACY CARTONS"
   bad_cancel        | "expected: cancel PHARMACY, or cancel PHARMACY keep CARTONS"
   bad_delivery      | "expected: deliver LOT CARTONS"
+  bad_reserve       | "expected: reserve CARTONS"
+  bad_urgent        | "expected: urgent PHARMACY CARTONS"
   bad_cartons       | "cartons have to be a whole number from 0 to 2^63 - 1"
   bad_name          | "a name can't contain control characters"
   too_many_cartons  | "the orders or the deliveries add up to more than 2^63 - 1 cartons"
@@ -60,10 +64,16 @@ fn Reader.read(edit self, words: [Str]) {
     ["cancel", name, "keep", cartons] => {
       @history.events.push(:cancel(@pharmacy_named(name), parse_cartons(cartons)))
     }
+    ["reserve", cartons] => @history.events.push(:reserve(parse_cartons(cartons)))
+    ["urgent", name, cartons] => {
+      @history.events.push(:urgent(@pharmacy_named(name), parse_cartons(cartons)))
+    }
     ["pharmacy", ..] => fail Problem.bad_pharmacy
     ["order", ..] => fail Problem.bad_order
     ["deliver", ..] => fail Problem.bad_delivery
     ["cancel", ..] => fail Problem.bad_cancel
+    ["reserve", ..] => fail Problem.bad_reserve
+    ["urgent", ..] => fail Problem.bad_urgent
     else => fail Problem.unknown_event
   }
 }

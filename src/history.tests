@@ -24,6 +24,8 @@ test "a line of the wrong shape is refused" {
   expect problem_with("pharmacy Elm Street 2") == :bad_pharmacy
   expect problem_with("order Elm") == :bad_order
   expect problem_with("cancel Elm 1") == :bad_cancel
+  expect problem_with("reserve") == :bad_reserve
+  expect problem_with("urgent Elm") == :bad_urgent
   expect problem_with("deliver 5") == :bad_delivery
 }
 

@@ -43,13 +43,15 @@ pub fn Stock.receive(edit self, cartons: Cartons) {
   @oldest_held = first_held(@lots, @oldest_held)
 }
 
-// The oldest cartons go out first.
-pub fn Stock.next_batch(self) -> Batch? {
-  claim (result is none) == (@held == 0)
-  claim if result is some(batch) { 0 < batch.cartons <= @lots[batch.lot].held }
+// Returns cartons that can go out while `keeping` stay behind. The oldest go first.
+pub fn Stock.next_batch(self, keeping: Cartons) -> Batch? {
+  claim (result is none) == (@held <= keeping)
+  claim if result is some(batch) {
+    0 < batch.cartons <= @lots[batch.lot].held and @held - batch.cartons >= keeping
+  }
 
-  if @held == 0 { return none }
-  Batch { lot: @oldest_held, cartons: @lots[@oldest_held].held }
+  if @held <= keeping { return none }
+  Batch { lot: @oldest_held, cartons: min(@lots[@oldest_held].held, @held - keeping) }
 }
 
 pub fn Stock.ship(edit self, shipment: Shipment) {
