@@ -46,3 +46,6 @@ pub fn Demand.supply(edit self, cartons: Cartons) {
 
   @due -= cartons
 }
+
+// Recalled cartons that were due are due again, without using this round's allowance.
+pub fn Demand.take_back(edit self, cartons: Cartons) { @due += cartons }

@@ -14,6 +14,7 @@ pub type Distributor {
   demands: List<Demand>,
   reserve: Cartons = 0,  // How many cartons deliveries leave for urgent requests.
   pub readonly stock: Stock,
+  pub readonly allocated: List<Cartons>,  // Each pharmacy's cartons so far, less those recalled.
 }
 
 pub fn Distributor.new(method: Method, pharmacies: [Pharmacy]) -> Distributor {
@@ -25,10 +26,11 @@ pub fn Distributor.new(method: Method, pharmacies: [Pharmacy]) -> Distributor {
     names: pharmacies.map(pharmacy => pharmacy.name),
     demands: pharmacies.map(pharmacy => Demand.new(pharmacy.usual)),
     stock: Stock.new(),
+    allocated: List.filled(pharmacies.size, 0),
   }
 }
 
-// Returns the shipments that the event made.
+// Returns the shipments that the event made, or that a recall took back.
 pub fn Distributor.apply(edit self, event: Event) -> List<Shipment> {
   match event {
     :order(pharmacy, cartons) => {
@@ -46,6 +48,7 @@ pub fn Distributor.apply(edit self, event: Event) -> List<Shipment> {
     }
     :urgent(pharmacy, cartons) => @send_urgently(pharmacy, cartons)
     :deliver(_, cartons) => @deliver(cartons)
+    :recall(lot) => @recall(lot)
   }
 }
 
@@ -136,7 +139,23 @@ fn Distributor.divide_as_before(edit self, cartons: Cartons) -> List<Share> {
   shares
 }
 
+// Puts the lot's cartons back on order and undoes its rounding, so that a pharmacy whose turn came
+// with a bad lot is owed that turn again.
+fn Distributor.recall(edit self, lot: Size) -> List<Shipment> {
+  shipments = @stock.recall(lot)
+  for shipment in shipments {
+    name = @names[shipment.pharmacy]
+    @book.order(name, shipment.share.cartons())
+    @book.add_fraction(name, -shipment.share.fraction)
+    @demands[shipment.pharmacy].take_back(shipment.share.due)
+    @allocated[shipment.pharmacy] -= shipment.share.cartons()
+  }
+
+  shipments
+}
+
 fn Distributor.ship(edit self, shipment: Shipment) {
   @stock.ship(shipment)
   @demands[shipment.pharmacy].supply(shipment.share.due)
+  @allocated[shipment.pharmacy] += shipment.share.cartons()
 }

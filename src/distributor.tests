@@ -4,17 +4,17 @@ data Outcome { received: List<Int>, on_order: List<Int>, held: Int }
 
 // The pharmacies are Big, whose usual demand is 9, and Small, whose is 1. Events are separated by
 // semicolons.
-fn outcome(events: Str, method: Method = :fair) -> Outcome {
+fn after(events: Str, method: Method) -> Distributor {
   parsed = history.parse("pharmacy Big 9\npharmacy Small 1\n" + events.replace(";", "\n"))
-  var distributor = Distributor(method, parsed.pharmacies), received: List<Int> = [0, 0]
-  for event in parsed.events {
-    for shipment in distributor.apply(event) {
-      received[shipment.pharmacy] += shipment.share.cartons()
-    }
-  }
+  var distributor = Distributor(method, parsed.pharmacies)
+  for event in parsed.events { _ = distributor.apply(event) }
+  distributor
+}
 
+fn outcome(events: Str, method: Method = :fair) -> Outcome {
+  distributor = after(events, method)
   Outcome {
-    received,
+    received: distributor.allocated,
     on_order: distributor.accounts().map(account => account.on_order),
     held: distributor.stock.held,
   }
@@ -84,4 +84,29 @@ test "an urgent request is met at once, as far as the reserve goes" {
 test "an urgent request gets nothing that wasn't ordered, or is beyond usual demand" {
   expect outcome("reserve 3; deliver A 3; urgent Small 3").received == [0, 0]
   expect outcome("reserve 3; deliver A 3; order Small 9; urgent Small 3").received == [0, 1]
+}
+
+test "a recall takes back a lot's cartons, whether they were divided, urgent or held" {
+  events = "reserve 3; order Big 4; deliver A 7; order Small 1; urgent Small 1; recall A"
+  expect outcome(events, each(Method.all))
+    == Outcome { received: [0, 0], on_order: [4, 1], held: 0 }
+}
+
+test "a recall leaves other lots alone, even if they went out together" {
+  events = "deliver A 2; order Big 9; deliver B 5; recall {each("A", "B")}"
+  kept = if events.ends_with("A") { 5 } else { 2 }
+  expect outcome(events) == Outcome { received: [kept, 0], on_order: [9 - kept, 0], held: 0 }
+}
+
+test "a recall undoes the lot's rounding debts" {
+  method = each(Method.all)
+  events = "order Big 9; order Small 1; deliver A 3"
+  expect after("{events}; deliver B 3; recall B", method).accounts()
+    == after(events, method).accounts()
+  expect after(events, method).accounts()[1].owed == 300_000
+}
+
+test "recalled cartons that were beyond usual demand still are" {
+  events = "order Small 9; deliver A 9; recall A; order Big 9; deliver B 10"
+  expect outcome(events) == Outcome { received: [9, 1], on_order: [0, 8], held: 0 }
 }

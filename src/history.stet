@@ -10,6 +10,7 @@ pub type Event =
   | cancel(pharmacy: Size, keeping: Cartons)
   | reserve(cartons: Cartons)
   | urgent(pharmacy: Size, cartons: Cartons)
+  | recall(lot: Size)
 
 pub data History {
   pharmacies: List<Pharmacy> = [],
@@ -18,19 +19,22 @@ pub data History {
 }
 
 pub table Problem   | message: Str {
-  unknown_event     | "expected pharmacy, order, cancel, deliver, reserve or urgent"
+  unknown_event     | "expected pharmacy, order, cancel, deliver, reserve, urgent or recall"
   bad_pharmacy      | "expected: pharmacy NAME USUAL"
   bad_order         | "expected: order PHARMACY CARTONS"
   bad_cancel        | "expected: cancel PHARMACY, or cancel PHARMACY keep CARTONS"
   bad_delivery      | "expected: deliver LOT CARTONS"
   bad_reserve       | "expected: reserve CARTONS"
   bad_urgent        | "expected: urgent PHARMACY CARTONS"
+  bad_recall        | "expected: recall LOT"
   bad_cartons       | "cartons have to be a whole number from 0 to 2^63 - 1"
   bad_name          | "a name can't contain control characters"
   too_many_cartons  | "the orders or the deliveries add up to more than 2^63 - 1 cartons"
   unknown_pharmacy  | "no earlier line adds that pharmacy"
+  unknown_lot       | "no earlier line delivers that lot"
   repeated_pharmacy | "an earlier line adds that pharmacy"
   repeated_lot      | "an earlier delivery has that lot's name"
+  repeated_recall   | "an earlier line recalls that lot"
 }
 
 pub data BadLine { number: Int, problem: Problem }
@@ -40,6 +44,7 @@ type Reader {
   history: History = History {},
   pharmacy_ids: Map<Text, Size> = Map(),
   lot_ids: Map<Text, Size> = Map(),
+  recalled: Set<Size> = Set(),
   ordered: Cartons = 0,
   delivered: Cartons = 0,
 }
@@ -68,12 +73,14 @@ fn Reader.read(edit self, words: [Str]) {
     ["urgent", name, cartons] => {
       @history.events.push(:urgent(@pharmacy_named(name), parse_cartons(cartons)))
     }
+    ["recall", lot] => @add_recall(lot)
     ["pharmacy", ..] => fail Problem.bad_pharmacy
     ["order", ..] => fail Problem.bad_order
     ["deliver", ..] => fail Problem.bad_delivery
     ["cancel", ..] => fail Problem.bad_cancel
     ["reserve", ..] => fail Problem.bad_reserve
     ["urgent", ..] => fail Problem.bad_urgent
+    ["recall", ..] => fail Problem.bad_recall
     else => fail Problem.unknown_event
   }
 }
@@ -98,6 +105,13 @@ fn Reader.add_delivery(edit self, name: Str, cartons: Cartons) {
   @lot_ids[name] = lot
   @history.lots.push(name)
   @history.events.push(:deliver(lot, cartons))
+}
+
+fn Reader.add_recall(edit self, name: Str) {
+  lot = @lot_ids.get(name) else fail Problem.unknown_lot
+  if @recalled.has(lot) { fail Problem.repeated_recall }
+  @recalled.add(lot)
+  @history.events.push(:recall(lot))
 }
 
 fn Reader.pharmacy_named(self, name: Str) -> Size {

@@ -26,11 +26,13 @@ test "a line of the wrong shape is refused" {
   expect problem_with("cancel Elm 1") == :bad_cancel
   expect problem_with("reserve") == :bad_reserve
   expect problem_with("urgent Elm") == :bad_urgent
+  expect problem_with("recall L1 1") == :bad_recall
   expect problem_with("deliver 5") == :bad_delivery
 }
 
 test "names have to be known, unique and printable" {
   expect problem_with("order Oak 1") == :unknown_pharmacy
+  expect problem_with("recall L2") == :unknown_lot
   expect problem_with("pharmacy Elm 1") == :repeated_pharmacy
   expect problem_with("deliver L1 1") == :repeated_lot
   expect problem_with("{each("pharmacy", "deliver")} a\x1bb 1") == :bad_name
@@ -41,4 +43,9 @@ test "cartons are whole numbers whose totals fit" {
   event = each("order Elm", "deliver L2")
   expect problem_with("{event} 9223372036854775806") is none
   expect problem_with("{event} 9223372036854775807") == :too_many_cartons
+}
+
+expect parse("deliver A 1\nrecall A\nrecall A") fails BadLine {
+  number: 3,
+  problem: :repeated_recall,
 }

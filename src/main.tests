@@ -33,6 +33,7 @@ test "a replay shows each pharmacy's share, and where the divisions diverged" wi
 
     Allocated                 20          20
     Held back                  0           0
+    Recalled                   0           0
     Received                  20          20
 
     The old and new divisions diverged in round 2, with lot B.
@@ -46,6 +47,22 @@ test "a replay shows each pharmacy's share, and where the divisions diverged" wi
 test "with nothing to divide, the divisions agree" with scenarios {
   with_events(each("", "deliver A 5", "pharmacy Elm 0\norder Elm 1"), () => {
     expect run_command("replay in --rounds").stdout.ends_with("never diverged.\n")
+  })
+}
+
+test "a recall after the last delivery can be where the divisions diverge" with scenarios {
+  // Each pharmacy gets one carton either way, but from different lots.
+  events = """
+    pharmacy Elm 1
+    pharmacy Oak 1
+    deliver A 1
+    order Elm 1
+    order Oak 2
+    deliver B 1
+    recall A
+    """
+  with_events(events, () => {
+    expect run_command("replay in").stdout.ends_with("in round 3, after the last delivery.\n")
   })
 }
 

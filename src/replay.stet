@@ -15,24 +15,22 @@ pub fn compare(history: History) -> Comparison {
 }
 
 fn run(history: History, method: Method) -> Run {
-  var distributor = Distributor(method, history.pharmacies)
-  var allocated = List<Cartons>.filled(history.pharmacies.size, 0), rounds = List<List<Cartons>>()
+  var distributor = Distributor(method, history.pharmacies), rounds = List<List<Cartons>>()
   for event in history.events {
-    for shipment in distributor.apply(event) {
-      allocated[shipment.pharmacy] += shipment.share.cartons()
-    }
-
-    if event is :deliver(_, _) { rounds.push(allocated) }
+    _ = distributor.apply(event)
+    if event is :deliver(_, _) { rounds.push(distributor.allocated) }
   }
 
-  Run { rounds, allocated, stock: distributor.stock }
+  Run { rounds, allocated: distributor.allocated, stock: distributor.stock }
 }
 
-// Returns the first round, counting from 1, after which the pharmacy's two totals differ.
+// Returns the first round, counting from 1, after which the pharmacy's two totals differ. Events
+// after the last delivery count as one more round.
 pub fn Comparison.divergence(self, pharmacy: Size) -> Int? {
   for index, legacy in @legacy.rounds {
     if legacy[pharmacy] != @fair.rounds[index][pharmacy] { return index + 1 }
   }
 
+  if @legacy.allocated[pharmacy] != @fair.allocated[pharmacy] { return @legacy.rounds.size + 1 }
   none
 }

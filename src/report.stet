@@ -31,10 +31,17 @@ pub fn summary(history: History, comparison: Comparison) -> Text {
   rows.push([])
   rows.push(total_row("Allocated", legacy_total, fair_total))
   rows.push(total_row("Held back", legacy.stock.held, fair.stock.held))
+  rows.push(total_row("Recalled", legacy.stock.recalled(), fair.stock.recalled()))
   rows.push(total_row("Received", legacy.stock.received(), fair.stock.received()))
 
   verdict = if divergences.filter_map(round => round).min() is some(round) {
-    "The old and new divisions diverged in round {round}, with lot {history.lots[round - 1]}."
+    when = if history.lots.get(round - 1) is some(lot) {
+      "with lot {lot}"
+    } else {
+      "after the last delivery"
+    }
+
+    "The old and new divisions diverged in round {round}, {when}."
   } else {
     "The old and new divisions never diverged."
   }

@@ -7,16 +7,27 @@ pub data Shipment { lot: Size, pharmacy: Size, share: Share }
 pub type Lot {
   pub readonly received: Cartons,
   pub readonly held: Cartons,
+  pub readonly recalled: Cartons = 0,
   pub readonly shipments: List<Shipment> = [],
 }
   // No carton is lost or invented.
-  claim @shipments.sum(shipment => shipment.share.due + shipment.share.extra) + @held == @received
+  claim @shipments.sum(shipment => shipment.share.due + shipment.share.extra) + @held + @recalled
+    == @received
+
+  // A recall takes the whole lot, so none of it can be sent again.
+  claim @recalled == 0 or @recalled == @received
 
 fn Lot.ship(edit self, shipment: Shipment) {
   require shipment.share.due + shipment.share.extra <= @held
 
   @held -= shipment.share.cartons()
   @shipments.push(shipment)
+}
+
+fn Lot.recall(edit self) -> List<Shipment> {
+  @held = 0
+  @recalled = @received
+  replace(edit @shipments, [])
 }
 
 pub type Stock {
@@ -34,6 +45,8 @@ pub data Batch { lot: Size, cartons: Cartons }
 pub fn Stock.new() -> Stock { Stock {} }
 
 pub fn Stock.received(self) -> Cartons { @lots.sum(lot => lot.received) }
+
+pub fn Stock.recalled(self) -> Cartons { @lots.sum(lot => lot.recalled) }
 
 pub fn Stock.receive(edit self, cartons: Cartons) {
   claim @held == old @held + cartons
@@ -60,6 +73,18 @@ pub fn Stock.ship(edit self, shipment: Shipment) {
   @lots[shipment.lot].ship(shipment)
   @held -= shipment.share.cartons()
   @oldest_held = first_held(@lots, @oldest_held)
+}
+
+// Writes off the whole lot, and returns the shipments that have to come back.
+pub fn Stock.recall(edit self, lot: Size) -> List<Shipment> {
+  claim result == old @lots[lot].shipments
+  claim @lots[lot].recalled == old @lots[lot].received and @lots[lot].held == 0
+  claim @held == old (@held - @lots[lot].held)
+
+  @held -= @lots[lot].held
+  shipments = @lots[lot].recall()
+  @oldest_held = first_held(@lots, @oldest_held)
+  shipments
 }
 
 // Returns the first lot at or after `from` that has cartons left, or else the number of lots.
