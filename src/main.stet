@@ -6,6 +6,8 @@ import ./history { History }
 import ./replay
 import ./report
 
+const made_up_shortage: Str = embed "../examples/shortage.txt"
+
 // Divides scarce stock fairly among pharmacies.
 data Options { command: Command }
 
@@ -13,8 +15,8 @@ type Command =
   | replay(Replay)  // compare the old division with the new one
 
 data Replay {
-  file: cli.File,  // the events
-  rounds: Bool,    // also show the totals after each round
+  file: cli.File?,  // the events, or else a made-up shortage
+  rounds: Bool,     // also show the totals after each round
 }
 
 Options is cli.Cli { command as "COMMAND" }
@@ -25,7 +27,12 @@ fn read_history(file: cli.File) -> History { history.parse(io.read_text(file.pat
 fn run(command: Command) -> Text {
   match command {
     :replay(options) => {
-      events = read_history(options.file)
+      events = if options.file is some(file) {
+        read_history(file)
+      } else {
+        history.parse(made_up_shortage)
+      }
+
       comparison = replay.compare(events)
       summary = report.summary(events, comparison)
       if options.rounds { "{report.by_round(events, comparison)}\n{summary}" } else { summary }

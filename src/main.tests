@@ -44,6 +44,15 @@ test "a replay shows each pharmacy's share, and where the divisions diverged" wi
   })
 }
 
+test "with no file, it replays the made-up shortage" with scenarios {
+  with_events("", () => {
+    output = run_command("replay").stdout
+    expect output.contains("Harbor        24  29.3%  155  38.4%  121  30.0%   round 4\n")
+    expect output.contains("Island         1   1.2%    2   0.5%    5   1.2%   round 3\n")
+    expect output.ends_with("diverged in round 3, with lot W03.\n")
+  })
+}
+
 test "with nothing to divide, the divisions agree" with scenarios {
   with_events(each("", "deliver A 5", "pharmacy Elm 0\norder Elm 1"), () => {
     expect run_command("replay in --rounds").stdout.ends_with("never diverged.\n")
