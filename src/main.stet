@@ -2,6 +2,7 @@
 import cli
 import io
 import system
+import ./allocation
 import ./history { History }
 import ./replay
 import ./report
@@ -12,7 +13,8 @@ const made_up_shortage: Str = embed "../examples/shortage.txt"
 data Options { command: Command }
 
 type Command =
-  | replay(Replay)  // compare the old division with the new one
+  | allocate(file: cli.File)  // list what to send, by the new division, as CSV
+  | replay(Replay)            // compare the old division with the new one
 
 data Replay {
   file: cli.File?,  // the events, or else a made-up shortage
@@ -26,6 +28,7 @@ fn read_history(file: cli.File) -> History { history.parse(io.read_text(file.pat
 
 fn run(command: Command) -> Text {
   match command {
+    :allocate(file) => allocation.to_csv(read_history(file))
     :replay(options) => {
       events = if options.file is some(file) {
         read_history(file)

@@ -75,9 +75,16 @@ test "a recall after the last delivery can be where the divisions diverge" with 
   })
 }
 
+test "allocate lists what to send" with scenarios {
+  with_events(inflated_order, () => {
+    expect run_command("allocate in").stdout
+      .ends_with("2,send,B,Big,6\n2,send,B,Small,2\n2,held,,,0\n")
+  })
+}
+
 test "a bad line or a missing file is reported, and nothing is printed" with scenarios {
   with_events("deliver A 5\norder Elm 1", () => {
-    expect run_command("replay in") == CommandResult {
+    expect run_command("{each("replay", "allocate")} in") == CommandResult {
       exit_code: 1,
       stderr: "fair-shares: line 2: no earlier line adds that pharmacy\n",
     }
