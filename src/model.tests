@@ -1,0 +1,124 @@
+// A slow, plain version of the new rules, which follows each carton by itself. It calls none of
+// the program's code, and no Python.
+import ./history { Event }
+
+type Place = warehouse | within_usual(Int) | beyond_usual(Int) | gone
+data Carton { lot: Int, place: Place }
+data Debt { lot: Int, pharmacy: Int, millionths: Int }
+
+pub type Model {
+  usual: List<Int>,
+  within: List<Int>,
+  beyond: List<Int>,
+  counted_this_round: List<Int>,
+  cartons: List<Carton> = [],
+  debts: List<Debt> = [],
+  reserve: Int = 0,
+}
+
+pub fn Model.new(usual: [Int]) -> Model {
+  zeros = List.filled(usual.size, 0)
+  Model { usual: copy usual, within: zeros, beyond: zeros, counted_this_round: zeros }
+}
+
+pub fn Model.held(self) -> Int { @cartons.count(carton => carton.place == :warehouse) }
+
+pub fn Model.on_order(self, pharmacy: Int) -> Int { @within[pharmacy] + @beyond[pharmacy] }
+
+pub fn Model.is_anyone_short(self) -> Bool { @within.sum() > 0 }
+
+pub fn Model.allocated(self, pharmacy: Int) -> Int {
+  @cartons.count(
+    carton => carton.place == :within_usual(pharmacy) or carton.place == :beyond_usual(pharmacy)
+  )
+}
+
+pub fn Model.owed(self, pharmacy: Int) -> Int {
+  @debts.filter(debt => debt.pharmacy == pharmacy).sum(debt => debt.millionths)
+}
+
+pub fn Model.apply(edit self, event: Event) {
+  match event {
+    :order(pharmacy, cartons) => for _ in 0..cartons { @order_one(pharmacy) }
+    :cancel(pharmacy, keeping) => while @on_order(pharmacy) > keeping { @cancel_one(pharmacy) }
+    :reserve(cartons) => @reserve = cartons
+    :urgent(pharmacy, cartons) => for _ in 0..cartons {
+      if @held() > 0 and @within[pharmacy] > 0 { @send_oldest(:within_usual(pharmacy)) }
+    }
+    :deliver(lot, cartons) => {
+      for _ in 0..cartons { @cartons.push(Carton { lot, place: :warehouse }) }
+      for each_lot in 0..=lot { @divide(each_lot) }
+      @counted_this_round.fill(0)
+    }
+    :recall(lot) => @recall(lot)
+  }
+}
+
+fn Model.order_one(edit self, pharmacy: Int) {
+  if @counted_this_round[pharmacy] < @usual[pharmacy] {
+    @counted_this_round[pharmacy] += 1
+    @within[pharmacy] += 1
+  } else {
+    @beyond[pharmacy] += 1
+  }
+}
+
+fn Model.cancel_one(edit self, pharmacy: Int) {
+  if @beyond[pharmacy] > 0 {
+    @beyond[pharmacy] -= 1
+  } else {
+    @within[pharmacy] -= 1
+    if @counted_this_round[pharmacy] > 0 { @counted_this_round[pharmacy] -= 1 }
+  }
+}
+
+fn Model.send_oldest(edit self, place: Place) {
+  at = @cartons.find_where(carton => carton.place == :warehouse) else panic("nothing is held")
+  @cartons[at].place = place
+  if place is :within_usual(pharmacy) { @within[pharmacy] -= 1 }
+  if place is :beyond_usual(pharmacy) { @beyond[pharmacy] -= 1 }
+}
+
+fn Model.divide(edit self, lot: Int) {
+  in_lot = @cartons.count(carton => carton == Carton { lot, place: :warehouse })
+  stock = min(in_lot, max(@held() - @reserve, 0))
+  first = shares(stock, @within, List.filled_by(@usual.size, pharmacy => @owed(pharmacy)))
+  second = shares(stock - first.sum(share => share.0), @beyond, List.filled(@usual.size, 0))
+  for pharmacy in 0..@usual.size {
+    for _ in 0..first[pharmacy].0 { @send_oldest(:within_usual(pharmacy)) }
+    for _ in 0..second[pharmacy].0 { @send_oldest(:beyond_usual(pharmacy)) }
+    @debts.push(Debt { lot, pharmacy, millionths: first[pharmacy].1 })
+  }
+}
+
+// Returns each pharmacy's cartons, and the millionths by which those fall short of its exact share.
+fn shares(stock: Int, wants: [Int], owed: [Int]) -> List<(Int, Int)> {
+  total = wants.sum()
+  if stock >= total { return wants.map(want => (want, 0)) }
+
+  var cartons = wants.map(want => stock * want / total)
+  exact = List.filled_by(
+    wants.size,
+    i => stock * 1_000_000 * wants[..i + 1].sum() / total
+      - stock * 1_000_000 * wants[..i].sum() / total,
+  )
+  while cartons.sum() < stock {
+    rounded_down = List.filled_by(wants.size, i => i).filter(i => cartons[i] * 1_000_000 < exact[i])
+    next = rounded_down.min_by(i => (cartons[i] * 1_000_000 - exact[i] - owed[i], wants[i], i))
+      else panic("nobody was rounded down")
+    cartons[next] += 1
+  }
+
+  List.filled_by(wants.size, i => (cartons[i], exact[i] - cartons[i] * 1_000_000))
+}
+
+fn Model.recall(edit self, lot: Int) {
+  for edit carton in @cartons {
+    if carton.lot != lot { continue }
+    if carton.place is :within_usual(pharmacy) { @within[pharmacy] += 1 }
+    if carton.place is :beyond_usual(pharmacy) { @beyond[pharmacy] += 1 }
+    carton.place = :gone
+  }
+
+  @debts.retain(debt => debt.lot != lot)
+}

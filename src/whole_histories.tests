@@ -1,0 +1,119 @@
+// Runs generated histories on the real Python book.
+import ./distributor { Distributor, Method }
+import ./history { Event, Pharmacy }
+import ./model { Model }
+
+const pharmacy_count = 3
+
+type Who = Int where 0 <= it < pharmacy_count
+type Few = Int where 0 <= it <= 12
+
+// A round is an order from everyone and then a delivery, so that most histories divide something.
+type Step =
+  | round(orders: [Few; pharmacy_count], delivered: Few)
+  | order(Who, Few)
+  | cancel(Who, Few)
+  | reserve(Few)
+  | urgent(Who, Few)
+  | deliver(Few)
+  | recall(Few)
+
+fn events_for(steps: [Step]) -> List<Event> {
+  var events = List<Event>()
+  for step in steps {
+    lots = events.count(event => event is :deliver(_, _))
+    match step {
+      :round(orders, delivered) => {
+        for who, cartons in orders { events.push(:order(who, cartons)) }
+        events.push(:deliver(lots, delivered))
+      }
+      :order(who, cartons) => events.push(:order(who, cartons))
+      :cancel(who, keeping) => events.push(:cancel(who, keeping))
+      :reserve(cartons) => events.push(:reserve(cartons))
+      :urgent(who, cartons) => events.push(:urgent(who, cartons))
+      :deliver(cartons) => events.push(:deliver(lots, cartons))
+      :recall(lot) => if lots > 0 { _ = events.push_unique(:recall(lot % lots)) }
+    }
+  }
+
+  events
+}
+
+fn distributor_for(method: Method, usual: [Few]) -> Distributor {
+  Distributor(method, List.filled_by(usual.size, who => Pharmacy {
+    name: "{who}",
+    usual: usual[who],
+  }))
+}
+
+test "the new division agrees with the model" (usual: [Few; pharmacy_count], steps: List<Step>) {
+  var real = distributor_for(:fair, usual), model = Model(usual.map(cartons => Int(cartons)))
+  for event in events_for(steps) {
+    _ = real.apply(event)
+    model.apply(event)
+    expect real.stock.held == model.held()
+    for who, account in real.accounts() {
+      expect (real.allocated[who], account.on_order, account.owed)
+        == (model.allocated(who), model.on_order(who), model.owed(who))
+    }
+  }
+}
+
+test "neither division loses a carton, oversupplies, hoards or sends a recalled lot" (
+  method: Method,
+  usual: [Few; pharmacy_count],
+  steps: List<Step>,
+) {
+  var real = distributor_for(method, usual), waiting = List.filled(pharmacy_count, 0)
+  var lots = List<Int>(), recalled = Set<Int>(), reserve = 0
+  for event in events_for(steps) {
+    match event {
+      :order(who, cartons) => waiting[who] += cartons
+      :cancel(who, keeping) => waiting[who] = min(waiting[who], keeping)
+      :reserve(cartons) => reserve = cartons
+      :urgent(_, _) => {}
+      :deliver(_, cartons) => lots.push(cartons)
+      :recall(lot) => {
+        lots[lot] = 0
+        recalled.add(lot)
+      }
+    }
+
+    for shipment in real.apply(event) {
+      if event is :recall(_) {
+        waiting[shipment.pharmacy] += shipment.share.cartons()
+      } else {
+        expect shipment.share.cartons() <= waiting[shipment.pharmacy]
+        expect not recalled.has(shipment.lot)
+        waiting[shipment.pharmacy] -= shipment.share.cartons()
+      }
+    }
+
+    expect real.allocated.sum() + real.stock.held == lots.sum()
+    expect real.accounts().map(account => Int(account.on_order)) == waiting
+    if event is :deliver(_, _) { expect real.stock.held <= reserve or waiting.sum() == 0 }
+  }
+}
+
+// The first pharmacy adds to every order that has reached its usual demand.
+test "inflated orders change nobody's share, until a delivery leaves nobody short" (
+  usual: [Few; pharmacy_count],
+  steps: List<Step>,
+  padding: u16,
+) {
+  var honest = distributor_for(:fair, usual), inflated = distributor_for(:fair, usual)
+  var model = Model(usual.map(cartons => Int(cartons)))
+  for event in events_for(steps) {
+    model.apply(event)
+    _ = honest.apply(event)
+    _ = inflated.apply(
+      if event is :order(0, cartons) and cartons >= usual[0] {
+        :order(0, cartons + padding)
+      } else {
+        event
+      }
+    )
+    if event is :deliver(_, _) and not model.is_anyone_short() { return }
+    expect inflated.allocated == honest.allocated
+  }
+}
