@@ -13,6 +13,7 @@ type Step =
   | round(orders: [Few; pharmacy_count], delivered: Few)
   | order(Who, Few)
   | cancel(Who, Few)
+  | change_order(who: Who, first: Few, keeping: Few, second: Few)
   | reserve(Few)
   | urgent(Who, Few)
   | deliver(Few)
@@ -29,6 +30,9 @@ fn events_for(steps: [Step]) -> List<Event> {
       }
       :order(who, cartons) => events.push(:order(who, cartons))
       :cancel(who, keeping) => events.push(:cancel(who, keeping))
+      :change_order(who, first, keeping, second) => {
+        events.append([:order(who, first), :cancel(who, keeping), :order(who, second)])
+      }
       :reserve(cartons) => events.push(:reserve(cartons))
       :urgent(who, cartons) => events.push(:urgent(who, cartons))
       :deliver(cartons) => events.push(:deliver(lots, cartons))
