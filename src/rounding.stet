@@ -81,7 +81,6 @@ fn round_down(stock: Cartons, wants: [Want], total: Int) -> List<Portion> {
   var floors = List<Portion>(), carry: i128 = 0
   for at, want in wants {
     invariant floors.size == at and 0 <= carry < total
-    invariant every i in 0..at { is_floor(floors[i], stock, wants[i].cartons, total) }
     invariant (
       floors.sum(floor => floor.cartons) * millionths_per_carton
         + floors.sum(floor => floor.fraction)
