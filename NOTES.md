@@ -12,3 +12,18 @@
 4. If my share is rounded down, I'm owed the fraction, and spare cartons go to whoever is owed most. So a small pharmacy gets its turn.
 5. Nothing is held back beyond the urgent reserve while somebody is waiting for it.
 6. A recalled carton is never sent out again, and whoever had one is waiting for it again.
+
+## Other rules
+- Cartons ordered beyond usual demand never become usual demand by waiting, and an allowance that isn't used in its round is lost.
+- Unmet usual demand builds up, so a pharmacy that has waited longer gets a larger share than a new one of the same size.
+- Once nobody is short, what's left is shared in proportion to the orders beyond usual demand. Those cartons neither pay nor earn a rounding debt.
+- A tie for a spare carton goes to the pharmacy that's waiting for fewer, and then to the one that was added first.
+- A debt only decides who is rounded up. It never lifts a share by more than one carton, and it outlasts a cancellation.
+- A cancellation drops cartons beyond usual demand first. Canceled usual demand can be ordered again, but only up to one round's usual demand.
+- The reserve is filled before anything is divided, even if that takes the whole delivery.
+- An urgent request is met as far as the held stock goes, first come, first served. The rest stays an ordinary back order.
+- The oldest lot goes out first, and each lot is divided by itself. Stock that's held back is only divided at a delivery, which may be of 0 cartons.
+- A recall takes back every carton of the lot, even from a pharmacy that has since canceled.
+- In a replay, both sides handle reserves, cancellations and recalls in the same way. Only the division differs.
+- A pharmacy's totals have diverged at the first round that ends with them different. Events after the last delivery count as one more round.
+- A mistake on any line refuses the whole file. So do orders, or deliveries, that add up to more than 2^63 - 1 cartons.
