@@ -3,7 +3,7 @@ import ./book { Book, Cartons }
 import ./demand { Demand }
 import ./division { Need, Share }
 import ./history { Event, Pharmacy }
-import ./stock { Shipment, Stock }
+import ./stock { Shipment, Stock, cartons_in, cartons_to }
 
 pub type Method = legacy | fair
 
@@ -16,6 +16,10 @@ pub type Distributor {
   pub readonly stock: Stock,
   pub readonly allocated: List<Cartons>,  // Each pharmacy's cartons so far, less those recalled.
 }
+  claim @demands.size == @names.size and @allocated.size == @names.size
+
+  // No event loses or invents a carton, or credits one to the wrong pharmacy.
+  claim @stock.accounts_for(@allocated)
 
 pub fn Distributor.new(method: Method, pharmacies: [Pharmacy]) -> Distributor {
   var book = Book.open()
@@ -32,6 +36,9 @@ pub fn Distributor.new(method: Method, pharmacies: [Pharmacy]) -> Distributor {
 
 // Returns the shipments that the event made, or that a recall took back.
 pub fn Distributor.apply(edit self, event: Event) -> List<Shipment> {
+  // Only a delivery brings in cartons.
+  claim @stock.lot_sizes() == (old @stock).lot_sizes() + history.deliveries([event])
+
   match event {
     :order(pharmacy, cartons) => {
       @book.order(@names[pharmacy], cartons)
@@ -143,7 +150,13 @@ fn Distributor.divide_as_before(edit self, cartons: Cartons) -> List<Share> {
 // with a bad lot is owed that turn again.
 fn Distributor.recall(edit self, lot: Size) -> List<Shipment> {
   shipments = @stock.recall(lot)
-  for shipment in shipments {
+  for at, shipment in shipments {
+    invariant @allocated.size == @names.size and @demands.size == @names.size
+    invariant @allocated.sum() == (old @allocated).sum() - cartons_in(shipments[..at])
+    invariant every pharmacy, total in @allocated {
+      total == (old @allocated)[pharmacy] - cartons_to(pharmacy, shipments[..at])
+    }
+
     name = @names[shipment.pharmacy]
     @book.order(name, shipment.share.cartons())
     @book.add_fraction(name, -shipment.share.fraction)

@@ -12,6 +12,11 @@ pub type Event =
   | urgent(pharmacy: Size, cartons: Cartons)
   | recall(lot: Size)
 
+// The cartons in each delivery, in order.
+pub spec fn deliveries(events: [Event]) -> [Int] {
+  events.flat_map(event => if event is :deliver(_, cartons) { [Int(cartons)] } else { [] })
+}
+
 pub data History {
   pharmacies: List<Pharmacy> = [],
   lots: List<Text> = [],

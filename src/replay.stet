@@ -1,12 +1,17 @@
 // Replays one history through both divisions, each with a Python book of its own.
 import ./book { Cartons }
 import ./distributor { Distributor, Method }
-import ./history { History }
+import ./history { History, deliveries }
 import ./stock { Stock }
 
 // `rounds` has each pharmacy's cartons so far, after each delivery. `allocated` has them after the
 // last event.
-pub data Run { rounds: List<List<Cartons>>, allocated: List<Cartons>, stock: Stock }
+pub type Run {
+  pub readonly rounds: List<List<Cartons>>,
+  pub readonly allocated: List<Cartons>,
+  pub readonly stock: Stock,
+}
+  claim @stock.accounts_for(@allocated)
 
 pub data Comparison { legacy: Run, fair: Run }
 
@@ -15,8 +20,14 @@ pub fn compare(history: History) -> Comparison {
 }
 
 fn run(history: History, method: Method) -> Run {
+  claim result.stock.lot_sizes() == deliveries(history.events)
+  claim result.rounds.size == result.stock.lots.size
+
   var distributor = Distributor(method, history.pharmacies), rounds = List<List<Cartons>>()
-  for event in history.events {
+  for at, event in history.events {
+    invariant distributor.stock.lot_sizes() == deliveries(history.events[..at])
+    invariant rounds.size == distributor.stock.lots.size
+
     _ = distributor.apply(event)
     if event is :deliver(_, _) { rounds.push(distributor.allocated) }
   }

@@ -4,6 +4,18 @@ import ./division { Share }
 
 pub data Shipment { lot: Size, pharmacy: Size, share: Share }
 
+pub spec fn cartons_in(shipments: [Shipment]) -> Int {
+  shipments.sum(shipment => shipment.share.due + shipment.share.extra)
+}
+
+pub spec fn cartons_to(pharmacy: Int, shipments: [Shipment]) -> Int {
+  shipments.sum(shipment => if shipment.pharmacy == pharmacy {
+    shipment.share.due + shipment.share.extra
+  } else {
+    0
+  })
+}
+
 pub type Lot {
   pub readonly received: Cartons,
   pub readonly held: Cartons,
@@ -11,8 +23,7 @@ pub type Lot {
   pub readonly shipments: List<Shipment> = [],
 }
   // No carton is lost or invented.
-  claim @shipments.sum(shipment => shipment.share.due + shipment.share.extra) + @held + @recalled
-    == @received
+  claim cartons_in(@shipments) + @held + @recalled == @received
 
   // A recall takes the whole lot, so none of it can be sent again.
   claim @recalled == 0 or @recalled == @received
@@ -47,6 +58,20 @@ pub fn Stock.new() -> Stock { Stock {} }
 pub fn Stock.received(self) -> Cartons { @lots.sum(lot => lot.received) }
 
 pub fn Stock.recalled(self) -> Cartons { @lots.sum(lot => lot.recalled) }
+
+pub spec fn Stock.lot_sizes(self) -> [Int] { @lots.map(lot => Int(lot.received)) }
+
+// What the lots' ledgers say that a pharmacy has.
+pub spec fn Stock.shipped_to(self, pharmacy: Int) -> Int {
+  @lots.sum(lot => cartons_to(pharmacy, lot.shipments))
+}
+
+// True if each pharmacy's total is what the ledgers say, and the totals, the cartons held back and
+// those recalled add up to those received.
+pub spec fn Stock.accounts_for(self, totals: [Cartons]) -> Bool {
+  totals.sum() + @held + @lots.sum(lot => lot.recalled) == @lots.sum(lot => lot.received)
+    and every pharmacy, total in totals { total == @shipped_to(pharmacy) }
+}
 
 pub fn Stock.receive(edit self, cartons: Cartons) {
   claim @held == old @held + cartons
