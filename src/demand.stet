@@ -1,18 +1,28 @@
 // Tracks how much of a pharmacy's back order was within its usual demand when it was placed. The
 // Python book has only the total, in which an inflated order looks like a long wait.
-import ./book { Cartons }
+import ./book { Account, Cartons }
+import ./division { Share }
 
 pub type Demand {
+  // A proof can't see into Python, so these two say what the book has to have.
+  pub readonly usual: Cartons,
+  pub readonly on_order: Cartons = 0,
+
   // Cartons that were ordered within usual demand, and are still awaited.
   pub readonly due: Cartons = 0,
 
   // How many more cartons count as usual demand in this round.
   pub readonly allowance: Cartons,
 }
+  claim @due <= @on_order and @allowance <= @usual
 
-pub fn Demand.new(usual: Cartons) -> Demand { Demand { allowance: usual } }
+pub fn Demand.new(usual: Cartons) -> Demand { Demand { usual, allowance: usual } }
 
-pub fn Demand.begin_round(edit self, usual: Cartons) { @allowance = usual }
+pub fn Demand.agrees_with(self, account: Account) -> Bool {
+  account.usual == @usual and account.on_order == @on_order
+}
+
+pub fn Demand.begin_round(edit self) { @allowance = @usual }
 
 pub fn Demand.order(edit self, cartons: Cartons) {
   claim @due == old @due + min(cartons, old @allowance)
@@ -21,6 +31,7 @@ pub fn Demand.order(edit self, cartons: Cartons) {
   claim @due + @allowance == old (@due + @allowance)
 
   counted = min(cartons, @allowance)
+  @on_order += cartons
   @due += counted
   @allowance -= counted
 }
@@ -28,24 +39,27 @@ pub fn Demand.order(edit self, cartons: Cartons) {
 // Cuts the back order down to `keeping` cartons, of which as many as possible stay due. A
 // cancellation says what to keep, and not how many to drop, since otherwise an inflated order could
 // soak it up. What's dropped from `due` may be ordered again, within this round's usual demand.
-pub fn Demand.cancel(edit self, keeping: Cartons, usual: Cartons) {
-  require @allowance <= usual
+pub fn Demand.cancel(edit self, keeping: Cartons) {
   claim @due == min(old @due, keeping)
-  claim @allowance <= usual
 
   // Canceling and ordering again can't make more cartons due.
   claim @due + @allowance <= old (@due + @allowance)
 
   dropped = @due - min(@due, keeping)
+  @on_order = min(@on_order, keeping)
   @due -= dropped
-  @allowance += min(dropped, usual - @allowance)
+  @allowance += min(dropped, @usual - @allowance)
 }
 
-pub fn Demand.supply(edit self, cartons: Cartons) {
-  require cartons <= @due
+pub fn Demand.supply(edit self, share: Share) {
+  require share.due <= @due and share.extra <= @on_order - @due
 
-  @due -= cartons
+  @on_order -= share.cartons()
+  @due -= share.due
 }
 
 // Recalled cartons that were due are due again, without using this round's allowance.
-pub fn Demand.take_back(edit self, cartons: Cartons) { @due += cartons }
+pub fn Demand.take_back(edit self, share: Share) {
+  @on_order += share.cartons()
+  @due += share.due
+}

@@ -59,7 +59,14 @@ pub fn Distributor.apply(edit self, event: Event) -> List<Shipment> {
   }
 }
 
-pub fn Distributor.accounts(self) -> List<book.Account> { @book.accounts() }
+// Panics if the Python book has drifted from the events.
+pub fn Distributor.accounts(self) -> List<book.Account> {
+  accounts = @book.accounts()
+  is_right = accounts.size == @demands.size
+    and every pharmacy, demand in @demands { demand.agrees_with(accounts[pharmacy]) }
+  if not is_right { panic("the Python book disagrees with the events") }
+  accounts
+}
 
 fn Distributor.cancel(edit self, pharmacy: Size, keeping: Cartons) {
   account = @book.account(@names[pharmacy])
@@ -67,7 +74,7 @@ fn Distributor.cancel(edit self, pharmacy: Size, keeping: Cartons) {
     @book.reduce_order(@names[pharmacy], account.on_order - keeping)
   }
 
-  @demands[pharmacy].cancel(keeping, account.usual)
+  @demands[pharmacy].cancel(keeping)
 }
 
 // Sends what it can at once, from all that's held back. Only cartons that are due can be sent, or a
@@ -109,14 +116,14 @@ fn Distributor.deliver(edit self, cartons: Cartons) -> List<Shipment> {
     if is_everyone_served { break }
   }
 
-  for pharmacy, account in @book.accounts() { @demands[pharmacy].begin_round(account.usual) }
+  for edit demand in @demands { demand.begin_round() }
   shipments
 }
 
 // Enters the new division's shares in the book, and returns them.
 fn Distributor.divide_fairly(edit self, cartons: Cartons) -> List<Share> {
   var needs = List<Need>()
-  for pharmacy, account in @book.accounts() {
+  for pharmacy, account in @accounts() {
     needs.push(Need { on_order: account.on_order, due: @demands[pharmacy].due, owed: account.owed })
   }
 
@@ -131,8 +138,10 @@ fn Distributor.divide_fairly(edit self, cartons: Cartons) -> List<Share> {
 
 // The old division enters its own shares in the book, so its fractions are read back from there.
 fn Distributor.divide_as_before(edit self, cartons: Cartons) -> List<Share> {
-  before = @book.accounts()
+  before = @accounts()
   rations = @book.ration(cartons)
+  if not is_valid_ration(rations, cartons, @demands) { panic("the old division broke a rule") }
+
   var shares = List<Share>()
   for pharmacy, after in @book.accounts() {
     due = min(rations[pharmacy], @demands[pharmacy].due)
@@ -144,6 +153,19 @@ fn Distributor.divide_as_before(edit self, cartons: Cartons) -> List<Share> {
   }
 
   shares
+}
+
+// True if nobody gets more than they have on order, and the cartons all go out unless every order
+// is filled.
+fn is_valid_ration(rations: [Cartons], cartons: Cartons, demands: [Demand]) -> Bool {
+  given = rations.sum()
+  rations.size == demands.size and given <= cartons and every pharmacy, demand in demands {
+    if given < cartons {
+      rations[pharmacy] == demand.on_order
+    } else {
+      rations[pharmacy] <= demand.on_order
+    }
+  }
 }
 
 // Puts the lot's cartons back on order and undoes its rounding, so that a pharmacy whose turn came
@@ -160,7 +182,7 @@ fn Distributor.recall(edit self, lot: Size) -> List<Shipment> {
     name = @names[shipment.pharmacy]
     @book.order(name, shipment.share.cartons())
     @book.add_fraction(name, -shipment.share.fraction)
-    @demands[shipment.pharmacy].take_back(shipment.share.due)
+    @demands[shipment.pharmacy].take_back(shipment.share)
     @allocated[shipment.pharmacy] -= shipment.share.cartons()
   }
 
@@ -169,6 +191,6 @@ fn Distributor.recall(edit self, lot: Size) -> List<Shipment> {
 
 fn Distributor.ship(edit self, shipment: Shipment) {
   @stock.ship(shipment)
-  @demands[shipment.pharmacy].supply(shipment.share.due)
+  @demands[shipment.pharmacy].supply(shipment.share)
   @allocated[shipment.pharmacy] += shipment.share.cartons()
 }
