@@ -3,6 +3,7 @@ import ./book { Book, Cartons }
 import ./demand { Demand }
 import ./division { Need, Share }
 import ./history { Event, Pharmacy }
+import ./rules { is_supplied }
 import ./stock { Shipment, Stock, cartons_in, cartons_to }
 
 pub type Method = legacy | fair
@@ -22,6 +23,13 @@ pub type Distributor {
   claim @stock.accounts_for(@allocated)
 
 pub fn Distributor.new(method: Method, pharmacies: [Pharmacy]) -> Distributor {
+  claim result.method == method and result.demands.size == pharmacies.size
+  claim every pharmacy, demand in result.demands {
+    demand.usual == pharmacies[pharmacy].usual
+      and demand.allowance == demand.usual
+      and demand.on_order == 0
+  }
+
   var book = Book.open()
   for pharmacy in pharmacies { book.add_pharmacy(pharmacy.name, pharmacy.usual) }
   Distributor {
@@ -38,6 +46,22 @@ pub fn Distributor.new(method: Method, pharmacies: [Pharmacy]) -> Distributor {
 pub fn Distributor.apply(edit self, event: Event) -> List<Shipment> {
   // Only a delivery brings in cartons.
   claim @stock.lot_sizes() == (old @stock).lot_sizes() + history.deliveries([event])
+
+  // The shipments that it returns are the cartons that moved.
+  claim every pharmacy, total in @allocated {
+    moved = cartons_to(pharmacy, result)
+    total == (old @allocated)[pharmacy] + if event is :recall(_) { -moved } else { moved }
+  }
+
+  // Nobody gets more than they still have on order.
+  claim if event is not :recall(_) {
+    every pharmacy, was in old @demands { cartons_to(pharmacy, result) <= was.on_order }
+  }
+
+  claim every pharmacy, was in old @demands {
+    rules.keeps_back_order(pharmacy, was, @demands[pharmacy], event, result)
+      and rules.keeps_allowance(pharmacy, was, @demands[pharmacy], event)
+  }
 
   match event {
     :order(pharmacy, cartons) => {
@@ -80,8 +104,12 @@ fn Distributor.cancel(edit self, pharmacy: Size, keeping: Cartons) {
 // Sends what it can at once, from all that's held back. Only cartons that are due can be sent, or a
 // pharmacy could inflate its order and call it urgent.
 fn Distributor.send_urgently(edit self, pharmacy: Size, cartons: Cartons) -> List<Shipment> {
+  claim @has_sent(result, old self) and @has_allowances_of(old self)
+
   var shipments = List<Shipment>(), wanted = min(cartons, @demands[pharmacy].due)
   while wanted > 0 {
+    invariant @has_sent(shipments, old self) and @has_allowances_of(old self)
+
     batch = @stock.next_batch(0) else break
     sent = min(wanted, batch.cartons)
     shipment = Shipment { lot: batch.lot, pharmacy, share: Share { due: sent } }
@@ -97,15 +125,22 @@ fn Distributor.send_urgently(edit self, pharmacy: Size, cartons: Cartons) -> Lis
 // Divides the delivery and whatever was held back before it, and ends the round. Each lot is
 // divided by itself, so that every carton and every rounding debt can be traced to one lot.
 fn Distributor.deliver(edit self, cartons: Cartons) -> List<Shipment> {
+  claim @has_sent(result, old self)
+  claim every demand in @demands { demand.allowance == demand.usual }
+
   @stock.receive(cartons)
   var shipments = List<Shipment>()
   while @stock.next_batch(@reserve) is some(batch) {
+    invariant @has_sent(shipments, old self)
+
     shares = match @method {
       :legacy => @divide_as_before(batch.cartons)
       :fair => @divide_fairly(batch.cartons)
     }
 
     for pharmacy, share in shares {
+      invariant @has_sent(shipments, old self)
+
       if share == Share {} { continue }
       shipment = Shipment { lot: batch.lot, pharmacy, share }
       @ship(shipment)
@@ -171,12 +206,19 @@ fn is_valid_ration(rations: [Cartons], cartons: Cartons, demands: [Demand]) -> B
 // Puts the lot's cartons back on order and undoes its rounding, so that a pharmacy whose turn came
 // with a bad lot is owed that turn again.
 fn Distributor.recall(edit self, lot: Size) -> List<Shipment> {
+  claim (old self).has_sent(result, self) and @has_allowances_of(old self)
+
   shipments = @stock.recall(lot)
   for at, shipment in shipments {
     invariant @allocated.size == @names.size and @demands.size == @names.size
     invariant @allocated.sum() == (old @allocated).sum() - cartons_in(shipments[..at])
     invariant every pharmacy, total in @allocated {
       total == (old @allocated)[pharmacy] - cartons_to(pharmacy, shipments[..at])
+    }
+
+    invariant every pharmacy, was in old @demands {
+      is_supplied(pharmacy, @demands[pharmacy], was, shipments[..at])
+        and @demands[pharmacy].allowance == was.allowance
     }
 
     name = @names[shipment.pharmacy]
@@ -193,4 +235,18 @@ fn Distributor.ship(edit self, shipment: Shipment) {
   @stock.ship(shipment)
   @demands[shipment.pharmacy].supply(shipment.share)
   @allocated[shipment.pharmacy] += shipment.share.cartons()
+}
+
+// True if these shipments lead from the totals and back orders in `earlier` to the present ones.
+spec fn Distributor.has_sent(self, shipments: [Shipment], earlier: Distributor) -> Bool {
+  @names.size == earlier.names.size and every pharmacy in 0..@names.size {
+    @allocated[pharmacy] == earlier.allocated[pharmacy] + cartons_to(pharmacy, shipments)
+      and is_supplied(pharmacy, earlier.demands[pharmacy], @demands[pharmacy], shipments)
+  }
+}
+
+spec fn Distributor.has_allowances_of(self, earlier: Distributor) -> Bool {
+  @demands.size == earlier.demands.size and every pharmacy, demand in @demands {
+    demand.allowance == earlier.demands[pharmacy].allowance
+  }
 }

@@ -1,0 +1,49 @@
+// What an event may do, for the claims on `Distributor.apply`. None of this runs.
+import ./demand { Demand }
+import ./history { Event }
+import ./stock { Shipment, Stock, cartons_to }
+
+// The part of `cartons_to` that's within usual demand.
+pub spec fn due_to(pharmacy: Int, shipments: [Shipment]) -> Int {
+  shipments.sum(shipment => if shipment.pharmacy == pharmacy { Int(shipment.share.due) } else { 0 })
+}
+
+// True if `now` is what's left of `was` once these shipments have gone out.
+pub spec fn is_supplied(pharmacy: Int, was: Demand, now: Demand, shipments: [Shipment]) -> Bool {
+  now.on_order == was.on_order - cartons_to(pharmacy, shipments)
+    and now.due == was.due - due_to(pharmacy, shipments)
+    and now.usual == was.usual
+}
+
+// True if a back order changed only by the pharmacy's own order or cancellation, or by the cartons
+// that it was sent or gave back.
+pub spec fn keeps_back_order(
+  pharmacy: Int,
+  was: Demand,
+  now: Demand,
+  event: Event,
+  shipments: [Shipment],
+) -> Bool {
+  match event {
+    :order(who, cartons) if who == pharmacy => {
+      now.on_order == was.on_order + cartons and now.due == was.due + min(cartons, was.allowance)
+    }
+    :cancel(who, keeping) if who == pharmacy => {
+      now.on_order == min(was.on_order, keeping) and now.due == min(was.due, keeping)
+    }
+    :recall(_) => is_supplied(pharmacy, now, was, shipments)  // A recall undoes a supply.
+    else => is_supplied(pharmacy, was, now, shipments)
+  }
+}
+
+// True if only a delivery renewed the allowance. The pharmacy's own orders and cancellations just
+// move cartons between its allowance and what's due.
+pub spec fn keeps_allowance(pharmacy: Int, was: Demand, now: Demand, event: Event) -> Bool {
+  now.usual == was.usual and match event {
+    :deliver(_, _) => now.allowance == was.usual
+    :order(who, _) if who == pharmacy => now.due + now.allowance == was.due + was.allowance
+    :cancel(who, _) if who == pharmacy =>
+      now.allowance == min(was.allowance + was.due - now.due, was.usual)
+    else => now.allowance == was.allowance
+  }
+}
