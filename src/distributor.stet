@@ -63,6 +63,16 @@ pub fn Distributor.apply(edit self, event: Event) -> List<Shipment> {
       and rules.keeps_allowance(pharmacy, was, @demands[pharmacy], event)
   }
 
+  // Every shipment is in its lot's ledger, and a recalled lot is never sent again.
+  claim if event is not :recall(_) { @stock.has_recorded(result, old @stock) }
+  claim if event is :recall(lot) { rules.is_whole_recall(lot, old @stock, @stock, result) }
+
+  // An urgent request is met as far as the held stock goes, but never beyond usual demand.
+  claim if event is :urgent(pharmacy, cartons) {
+    cartons_in(result) == min(min(cartons, old @demands[pharmacy].due), old @stock.held)
+      and rules.are_urgent_for(pharmacy, result)
+  }
+
   match event {
     :order(pharmacy, cartons) => {
       @book.order(@names[pharmacy], cartons)
@@ -104,11 +114,14 @@ fn Distributor.cancel(edit self, pharmacy: Size, keeping: Cartons) {
 // Sends what it can at once, from all that's held back. Only cartons that are due can be sent, or a
 // pharmacy could inflate its order and call it urgent.
 fn Distributor.send_urgently(edit self, pharmacy: Size, cartons: Cartons) -> List<Shipment> {
-  claim @has_sent(result, old self) and @has_allowances_of(old self)
+  claim @has_shipped(result, old self) and rules.are_urgent_for(pharmacy, result)
+  claim cartons_in(result) == min(min(cartons, old @demands[pharmacy].due), old @stock.held)
 
   var shipments = List<Shipment>(), wanted = min(cartons, @demands[pharmacy].due)
   while wanted > 0 {
-    invariant @has_sent(shipments, old self) and @has_allowances_of(old self)
+    invariant @has_shipped(shipments, old self) and rules.are_urgent_for(pharmacy, shipments)
+    invariant cartons_in(shipments) + wanted == min(cartons, old @demands[pharmacy].due)
+    invariant cartons_in(shipments) + @stock.held == old @stock.held
 
     batch = @stock.next_batch(0) else break
     sent = min(wanted, batch.cartons)
@@ -122,36 +135,58 @@ fn Distributor.send_urgently(edit self, pharmacy: Size, cartons: Cartons) -> Lis
   shipments
 }
 
-// Divides the delivery and whatever was held back before it, and ends the round. Each lot is
-// divided by itself, so that every carton and every rounding debt can be traced to one lot.
+// Divides the delivery and whatever was held back before it, and ends the round.
 fn Distributor.deliver(edit self, cartons: Cartons) -> List<Shipment> {
-  claim @has_sent(result, old self)
+  claim @has_supplied(result, old self) and @stock.has_recorded(result, old @stock)
+  claim @stock.lot_sizes() == (old @stock).lot_sizes() + [cartons]
   claim every demand in @demands { demand.allowance == demand.usual }
 
   @stock.receive(cartons)
+  shipments = @distribute()
+  for edit demand in @demands { demand.begin_round() }
+  shipments
+}
+
+// Sends out the stock above the reserve. Each lot is divided by itself, so that every carton and
+// every rounding debt can be traced to one lot.
+fn Distributor.distribute(edit self) -> List<Shipment> {
+  claim @has_shipped(result, old self)
+
   var shipments = List<Shipment>()
   while @stock.next_batch(@reserve) is some(batch) {
-    invariant @has_sent(shipments, old self)
+    invariant @has_shipped(shipments, old self)
 
     shares = match @method {
       :legacy => @divide_as_before(batch.cartons)
       :fair => @divide_fairly(batch.cartons)
     }
 
-    for pharmacy, share in shares {
-      invariant @has_sent(shipments, old self)
-
-      if share == Share {} { continue }
-      shipment = Shipment { lot: batch.lot, pharmacy, share }
-      @ship(shipment)
-      shipments.push(shipment)
-    }
+    spec unsent = @stock
+    sent = @ship_shares(batch.lot, shares)
+    proof stock.records_join(old @stock, shipments, unsent, sent, @stock)
+    shipments.append(sent)
 
     is_everyone_served = shares.sum(share => share.cartons()) < batch.cartons
     if is_everyone_served { break }
   }
 
-  for edit demand in @demands { demand.begin_round() }
+  shipments
+}
+
+fn Distributor.ship_shares(edit self, lot: Size, shares: [Share]) -> List<Shipment> {
+  proved require lot < @stock.lots.size and @stock.lots[lot].recalled == 0
+  claim @has_shipped(result, old self)
+
+  var shipments = List<Shipment>()
+  for pharmacy, share in shares {
+    invariant @has_shipped(shipments, old self)
+
+    if share == Share {} { continue }
+    shipment = Shipment { lot, pharmacy, share }
+    @ship(shipment)
+    shipments.push(shipment)
+  }
+
   shipments
 }
 
@@ -206,7 +241,7 @@ fn is_valid_ration(rations: [Cartons], cartons: Cartons, demands: [Demand]) -> B
 // Puts the lot's cartons back on order and undoes its rounding, so that a pharmacy whose turn came
 // with a bad lot is owed that turn again.
 fn Distributor.recall(edit self, lot: Size) -> List<Shipment> {
-  claim (old self).has_sent(result, self) and @has_allowances_of(old self)
+  claim (old self).has_supplied(result, self) and @has_allowances_of(old self)
 
   shipments = @stock.recall(lot)
   for at, shipment in shipments {
@@ -237,8 +272,16 @@ fn Distributor.ship(edit self, shipment: Shipment) {
   @allocated[shipment.pharmacy] += shipment.share.cartons()
 }
 
+// True if these shipments are all that has happened since `earlier`.
+spec fn Distributor.has_shipped(self, shipments: [Shipment], earlier: Distributor) -> Bool {
+  @has_supplied(shipments, earlier)
+    and @has_allowances_of(earlier)
+    and @stock.has_recorded(shipments, earlier.stock)
+    and @stock.lot_sizes() == earlier.stock.lot_sizes()
+}
+
 // True if these shipments lead from the totals and back orders in `earlier` to the present ones.
-spec fn Distributor.has_sent(self, shipments: [Shipment], earlier: Distributor) -> Bool {
+spec fn Distributor.has_supplied(self, shipments: [Shipment], earlier: Distributor) -> Bool {
   @names.size == earlier.names.size and every pharmacy in 0..@names.size {
     @allocated[pharmacy] == earlier.allocated[pharmacy] + cartons_to(pharmacy, shipments)
       and is_supplied(pharmacy, earlier.demands[pharmacy], @demands[pharmacy], shipments)

@@ -47,3 +47,24 @@ pub spec fn keeps_allowance(pharmacy: Int, was: Demand, now: Demand, event: Even
     else => now.allowance == was.allowance
   }
 }
+
+// True if the lot is written off, all that was shipped from it comes back, and no other lot
+// changes.
+pub spec fn is_whole_recall(recalled: Int, was: Stock, now: Stock, shipments: [Shipment]) -> Bool {
+  0 <= recalled < was.lots.size
+    and now.lots.size == was.lots.size
+    and every index, lot in now.lots {
+      if index == recalled {
+        shipments == was.lots[index].shipments and lot.shipments.is_empty() and lot.held == 0
+      } else {
+        lot == was.lots[index]
+      }
+    }
+}
+
+// True if the shipments all go to this pharmacy, within its usual demand, and change no debt.
+pub spec fn are_urgent_for(pharmacy: Int, shipments: [Shipment]) -> Bool {
+  every shipment in shipments {
+    shipment.pharmacy == pharmacy and shipment.share.extra == 0 and shipment.share.fraction == 0
+  }
+}

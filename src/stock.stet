@@ -73,8 +73,29 @@ pub spec fn Stock.accounts_for(self, totals: [Cartons]) -> Bool {
     and every pharmacy, total in totals { total == @shipped_to(pharmacy) }
 }
 
+// True if the ledgers are those in `earlier`, with each of these shipments added to its lot's, and
+// none of them is from a recalled lot.
+pub spec fn Stock.has_recorded(self, shipments: [Shipment], earlier: Stock) -> Bool {
+  earlier.lots.size <= @lots.size
+    and shipments.all(shipment => shipment.lot < @lots.size and @lots[shipment.lot].recalled == 0)
+    and every index, lot in @lots {
+      added = shipments.filter(shipment => shipment.lot == index)
+      if earlier.lots.get(index) is some(was) {
+        lot.shipments == was.shipments + added and lot.recalled == was.recalled
+      } else {
+        lot.shipments == added and lot.recalled == 0
+      }
+    }
+}
+
+pub proof fn records_join(first: Stock, a: [Shipment], second: Stock, b: [Shipment], third: Stock) {
+  require second.has_recorded(a, first) and third.has_recorded(b, second)
+  claim third.has_recorded(a + b, first)
+}
+
 pub fn Stock.receive(edit self, cartons: Cartons) {
   claim @held == old @held + cartons
+  claim @lot_sizes() == (old self).lot_sizes() + [cartons]
 
   @lots.push(Lot { received: cartons, held: cartons })
   @held += cartons
@@ -94,6 +115,7 @@ pub fn Stock.next_batch(self, keeping: Cartons) -> Batch? {
 
 pub fn Stock.ship(edit self, shipment: Shipment) {
   claim @held == old @held - shipment.share.due - shipment.share.extra
+  claim @lot_sizes() == (old self).lot_sizes()
 
   @lots[shipment.lot].ship(shipment)
   @held -= shipment.share.cartons()
@@ -105,6 +127,7 @@ pub fn Stock.recall(edit self, lot: Size) -> List<Shipment> {
   claim result == old @lots[lot].shipments
   claim @lots[lot].recalled == old @lots[lot].received and @lots[lot].held == 0
   claim @held == old (@held - @lots[lot].held)
+  claim @lot_sizes() == (old self).lot_sizes()
 
   @held -= @lots[lot].held
   shipments = @lots[lot].recall()
