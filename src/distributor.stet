@@ -73,6 +73,21 @@ pub fn Distributor.apply(edit self, event: Event) -> List<Shipment> {
       and rules.are_urgent_for(pharmacy, result)
   }
 
+  // A delivery fills the reserve first, and holds back no more while somebody is waiting.
+  claim if event is :deliver(_, cartons) {
+    @stock.held >= min(@reserve, old @stock.held + cartons)
+      and (@stock.held <= @reserve or rules.is_nobody_waiting(@demands))
+  }
+
+  // The new division sends nothing beyond usual demand if anyone is left short of theirs.
+  claim if @method == :fair and event is not :recall(_) {
+    rules.meets_usual_first(result, @demands)
+  }
+
+  claim if event is :order(_, _) | :cancel(_, _) | :reserve(_) { result.is_empty() }
+  claim @reserve == if event is :reserve(cartons) { cartons } else { old @reserve }
+  claim @method == old @method
+
   match event {
     :order(pharmacy, cartons) => {
       @book.order(@names[pharmacy], cartons)
@@ -140,6 +155,9 @@ fn Distributor.deliver(edit self, cartons: Cartons) -> List<Shipment> {
   claim @has_supplied(result, old self) and @stock.has_recorded(result, old @stock)
   claim @stock.lot_sizes() == (old @stock).lot_sizes() + [cartons]
   claim every demand in @demands { demand.allowance == demand.usual }
+  claim @stock.held >= min(@reserve, old @stock.held + cartons)
+  claim @stock.held <= @reserve or rules.is_nobody_waiting(@demands)
+  claim if @method == :fair { rules.meets_usual_first(result, @demands) }
 
   @stock.receive(cartons)
   shipments = @distribute()
@@ -151,10 +169,15 @@ fn Distributor.deliver(edit self, cartons: Cartons) -> List<Shipment> {
 // every rounding debt can be traced to one lot.
 fn Distributor.distribute(edit self) -> List<Shipment> {
   claim @has_shipped(result, old self)
+  claim @stock.held >= min(@reserve, old @stock.held)
+  claim @stock.held <= @reserve or rules.is_nobody_waiting(@demands)
+  claim if @method == :fair { rules.meets_usual_first(result, @demands) }
 
   var shipments = List<Shipment>()
   while @stock.next_batch(@reserve) is some(batch) {
     invariant @has_shipped(shipments, old self)
+    invariant @stock.held >= min(@reserve, old @stock.held)
+    invariant if @method == :fair { rules.meets_usual_first(shipments, @demands) }
 
     shares = match @method {
       :legacy => @divide_as_before(batch.cartons)
@@ -175,11 +198,26 @@ fn Distributor.distribute(edit self) -> List<Shipment> {
 
 fn Distributor.ship_shares(edit self, lot: Size, shares: [Share]) -> List<Shipment> {
   proved require lot < @stock.lots.size and @stock.lots[lot].recalled == 0
+  proved require rules.fit_orders(shares, @demands) and rules.total(shares) <= @stock.lots[lot].held
   claim @has_shipped(result, old self)
+  claim @stock.held == old @stock.held - rules.total(shares)
+  claim every pharmacy, share in shares {
+    rules.has_received(share, (old @demands)[pharmacy], @demands[pharmacy])
+  }
+
+  claim every shipment in result { shares.has(shipment.share) }
 
   var shipments = List<Shipment>()
   for pharmacy, share in shares {
     invariant @has_shipped(shipments, old self)
+    invariant @stock.held == old @stock.held - rules.total(shares[..pharmacy])
+    invariant @stock.lots[lot].held >= rules.total(shares[pharmacy..])
+    invariant every i in 0..pharmacy {
+      rules.has_received(shares[i], (old @demands)[i], @demands[i])
+    }
+
+    invariant every i in pharmacy..shares.size { @demands[i] == (old @demands)[i] }
+    invariant every shipment in shipments { shares.has(shipment.share) }
 
     if share == Share {} { continue }
     shipment = Shipment { lot, pharmacy, share }
@@ -192,6 +230,10 @@ fn Distributor.ship_shares(edit self, lot: Size, shares: [Share]) -> List<Shipme
 
 // Enters the new division's shares in the book, and returns them.
 fn Distributor.divide_fairly(edit self, cartons: Cartons) -> List<Share> {
+  claim rules.divides(cartons, result, @demands)
+  claim result.all(share => share.extra == 0)
+    or every pharmacy, share in result { share.due == @demands[pharmacy].due }
+
   var needs = List<Need>()
   for pharmacy, account in @accounts() {
     needs.push(Need { on_order: account.on_order, due: @demands[pharmacy].due, owed: account.owed })
@@ -208,17 +250,25 @@ fn Distributor.divide_fairly(edit self, cartons: Cartons) -> List<Share> {
 
 // The old division enters its own shares in the book, so its fractions are read back from there.
 fn Distributor.divide_as_before(edit self, cartons: Cartons) -> List<Share> {
+  claim rules.divides(cartons, result, @demands)
+
   before = @accounts()
   rations = @book.ration(cartons)
   if not is_valid_ration(rations, cartons, @demands) { panic("the old division broke a rule") }
 
+  after = @book.accounts()
   var shares = List<Share>()
-  for pharmacy, after in @book.accounts() {
-    due = min(rations[pharmacy], @demands[pharmacy].due)
+  for pharmacy, ration in rations {
+    invariant shares.size == pharmacy and rules.total(shares) == rations[..pharmacy].sum()
+    invariant every i, share in shares {
+      rules.fits_order(share, @demands[i]) and share.due + share.extra == rations[i]
+    }
+
+    due = min(ration, @demands[pharmacy].due)
     shares.push(Share {
       due,
-      extra: rations[pharmacy] - due,
-      fraction: after.owed - before[pharmacy].owed,
+      extra: ration - due,
+      fraction: after[pharmacy].owed - before[pharmacy].owed,
     })
   }
 
@@ -242,6 +292,8 @@ fn is_valid_ration(rations: [Cartons], cartons: Cartons, demands: [Demand]) -> B
 // with a bad lot is owed that turn again.
 fn Distributor.recall(edit self, lot: Size) -> List<Shipment> {
   claim (old self).has_supplied(result, self) and @has_allowances_of(old self)
+  claim rules.is_whole_recall(lot, old @stock, @stock, result)
+  claim @stock.lot_sizes() == (old @stock).lot_sizes()
 
   shipments = @stock.recall(lot)
   for at, shipment in shipments {
@@ -267,6 +319,10 @@ fn Distributor.recall(edit self, lot: Size) -> List<Shipment> {
 }
 
 fn Distributor.ship(edit self, shipment: Shipment) {
+  proved require @demands.get(shipment.pharmacy) is some(demand)
+    and rules.fits_order(shipment.share, demand)
+  proved require @stock.lots.get(shipment.lot) is some(lot) and cartons_in([shipment]) <= lot.held
+
   @stock.ship(shipment)
   @demands[shipment.pharmacy].supply(shipment.share)
   @allocated[shipment.pharmacy] += shipment.share.cartons()

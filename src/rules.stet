@@ -1,5 +1,6 @@
 // What an event may do, for the claims on `Distributor.apply`. None of this runs.
 import ./demand { Demand }
+import ./division { Share }
 import ./history { Event }
 import ./stock { Shipment, Stock, cartons_to }
 
@@ -67,4 +68,36 @@ pub spec fn are_urgent_for(pharmacy: Int, shipments: [Shipment]) -> Bool {
   every shipment in shipments {
     shipment.pharmacy == pharmacy and shipment.share.extra == 0 and shipment.share.fraction == 0
   }
+}
+
+pub spec fn is_nobody_waiting(demands: [Demand]) -> Bool {
+  every demand in demands { demand.on_order == 0 }
+}
+
+// True if nothing went out beyond usual demand, or else nobody is left short of theirs.
+pub spec fn meets_usual_first(shipments: [Shipment], left: [Demand]) -> Bool {
+  shipments.all(shipment => shipment.share.extra == 0) or left.all(demand => demand.due == 0)
+}
+
+// True if the shares fit the orders, and use up the cartons unless every order is filled.
+pub spec fn divides(cartons: Int, shares: [Share], demands: [Demand]) -> Bool {
+  fit_orders(shares, demands)
+    and total(shares) <= cartons
+    and (total(shares) == cartons
+      or every pharmacy, share in shares { share.due + share.extra == demands[pharmacy].on_order })
+}
+
+pub spec fn total(shares: [Share]) -> Int { shares.sum(share => share.due + share.extra) }
+
+pub spec fn fit_orders(shares: [Share], demands: [Demand]) -> Bool {
+  shares.size == demands.size
+    and every pharmacy, share in shares { fits_order(share, demands[pharmacy]) }
+}
+
+pub spec fn fits_order(share: Share, demand: Demand) -> Bool {
+  share.due <= demand.due and share.extra <= demand.on_order - demand.due
+}
+
+pub spec fn has_received(share: Share, was: Demand, now: Demand) -> Bool {
+  now.due == was.due - share.due and now.on_order == was.on_order - share.due - share.extra
 }
