@@ -1,4 +1,6 @@
 // Splits cartons in proportion to what each pharmacy wants, and rounds to whole cartons.
+part debt_limit
+
 import ./book { Cartons, millionths_per_carton }
 
 pub data Want { cartons: Cartons, owed: Int }
