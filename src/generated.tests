@@ -1,0 +1,50 @@
+// Turns generated steps into histories, for the tests that run them on the real Python book.
+import ./distributor { Distributor, Method }
+import ./history { Event, Pharmacy }
+
+pub const pharmacy_count = 3
+
+pub type Who = Int where 0 <= it < pharmacy_count
+pub type Few = Int where 0 <= it <= 12
+
+// A round is an order from everyone and then a delivery, so that most histories divide something.
+pub type Step =
+  | round(orders: [Few; pharmacy_count], delivered: Few)
+  | order(Who, Few)
+  | cancel(Who, Few)
+  | change_order(who: Who, first: Few, keeping: Few, second: Few)
+  | reserve(Few)
+  | urgent(Who, Few)
+  | deliver(Few)
+  | recall(Few)
+
+pub fn events_for(steps: [Step]) -> List<Event> {
+  var events = List<Event>()
+  for step in steps {
+    lots = events.count(event => event is :deliver(_, _))
+    match step {
+      :round(orders, delivered) => {
+        for who, cartons in orders { events.push(:order(who, cartons)) }
+        events.push(:deliver(lots, delivered))
+      }
+      :order(who, cartons) => events.push(:order(who, cartons))
+      :cancel(who, keeping) => events.push(:cancel(who, keeping))
+      :change_order(who, first, keeping, second) => {
+        events.append([:order(who, first), :cancel(who, keeping), :order(who, second)])
+      }
+      :reserve(cartons) => events.push(:reserve(cartons))
+      :urgent(who, cartons) => events.push(:urgent(who, cartons))
+      :deliver(cartons) => events.push(:deliver(lots, cartons))
+      :recall(lot) => if lots > 0 { _ = events.push_unique(:recall(lot % lots)) }
+    }
+  }
+
+  events
+}
+
+pub fn distributor_for(method: Method, usual: [Few]) -> Distributor {
+  Distributor(method, List.filled_by(usual.size, who => Pharmacy {
+    name: "{who}",
+    usual: usual[who],
+  }))
+}

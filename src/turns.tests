@@ -1,0 +1,93 @@
+// Tests that a small pharmacy's turn comes in a real shortage, where back orders grow and the
+// reserve cuts each delivery into two lots.
+import ./book { millionths_per_carton }
+import ./distributor { Distributor }
+import ./generated { Few, Step, distributor_for, events_for, pharmacy_count }
+import ./history { Pharmacy }
+
+// Everyone orders their usual demand in each round. Returns the totals after each delivery.
+fn steady_shortage(usual: [Int], reserve: Int, deliveries: [Int]) -> List<List<Int>> {
+  pharmacies = List.filled_by(usual.size, who => Pharmacy { name: "{who}", usual: usual[who] })
+  var real = Distributor(:fair, pharmacies), rounds = List<List<Int>>()
+  _ = real.apply(:reserve(reserve))
+  for lot, delivered in deliveries {
+    for who, cartons in usual { _ = real.apply(:order(who, cartons)) }
+    _ = real.apply(:deliver(lot, delivered))
+    rounds.push(real.allocated.map(cartons => Int(cartons)))
+  }
+
+  rounds
+}
+
+// Rounding can put a pharmacy (n - 1) / 2 cartons off. Its effect on the back orders, and so on
+// later shares, can add as much again.
+test "as back orders grow, n pharmacies stay within n - 1 cartons of their share of usual demand" (
+  first: u8,
+  others: [Few; 3],
+  reserve: Few,
+  deliveries: [Few; 6],
+) {
+  set_time_limit(120s)
+  usual: List<Int> = [1, Int(first)] + others[..each(0, 1, 3)].map(cartons => Int(cartons))
+  for totals in steady_shortage(
+    usual,
+    reserve,
+    deliveries.map(cartons => Int(cartons)).repeat(10),
+  ) {
+    for who, total in totals {
+      expect (total * usual.sum() - totals.sum() * usual[who]).abs()
+        <= (usual.size - 1) * usual.sum()
+    }
+  }
+}
+
+test "through a long shortage, a pharmacy with 1% of the demand is within a carton of 1%" {
+  rounds = steady_shortage([60, 39, 1], each(0, 3, 10), List.filled(300, 7))
+  for totals in rounds { expect (totals[2] * 100 - totals.sum()).abs() < 100 }
+  expect rounds[299][2] == 21
+}
+
+// Recalls are left out, since the limit doesn't hold across them, as the next test shows.
+test "without recalls, the book's debts stay within the limit that's proved for splits" (
+  usual: [Few; pharmacy_count],
+  steps: List<Step>,
+) {
+  var real = distributor_for(:fair, usual)
+  for event in events_for(steps.filter(step => step is not :recall(_)).repeat(3)) {
+    _ = real.apply(event)
+    debts = real.accounts().map(account => account.owed)
+    expect debts.sum() == 0
+    expect debts.all(owed => 2 * owed.abs() <= (pharmacy_count - 1) * millionths_per_carton)
+  }
+}
+
+test "a pharmacy whose turns were all recalled gets them again, one after another" {
+  var real = distributor_for(:fair, [9, 1]), turns = List<Int>()
+  for lot in 0..30 {
+    _ = real.apply(:order(0, 9))
+    _ = real.apply(:order(1, 1))
+    _ = real.apply(:deliver(lot, 1))
+    if real.allocated[1] > turns.size { turns.push(lot) }
+  }
+
+  expect real.allocated == [27, 3]
+  for lot in turns { _ = real.apply(:recall(lot)) }
+  expect real.accounts()[1].owed > 2 * millionths_per_carton
+  for lot in 30..33 { _ = real.apply(:deliver(lot, 1)) }
+  expect real.allocated == [27, 3]
+}
+
+// This records today's answer to an open question in NOTES.md.
+test "a pharmacy that orders once waits longer, as the others' back orders outgrow its own" {
+  pharmacies = [Pharmacy { name: "Big", usual: 100 }, Pharmacy { name: "Small", usual: 1 }]
+  keeps_ordering = each(false, true)
+  var real = Distributor(:fair, pharmacies), rounds = 0
+  while real.allocated[1] == 0 and rounds < 100 {
+    _ = real.apply(:order(0, 100))
+    if keeps_ordering or rounds == 0 { _ = real.apply(:order(1, 1)) }
+    _ = real.apply(:deliver(rounds, 10))
+    rounds += 1
+  }
+
+  expect rounds == if keeps_ordering { 5 } else { 61 }
+}
