@@ -18,6 +18,9 @@ pub type Step =
   | deliver(Few)
   | recall(Few)
 
+// For tests that would be too slow on a history of any length.
+pub type Steps = List<Step> where it.size <= 24
+
 pub fn events_for(steps: [Step]) -> List<Event> {
   var events = List<Event>()
   for step in steps {

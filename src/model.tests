@@ -27,6 +27,10 @@ pub fn Model.on_order(self, pharmacy: Int) -> Int { @within[pharmacy] + @beyond[
 
 pub fn Model.is_anyone_short(self) -> Bool { @within.sum() > 0 }
 
+pub fn Model.has_ordered_usual(self, pharmacy: Int) -> Bool {
+  @counted_this_round[pharmacy] == @usual[pharmacy]
+}
+
 pub fn Model.allocated(self, pharmacy: Int) -> Int {
   @cartons.count(
     carton => carton.place == :within_usual(pharmacy) or carton.place == :beyond_usual(pharmacy)

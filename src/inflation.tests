@@ -1,0 +1,109 @@
+// Compares generated histories with copies of themselves in which any of the pharmacies inflate.
+import ./distributor { Distributor }
+import ./generated { Few, Step, Steps, distributor_for, events_for, pharmacy_count }
+import ./history { Event }
+import ./model { Model }
+import ./stock { Shipment }
+
+// How a pharmacy inflates, once its orders in a round add up to its usual demand.
+type Padding = honest | larger_order(u8) | second_order(u8)
+
+// Returns the events that take the place of an honest one, and applies them to the model.
+fn inflate(event: Event, paddings: [Padding], edit model: Model) -> List<Event> {
+  model.apply(event)
+  :order(who, cartons) = event else return [event]
+  if not model.has_ordered_usual(who) { return [event] }
+  (:larger_order(more) | :second_order(more)) = paddings[who] else return [event]
+  model.apply(:order(who, more))
+  if paddings[who] is :larger_order(_) {
+    [:order(who, cartons + more)]
+  } else {
+    [event, :order(who, more)]
+  }
+}
+
+fn apply_all(edit distributor: Distributor, events: [Event]) -> List<Shipment> {
+  var shipments = List<Shipment>()
+  for event in events { shipments.append(distributor.apply(event)) }
+  shipments
+}
+
+// Generated deliveries are small, so this puts a large one in the middle of a history.
+fn around_a_good_round(earlier: [Step], plenty: u8, later: [Step]) -> List<Event> {
+  var events = events_for(earlier + [Step.deliver(0)] + later)
+  at = events_for(earlier).size
+  :deliver(lot, _) = events[at] else panic("the later steps moved an earlier event")
+  events[at] = :deliver(lot, plenty)
+  events
+}
+
+test "in each shortage, even after a good round, inflated orders change nobody's share" (
+  usual: [Few; pharmacy_count],
+  paddings: [Padding; pharmacy_count],
+  earlier: Steps,
+  plenty: u8,
+  later: Steps,
+) {
+  var honest = distributor_for(:fair, usual), inflated = distributor_for(:fair, usual)
+  var model = Model(usual.map(cartons => Int(cartons))), so_far = List<Event>()
+  for event in around_a_good_round(earlier, plenty, later) {
+    padded = inflate(event, paddings, edit model)
+    so_far.extend(padded)
+    shipments = apply_all(edit inflated, padded)
+    if event is :deliver(_, _) and not model.is_anyone_short() {
+      // Larger orders may have had spare cartons. So the honest side starts again from here,
+      // without the padding that's still on order.
+      honest = distributor_for(:fair, usual)
+      _ = apply_all(edit honest, so_far)
+      for who in 0..pharmacy_count { _ = honest.apply(:cancel(who, 0)) }
+    } else {
+      expect shipments == honest.apply(event)
+      expect inflated.allocated == honest.allocated
+    }
+  }
+}
+
+// Returns the lot, the pharmacy, the cartons and the debt of each share of usual demand.
+fn within_usual(shipments: [Shipment]) -> List<[Int; 4]> {
+  shipments
+    .filter(shipment => shipment.share.due > 0 or shipment.share.fraction != 0)
+    .map(shipment => [
+      Int(shipment.lot),
+      shipment.pharmacy,
+      shipment.share.due,
+      shipment.share.fraction,
+    ])
+}
+
+// On both sides, a wholesaler with no usual demand takes whatever is spare. So both always have the
+// same stock, and can be compared from the first event to the last.
+test "inflating in a good round wins no debt or priority for a later shortage" (
+  usual: [Few; pharmacy_count],
+  paddings: [Padding; pharmacy_count],
+  earlier: Steps,
+  plenty: u8,
+  later: Steps,
+) {
+  everyone: List<Few> = usual[..] + [0]
+  var honest = distributor_for(:fair, everyone), inflated = distributor_for(:fair, everyone)
+  var model = Model(everyone.map(cartons => Int(cartons)))
+  events = around_a_good_round(earlier, plenty, later)
+  delivered = events.sum(event => if event is :deliver(_, cartons) { cartons } else { 0 })
+  for event in [Event.order(pharmacy_count, delivered)] + events {
+    shipments =
+      apply_all(edit inflated, inflate(event, paddings[..] + [Padding.honest], edit model))
+    expect within_usual(shipments) == within_usual(honest.apply(event))
+    if model.is_anyone_short() and event is not :recall(_) {
+      expect shipments.all(shipment => shipment.share.extra == 0)
+    }
+  }
+}
+
+// This records today's answer to an open question in NOTES.md.
+test "spare cartons that go to a large order in a good round are gone when a shortage comes" {
+  order = each(10, 100)
+  var real = distributor_for(:fair, [10, 10])
+  _ = apply_all(edit real, [:order(0, order), :order(1, 10), :deliver(0, 40)])
+  _ = apply_all(edit real, [:order(0, 10), :order(1, 10), :deliver(1, 0)])
+  expect real.allocated == if order == 10 { [20, 20] } else { [30, 10] }
+}
