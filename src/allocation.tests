@@ -1,3 +1,6 @@
+import ./generated { Few, Steps, events_for, file_for, pharmacy_count }
+import ./model { Model }
+
 fn rows_for(events: Str) -> List<Text> {
   csv.rows(to_csv(history.parse(events)), ',').map(row => row.join(" "))
 }
@@ -30,4 +33,41 @@ test "each movement has a row, and a share of only a fraction has none" {
 
 test "a name can't become a spreadsheet's formula or another column" {
   expect rows_for("pharmacy =a,b 1\norder =a,b 1\ndeliver A 1")[1] == "1 send A '=a,b 1"
+}
+
+test "the rows are the cartons that moved in the model" (
+  usual: [Few; pharmacy_count],
+  steps: Steps,
+) {
+  events = events_for(steps)
+  var model = Model(usual.map(cartons => Int(cartons))), round = 1
+  var expected: List<Text> = ["round action lot pharmacy cartons"]
+  var sent = List<Text>()  // The last three columns of each row that sent something.
+  for event in events {
+    was = copy model
+    model.apply(event)
+    verb = if event is :urgent(_, _) { "urgent" } else { "send" }
+    for lot in 0..round {
+      for who in 0..pharmacy_count {
+        gained = model.allocated_from(lot, who) - was.allocated_from(lot, who)
+        if gained <= 0 { continue }
+        movement = "L{lot} P{who} {gained}"
+        expected.push("{round} {verb} {movement}")
+        sent.push(movement)
+      }
+    }
+
+    if event is :recall(lot) {
+      for movement in sent {
+        if movement.starts_with("L{lot} ") { expected.push("{round} recall {movement}") }
+      }
+    }
+
+    if event is :deliver(_, _) {
+      expected.push("{round} held   {model.held()}")
+      round += 1
+    }
+  }
+
+  expect rows_for(file_for(usual, events)) == expected
 }

@@ -51,3 +51,21 @@ pub fn distributor_for(method: Method, usual: [Few]) -> Distributor {
     usual: usual[who],
   }))
 }
+
+// Writes a file of events, whose pharmacies are P0, P1 and so on, and whose lots are L0, L1 and so on.
+pub fn file_for(usual: [Few], events: [Event]) -> Text {
+  var lines = List.filled_by(usual.size, who => "pharmacy P{who} {usual[who]}")
+  for event in events {
+    lines.push(match event {
+      :order(who, cartons) => "order P{who} {cartons}"
+      :cancel(who, 0) => "cancel P{who}"
+      :cancel(who, keeping) => "cancel P{who} keep {keeping}"
+      :reserve(cartons) => "reserve {cartons}"
+      :urgent(who, cartons) => "urgent P{who} {cartons}"
+      :deliver(lot, cartons) => "deliver L{lot} {cartons}"
+      :recall(lot) => "recall L{lot}"
+    })
+  }
+
+  lines.join("\n")
+}

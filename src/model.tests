@@ -37,6 +37,11 @@ pub fn Model.allocated(self, pharmacy: Int) -> Int {
   )
 }
 
+pub fn Model.allocated_from(self, lot: Int, pharmacy: Int) -> Int {
+  @cartons.count(carton => carton == Carton { lot, place: :within_usual(pharmacy) })
+    + @cartons.count(carton => carton == Carton { lot, place: :beyond_usual(pharmacy) })
+}
+
 pub fn Model.owed(self, pharmacy: Int) -> Int {
   @debts.filter(debt => debt.pharmacy == pharmacy).sum(debt => debt.millionths)
 }
