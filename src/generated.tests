@@ -52,7 +52,8 @@ pub fn distributor_for(method: Method, usual: [Few]) -> Distributor {
   }))
 }
 
-// Writes a file of events, whose pharmacies are P0, P1 and so on, and whose lots are L0, L1 and so on.
+// Writes a file of events, whose pharmacies are P0, P1 and so on, and whose lots are L0, L1 and so
+// on.
 pub fn file_for(usual: [Few], events: [Event]) -> Text {
   var lines = List.filled_by(usual.size, who => "pharmacy P{who} {usual[who]}")
   for event in events {

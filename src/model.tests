@@ -1,5 +1,6 @@
-// A slow, plain version of the new rules, which follows each carton by itself. It calls none of
+// A slow, plain version of both divisions, which follows each carton by itself. It calls none of
 // the program's code, and no Python.
+import ./distributor { Method }
 import ./history { Event }
 
 type Place = warehouse | within_usual(Int) | beyond_usual(Int) | gone
@@ -7,6 +8,7 @@ data Carton { lot: Int, place: Place }
 data Debt { lot: Int, pharmacy: Int, millionths: Int }
 
 pub type Model {
+  method: Method,
   usual: List<Int>,
   within: List<Int>,
   beyond: List<Int>,
@@ -16,9 +18,9 @@ pub type Model {
   reserve: Int = 0,
 }
 
-pub fn Model.new(usual: [Int]) -> Model {
+pub fn Model.new(usual: [Int], method: Method = :fair) -> Model {
   zeros = List.filled(usual.size, 0)
-  Model { usual: copy usual, within: zeros, beyond: zeros, counted_this_round: zeros }
+  Model { method, usual: copy usual, within: zeros, beyond: zeros, counted_this_round: zeros }
 }
 
 pub fn Model.held(self) -> Int { @cartons.count(carton => carton.place == :warehouse) }
@@ -91,6 +93,41 @@ fn Model.send_oldest(edit self, place: Place) {
 fn Model.divide(edit self, lot: Int) {
   in_lot = @cartons.count(carton => carton == Carton { lot, place: :warehouse })
   stock = min(in_lot, max(@held() - @reserve, 0))
+  if stock == 0 { return }
+  match @method {
+    :legacy => @divide_as_before(lot, stock)
+    :fair => @divide_fairly(lot, stock)
+  }
+}
+
+// Goes by back orders of up to four rounds' demand, and gives each loose carton to the biggest
+// order that has room for it.
+fn Model.divide_as_before(edit self, lot: Int, stock: Int) {
+  everyone = List.filled_by(@usual.size, i => i)
+  orders = everyone.map(i => @on_order(i))
+  counted = everyone.map(i => min(orders[i], 4 * @usual[i]))
+  total = counted.sum()
+  var cartons = counted.map(count => count * stock / max(total, stock))
+  while cartons.sum() < stock {
+    next = everyone.filter(i => cartons[i] < orders[i]).min_by(i => (-orders[i], i)) else break
+    cartons[next] += 1
+  }
+
+  for pharmacy, share in cartons {
+    for _ in 0..share {
+      @send_oldest(
+        if @within[pharmacy] > 0 { :within_usual(pharmacy) } else { :beyond_usual(pharmacy) }
+      )
+    }
+
+    if stock < total {
+      exact = counted[pharmacy] * stock * 1_000_000 / total
+      @debts.push(Debt { lot, pharmacy, millionths: exact - share * 1_000_000 })
+    }
+  }
+}
+
+fn Model.divide_fairly(edit self, lot: Int, stock: Int) {
   first = shares(stock, @within, List.filled_by(@usual.size, pharmacy => @owed(pharmacy)))
   second = shares(stock - first.sum(share => share.0), @beyond, List.filled(@usual.size, 0))
   for pharmacy in 0..@usual.size {

@@ -3,8 +3,10 @@ import ./distributor { Method }
 import ./generated { Few, Step, distributor_for, events_for, pharmacy_count }
 import ./model { Model }
 
-test "the new division agrees with the model" (usual: [Few; pharmacy_count], steps: List<Step>) {
-  var real = distributor_for(:fair, usual), model = Model(usual.map(cartons => Int(cartons)))
+test "each division agrees with the model" (usual: [Few; pharmacy_count], steps: List<Step>) {
+  method = each(Method.all)
+  var real = distributor_for(method, usual)
+  var model = Model(usual.map(cartons => Int(cartons)), method)
   for event in events_for(steps) {
     _ = real.apply(event)
     model.apply(event)
