@@ -25,6 +25,10 @@ pub fn Model.new(usual: [Int], method: Method = :fair) -> Model {
 
 pub fn Model.held(self) -> Int { @cartons.count(carton => carton.place == :warehouse) }
 
+pub fn Model.recalled(self) -> Int { @cartons.count(carton => carton.place == :gone) }
+
+pub fn Model.received(self) -> Int { @cartons.size }
+
 pub fn Model.on_order(self, pharmacy: Int) -> Int { @within[pharmacy] + @beyond[pharmacy] }
 
 pub fn Model.is_anyone_short(self) -> Bool { @within.sum() > 0 }

@@ -13,7 +13,8 @@ pub type Run {
 }
   claim @stock.accounts_for(@allocated)
 
-pub data Comparison { legacy: Run, fair: Run }
+pub type Comparison { pub readonly legacy: Run, pub readonly fair: Run }
+  claim @legacy.rounds.size == @fair.rounds.size
 
 pub fn compare(history: History) -> Comparison {
   Comparison { legacy: run(history, :legacy), fair: run(history, :fair) }
@@ -38,10 +39,26 @@ fn run(history: History, method: Method) -> Run {
 // Returns the first round, counting from 1, after which the pharmacy's two totals differ. Events
 // after the last delivery count as one more round.
 pub fn Comparison.divergence(self, pharmacy: Size) -> Int? {
+  spec last = @legacy.rounds.size + 1
+  claim if result is some(round) { 1 <= round <= last and @differs(pharmacy, round) }
+  claim every round in 1..(result else last + 1) { not @differs(pharmacy, round) }
+
   for index, legacy in @legacy.rounds {
     if legacy[pharmacy] != @fair.rounds[index][pharmacy] { return index + 1 }
   }
 
   if @legacy.allocated[pharmacy] != @fair.allocated[pharmacy] { return @legacy.rounds.size + 1 }
   none
+}
+
+pub spec fn Comparison.differs(self, pharmacy: Int, round: Int) -> Bool {
+  @legacy.total_after(round, pharmacy) != @fair.total_after(round, pharmacy)
+}
+
+pub spec fn Run.total_after(self, round: Int, pharmacy: Int) -> Cartons? {
+  if @rounds.get(round - 1) is some(totals) {
+    totals.get(pharmacy)
+  } else {
+    @allocated.get(pharmacy)
+  }
 }
