@@ -15,11 +15,13 @@ pub proof fn debts_stay_small(splits: [Split], count: Size, pharmacy: Size) {
   claim 2 * debt_after(splits, pharmacy).abs() <= (count - 1) * millionths_per_carton
 
   debts = debts_after(splits, count)
+
+  // What it's behind by is the debt of a group of one.
   nobody = range_list(0, count).map(_ => false)
   prove group_total(nobody, debts) == 0 and nobody.count_of(true) == 0
   change_member(nobody, pharmacy, true, debts)
   limit_always_holds(splits, nobody.with_item_at(pharmacy, true))
-  prove 2 * debts[pharmacy] <= (count - 1) * millionths_per_carton
+  prove 2 * debts[pharmacy] <= (count - 1) * millionths_per_carton  // This is half of the claim.
 
   // What it's ahead by, all the others are owed.
   everyone = range_list(0, count).map(_ => true)

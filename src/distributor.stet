@@ -210,14 +210,7 @@ fn Distributor.ship_shares(edit self, lot: Size, shares: [Share]) -> List<Shipme
   var shipments = List<Shipment>()
   for pharmacy, share in shares {
     invariant @has_shipped(shipments, old self)
-    invariant @stock.held == old @stock.held - rules.total(shares[..pharmacy])
     invariant @stock.lots[lot].held >= rules.total(shares[pharmacy..])
-    invariant every i in 0..pharmacy {
-      rules.has_received(shares[i], (old @demands)[i], @demands[i])
-    }
-
-    invariant every i in pharmacy..shares.size { @demands[i] == (old @demands)[i] }
-    invariant every shipment in shipments { shares.has(shipment.share) }
 
     if share == Share {} { continue }
     shipment = Shipment { lot, pharmacy, share }

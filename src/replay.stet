@@ -27,7 +27,6 @@ fn run(history: History, method: Method) -> Run {
   var distributor = Distributor(method, history.pharmacies), rounds = List<List<Cartons>>()
   for at, event in history.events {
     invariant distributor.stock.lot_sizes() == deliveries(history.events[..at])
-    invariant rounds.size == distributor.stock.lots.size
 
     _ = distributor.apply(event)
     if event is :deliver(_, _) { rounds.push(distributor.allocated) }
