@@ -2,8 +2,10 @@
 
 ## Open questions about the spec
 - **What are others "still short of"?** We read it as their usual demand, in this round or any earlier one, as far as they ordered it and haven't canceled it. Once nobody is short of that, spare cartons do go to larger orders.
+- **Should spare cartons from a good round count against a pharmacy in the next shortage?** Today they don't: rule 3 is about what's sent while somebody is short. So inflating can still pay over a whole history. Two pharmacies usually take 10, and 40 cartons arrive and then none. If both are honest, each ends with 20. If one first orders 100, it ends with 30, and the other with 10. Holding the spare cartons back would stop that, but would break rule 5.
+- **Must a small pharmacy's turn come within some number of rounds?** Today shares go by unmet usual demand, so the share of a pharmacy that orders once shrinks as the others' back orders grow. Beside a pharmacy that orders its usual 100 in each round, with 10 delivered, a single order of 1 is met in round 61. If 1 is ordered in each round, the first comes in round 5. With only 1 delivered in each round, the single order is still waiting after 5,000. A limit would need shares that go by usual demand itself, or by the age of an order.
 - **May an urgent request go beyond usual demand?** We say no. Otherwise a pharmacy could inflate its order and then call it urgent. So a real emergency above usual demand has to be met outside this program.
-- **"The command keeps the order book"** is read as: the Python module stays in charge of back orders, usual demand and fractions owed. Nothing is saved between runs. The file of events is the record.
+- **"The command keeps the order book"** is read as: the Python module stays in charge of back orders, usual demand and fractions owed, and the command stops if its back orders or usual demand disagree with the events. Nothing is saved between runs. The file of events is the record.
 
 ## Rules that must always hold
 1. No carton is lost or invented. Those allocated and those held back add up exactly to those received.
