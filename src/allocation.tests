@@ -31,6 +31,16 @@ test "each movement has a row, and a share of only a fraction has none" {
   ]
 }
 
+test "a recall lists the lot's cartons that were still held back" {
+  expect rows_for("pharmacy Elm 5\nreserve 6\norder Elm 5\ndeliver A 10\nrecall A") == [
+    "round action lot pharmacy cartons",
+    "1 send A Elm 4",
+    "1 held   6",
+    "2 recall A Elm 4",
+    "2 write-off A  6",
+  ]
+}
+
 test "a name can't become a spreadsheet's formula or another column" {
   expect rows_for("pharmacy =a,b 1\norder =a,b 1\ndeliver A 1")[1] == "1 send A '=a,b 1"
 }
