@@ -81,3 +81,39 @@ test "the rows are the cartons that moved in the model" (
 
   expect rows_for(file_for(usual, events)) == expected
 }
+
+// Keeps the warehouse's count of each lot from the deliveries and the printed rows alone.
+test "the rows account for every carton that was delivered" (
+  usual: [Few; pharmacy_count],
+  steps: Steps,
+) {
+  events = events_for(steps)
+  delivered =
+    events.filter_map(event => if event is :deliver(_, cartons) { Int(cartons) } else { none })
+  var in_warehouse = copy delivered, at_pharmacies = List.filled(delivered.size, 0)
+  for row in csv.rows(to_csv(history.parse(file_for(usual, events))), ',')[1..] {
+    round = row[0].to_int() else panic("a round is a number")
+    cartons = row[4].to_int() else panic("cartons are a number")
+    if row[1] == "held" {
+      expect cartons == in_warehouse[..round].sum()
+      continue
+    }
+
+    lot = row[2].trim_prefix("L").to_int() else panic("a lot is L and a number")
+    match row[1] {
+      "send" | "urgent" => {
+        in_warehouse[lot] -= cartons
+        at_pharmacies[lot] += cartons
+      }
+      "recall" => at_pharmacies[lot] -= cartons
+      "write-off" => in_warehouse[lot] -= cartons
+      else => panic("an unknown action")
+    }
+
+    expect in_warehouse[lot] >= 0 and at_pharmacies[lot] >= 0
+  }
+
+  for event in events {
+    if event is :recall(lot) { expect (in_warehouse[lot], at_pharmacies[lot]) == (0, 0) }
+  }
+}
