@@ -3,13 +3,15 @@ import csv
 import ./distributor { Distributor }
 import ./history { Event, History }
 
-// Each delivery's rows end with one for all that's then held back.
+// Each delivery's rows end with one for all that's then held back. A recall's end with one for the
+// lot's cartons that never left the warehouse, if there are any.
 pub fn to_csv(history: History) -> Text {
   var writer = csv.Writer.for_people(',', [:general, :words, :words, :words, :general], :lf)
   writer.write_row(["round", "action", "lot", "pharmacy", "cartons"])
 
   var distributor = Distributor(:fair, history.pharmacies), round = 1
   for event in history.events {
+    written_off = if event is :recall(lot) { distributor.stock.lots[lot].held } else { 0 }
     for shipment in distributor.apply(event) {
       cartons = shipment.share.cartons()
       if cartons == 0 { continue }  // This share was only a fraction.
@@ -21,6 +23,10 @@ pub fn to_csv(history: History) -> Text {
         pharmacy,
         "{cartons}",
       ])
+    }
+
+    if event is :recall(lot) and written_off > 0 {
+      writer.write_row(["{round}", "write-off", history.lots[lot], "", "{written_off}"])
     }
 
     if event is :deliver(_, _) {

@@ -71,6 +71,9 @@ test "the rows are the cartons that moved in the model" (
       for movement in sent {
         if movement.starts_with("L{lot} ") { expected.push("{round} recall {movement}") }
       }
+
+      written_off = was.held() - model.held()
+      if written_off > 0 { expected.push("{round} write-off L{lot}  {written_off}") }
     }
 
     if event is :deliver(_, _) {
