@@ -49,3 +49,16 @@ expect parse("deliver A 1\nrecall A\nrecall A") fails BadLine {
   number: 3,
   problem: :repeated_recall,
 }
+
+test "a comment can't hide the events after a line ending that isn't LF or CR LF" {
+  ending = each("\r", "\u{2028}")
+  expect parse("pharmacy Elm 3\ndeliver A 3 # faulty{ending}recall A\n") fails BadLine {
+    number: 2,
+    ..,
+  }
+
+  expect parse(["# January", "pharmacy Elm 3", "deliver A 3"].join(ending)) fails BadLine {
+    number: 1,
+    ..,
+  }
+}
