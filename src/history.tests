@@ -52,13 +52,49 @@ expect parse("deliver A 1\nrecall A\nrecall A") fails BadLine {
 
 test "a comment can't hide the events after a line ending that isn't LF or CR LF" {
   ending = each("\r", "\u{2028}")
-  expect parse("pharmacy Elm 3\ndeliver A 3 # faulty{ending}recall A\n") fails BadLine {
-    number: 2,
-    ..,
+  expect refused_line("pharmacy Elm 3\ndeliver A 3 # faulty{ending}recall A\n") == 2
+  expect refused_line(["# January", "pharmacy Elm 3", "deliver A 3"].join(ending)) == 1
+}
+
+// These are all of Unicode's line breaks, and the CR CR LF that Python can write on Windows.
+table Ending          | characters: Str | is_accepted: Bool {
+  lf                  | "\n"            | true
+  cr_lf               | "\r\n"          | true
+  cr_cr_lf            | "\r\r\n"        | true
+  cr                  | "\r"            | false
+  vertical_tab        | "\x0b"          | false
+  form_feed           | "\x0c"          | false
+  next_line           | "\u{85}"        | false
+  line_separator      | "\u{2028}"      | false
+  paragraph_separator | "\u{2029}"      | false
+}
+
+type Content = event | comment | event_and_comment
+
+test "however its lines end, a file is read whole, or refused at the first odd ending" (
+  lines: List<(Content, Ending)>,
+) {
+  var text = "", events = List<Event>()
+  for index, (content, ending) in lines {
+    if content != :comment {
+      text.add("reserve {index} ")
+      events.push(:reserve(index))
+    }
+
+    if content != :event { text.add("# a note") }
+    text.add(ending.characters)
   }
 
-  expect parse(["# January", "pharmacy Elm 3", "deliver A 3"].join(ending)) fails BadLine {
-    number: 1,
-    ..,
+  text.add("deliver A 1")
+  events.push(:deliver(0, 1))
+  if lines.find_where(((_, ending)) => not ending.is_accepted) is some(index) {
+    expect refused_line(text) == index + 1
+  } else {
+    expect parse(text).events == events
   }
+}
+
+fn refused_line(text: Str) -> Int? {
+  _ = parse(text) catch bad { return bad.number }
+  none
 }
