@@ -29,3 +29,4 @@
 - In a replay, both sides handle reserves, cancellations and recalls in the same way. Only the division differs.
 - A pharmacy's totals have diverged at the first round that ends with them different. Events after the last delivery count as one more round.
 - A mistake on any line refuses the whole file. So do orders, or deliveries, that add up to more than 2^63 - 1 cartons.
+- Lines end with LF or CR LF. Any other line break in the middle of one, such as a CR by itself, is a mistake, even in a comment.

@@ -34,6 +34,7 @@ pub table Problem   | message: Str {
   bad_recall        | "expected: recall LOT"
   bad_cartons       | "cartons have to be a whole number from 0 to 2^63 - 1"
   bad_name          | "a name can't contain control characters"
+  bad_line_ending   | "a line has to end with LF or CR LF"
   too_many_cartons  | "the orders or the deliveries add up to more than 2^63 - 1 cartons"
   unknown_pharmacy  | "no earlier line adds that pharmacy"
   unknown_lot       | "no earlier line delivers that lot"
@@ -57,11 +58,22 @@ type Reader {
 pub fn parse(text: Str) -> History {
   var reader = Reader {}
   for index, line in text.trim_prefix("\u{feff}").lines() {
-    (event, _) = line.cut('#')
-    reader.read(event.words().list()) catch problem { fail BadLine { number: index + 1, problem } }
+    reader.read(words_in(line)) catch problem { fail BadLine { number: index + 1, problem } }
   }
 
   take reader.history
+}
+
+fn words_in(line: Str) -> List<Str> {
+  // An editor may show what follows as a line of its own, which a comment would silently swallow.
+  if line.trim().chars.any(is_line_break) { fail Problem.bad_line_ending }
+
+  (event, _) = line.cut('#')
+  event.words().list()
+}
+
+fn is_line_break(char: Char) -> Bool {
+  char is '\r' | '\x0b' | '\x0c' | '\u{85}' | '\u{2028}' | '\u{2029}'
 }
 
 fn Reader.read(edit self, words: [Str]) {
