@@ -1,6 +1,6 @@
 // The new division. It meets usual demand first, and only then what was ordered beyond that.
-import ./book { Cartons }
-import ./rounding { Want }
+import ./book { Cartons, millionths_per_carton }
+import ./rounding { Portion, Want }
 
 // `due` is the part of the back order that was within usual demand when it was placed.
 pub data Need { on_order: Cartons, due: Cartons, owed: Int } where due <= on_order
@@ -34,6 +34,28 @@ pub fn divide(stock: Cartons, needs: [Need]) -> Division {
   // Nobody gets anything beyond usual demand while somebody is short of theirs.
   claim if is_anyone_short(result, needs) {
     every share in result.shares { share.extra == 0 }
+  }
+
+  // In a shortage, each share is in proportion to what's due, and the rounding is owed.
+  spec total_due = needs.sum(need => need.due)
+  claim if stock < total_due {
+    every i, share in result.shares {
+      portion = Portion { cartons: share.due, fraction: share.fraction }
+      rounding.is_rounded_share(share.due, stock, needs[i].due, total_due)
+        and rounding.accounts_for_share(portion, stock, needs[i].due, total_due)
+    }
+  }
+
+  claim result.shares.sum(share => share.fraction) == 0
+
+  // Nobody who's rounded down is left owed over a carton more than somebody who's rounded up.
+  claim every up, favored in result.shares {
+    every down, passed_over in result.shares {
+      if favored.fraction < 0 < passed_over.fraction {
+        needs[down].owed + passed_over.fraction
+          <= needs[up].owed + favored.fraction + millionths_per_carton
+      }
+    }
   }
 
   // Usual demand is met by `split`, which sees nothing of what was ordered beyond it.
