@@ -4,6 +4,7 @@ import ./generated { Few, Step, distributor_for, events_for, pharmacy_count }
 import ./model { Model }
 
 test "each division agrees with the model" (usual: [Few; pharmacy_count], steps: List<Step>) {
+  set_time_limit(5m)  // The model looks at every carton for each lot, in each round.
   method = each(Method.all)
   var real = distributor_for(method, usual)
   var model = Model(usual.map(cartons => Int(cartons)), method)
