@@ -107,3 +107,22 @@ test "spare cartons that go to a large order in a good round are gone when a sho
   _ = apply_all(edit real, [:order(0, 10), :order(1, 10), :deliver(1, 0)])
   expect real.allocated == if order == 10 { [20, 20] } else { [30, 10] }
 }
+
+// This records today's answer to an open question in NOTES.md.
+test "spare cartons aren't counted against a large order when another lot is recalled" {
+  order = each(10, 100)
+  var real = distributor_for(:fair, [10, 10])
+  _ = apply_all(edit real, [:order(0, order), :order(1, 10), :deliver(0, 20), :deliver(1, 20)])
+  _ = apply_all(edit real, [:recall(0), :deliver(2, 10)])
+  expect real.allocated == if order == 10 { [10, 10] } else { [25, 5] }
+}
+
+// This records today's answer to an open question in NOTES.md.
+test "an order between two parts of a delivery counts as another round's usual demand" {
+  var whole = distributor_for(:fair, [10, 10]), parts = distributor_for(:fair, [10, 10])
+  orders: List<Event> = [:order(0, 10), :order(1, 10)]
+  _ = apply_all(edit whole, orders + [Event.order(0, 90), :deliver(0, 12)])
+  _ = apply_all(edit parts, orders + [Event.deliver(0, 2), :order(0, 90), :deliver(1, 10)])
+  expect whole.allocated == [6, 6]
+  expect parts.allocated == [8, 4]
+}

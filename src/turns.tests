@@ -91,3 +91,17 @@ test "a pharmacy that orders once waits longer, as the others' back orders outgr
 
   expect rounds == if keeps_ordering { 5 } else { 61 }
 }
+
+// This records today's answer to an open question in NOTES.md.
+test "a pharmacy that empties the reserve in each round can leave another with nothing" {
+  var real = distributor_for(:fair, [10, 10])
+  _ = real.apply(:reserve(10))
+  for lot in 0..20 {
+    _ = real.apply(:order(0, 10))
+    _ = real.apply(:order(1, 10))
+    _ = real.apply(:urgent(0, 10))
+    _ = real.apply(:deliver(lot, 10))
+  }
+
+  expect real.allocated == [190, 0]
+}
