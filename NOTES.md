@@ -1,13 +1,7 @@
 # Notes
 
 ## Open questions about the spec
-- **What are others "still short of"?** We read it as their usual demand, in this round or any earlier one, as far as they ordered it and haven't canceled it. Once nobody is short of that, spare cartons do go to larger orders.
-- **Should spare cartons from a good round count against a pharmacy in the next shortage?** Today they don't: rule 3 is about what's sent while somebody is short. So inflating can still pay over a whole history. Two pharmacies usually take 10, and 40 cartons arrive and then none. If both are honest, each ends with 20. If one first orders 100, it ends with 30, and the other with 10. The same goes for a recall: if the lot that met their usual demand is recalled, the one that still has 20 spare cartons gets half of the next delivery. Counting spare cartons against later shares would even this out in time. Holding them back would stop it, but would break rule 5.
 - **Must a small pharmacy's turn come within some number of rounds?** Today shares go by unmet usual demand, so the share of a pharmacy that orders once shrinks as the others' back orders grow. Beside a pharmacy that orders its usual 100 in each round, with 10 delivered, a single order of 1 is met in round 61. If 1 is ordered in each round, the first comes in round 5. With 7 delivered in each round, the single order is met in round 491, with 5 in round 7,701, and with 1 not in 20,000 rounds. A limit would need shares that go by usual demand itself, or by the age of an order.
-- **Should urgent cartons count against a pharmacy's later shares?** Today they only shorten its back order, and each delivery refills the reserve first. Two pharmacies each order their usual 10 in every round, with 10 delivered and a reserve of 10. If one always calls its order urgent, it has 190 cartons after 20 rounds, and the other has none. So whoever enters `urgent` lines has to vet them. The alternatives are to charge them to the next share, or to limit them.
-- **Is every delivery a round?** Today it is, even one of 0 cartons, so each one lets everybody order their usual demand again. Two pharmacies order their usual 10, one adds 90, and 12 cartons arrive. In one delivery, they get 6 each. If 2 come before the extra order and 10 after it, they get 8 and 4. So where deliveries come more often than the period of usual demand, ordering more does pay. The alternative is a line that ends the round.
-- **May an urgent request go beyond usual demand?** We say no. Otherwise a pharmacy could inflate its order and then call it urgent. So a real emergency above usual demand has to be met outside this program.
-- **"The command keeps the order book"** is read as: the Python module stays in charge of back orders, usual demand and fractions owed, and the command stops if its back orders or usual demand disagree with the events. Nothing is saved between runs. The file of events is the record.
 
 ## Rules that must always hold
 1. No carton is lost or invented. Those allocated and those held back add up exactly to those received.
@@ -18,6 +12,12 @@
 6. A recalled carton is never sent out again, and whoever had one is waiting for it again.
 
 ## Other rules
+- A pharmacy is "still short of" usual demand that it ordered, in this round or any earlier one, and that isn't yet met or canceled.
+- Every delivery is a round, even one of 0 cartons, so usual demand is per delivery.
+- Urgent cartons, and spare ones from a good round, aren't charged to later shares, even after a recall. The distributor vets each urgent request.
+- An urgent request never goes beyond usual demand.
+- Nothing is saved between runs. The file of events is the record.
+- The Python module is in charge of back orders, usual demand and fractions owed. The command stops if its back orders or usual demand disagree with the events.
 - Cartons ordered beyond usual demand never become usual demand by waiting, and an allowance that isn't used in its round is lost.
 - Unmet usual demand builds up, so a pharmacy that has waited longer gets a larger share than a new one of the same size.
 - Once nobody is short, what's left is shared in proportion to the orders beyond usual demand. Those cartons neither pay nor earn a rounding debt.

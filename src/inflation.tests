@@ -99,7 +99,6 @@ test "inflating in a good round wins no debt or priority for a later shortage" (
   }
 }
 
-// This records today's answer to an open question in NOTES.md.
 test "spare cartons that go to a large order in a good round are gone when a shortage comes" {
   order = each(10, 100)
   var real = distributor_for(:fair, [10, 10])
@@ -108,7 +107,6 @@ test "spare cartons that go to a large order in a good round are gone when a sho
   expect real.allocated == if order == 10 { [20, 20] } else { [30, 10] }
 }
 
-// This records today's answer to an open question in NOTES.md.
 test "spare cartons aren't counted against a large order when another lot is recalled" {
   order = each(10, 100)
   var real = distributor_for(:fair, [10, 10])
@@ -117,7 +115,6 @@ test "spare cartons aren't counted against a large order when another lot is rec
   expect real.allocated == if order == 10 { [10, 10] } else { [25, 5] }
 }
 
-// This records today's answer to an open question in NOTES.md.
 test "an order between two parts of a delivery counts as another round's usual demand" {
   var whole = distributor_for(:fair, [10, 10]), parts = distributor_for(:fair, [10, 10])
   orders: List<Event> = [:order(0, 10), :order(1, 10)]

@@ -92,7 +92,7 @@ test "a pharmacy that orders once waits longer, as the others' back orders outgr
   expect rounds == if keeps_ordering { 5 } else { 61 }
 }
 
-// This records today's answer to an open question in NOTES.md.
+// This is why README.md says to vet urgent requests.
 test "a pharmacy that empties the reserve in each round can leave another with nothing" {
   var real = distributor_for(:fair, [10, 10])
   _ = real.apply(:reserve(10))
