@@ -41,6 +41,21 @@ test "a recall lists the lot's cartons that were still held back" {
   ]
 }
 
+test "a tie goes to the pharmacy that was added first, within usual demand or beyond it" {
+  usual = each(5, 0)
+  events = """
+    pharmacy Ash {usual}
+    pharmacy Birch {usual}
+    pharmacy Cedar {usual}
+    order Ash 5
+    order Birch 5
+    order Cedar 5
+    deliver L1 4
+    """
+  expect rows_for(events)[1..]
+    == ["1 send L1 Ash 2", "1 send L1 Birch 1", "1 send L1 Cedar 1", "1 held   0"]
+}
+
 test "a name can't become a spreadsheet's formula or another column" {
   expect rows_for("pharmacy =a,b 1\norder =a,b 1\ndeliver A 1")[1] == "1 send A '=a,b 1"
 }
