@@ -58,6 +58,16 @@ pub fn divide(stock: Cartons, needs: [Need]) -> Division {
     }
   }
 
+  // Of two pharmacies that are alike, the one that was added first never gets fewer.
+  claim every later, need in needs {
+    every first in 0..later {
+      if needs[first] == need {
+        result.shares[first].due >= result.shares[later].due
+          and result.shares[first].extra >= result.shares[later].extra
+      }
+    }
+  }
+
   // Usual demand is met by `split`, which sees nothing of what was ordered beyond it.
   spec portions = rounding.split(stock, usual_wants(needs))
   claim every i in 0..needs.size {

@@ -21,3 +21,24 @@ test "cartons beyond usual demand neither pay nor earn a debt" {
   needs = [Need { on_order: 3, due: 1, owed: 0 }, Need { on_order: 2, due: 1, owed: 900_000 }]
   expect divide(3, needs).shares == [Share { due: 1, extra: 1 }, Share { due: 1 }]
 }
+
+type Kind = Int where 0 <= it < 3
+
+// Each kind is what's due, what's ordered beyond that, and a debt. With so few, many are alike.
+test "pharmacies that are alike are rounded up in the order that they were added" (
+  kinds: [(u8, u8, i8); 3],
+  pharmacies: List<Kind>,
+  stock: u16,
+) {
+  needs = pharmacies.map(kind => {
+    (due, beyond, owed) = kinds[kind]
+    Need { on_order: Int(due) + beyond, due, owed: Int(owed) * 10_000 }
+  })
+
+  shares = divide(stock % (needs.sum(need => need.on_order) + 1), needs).shares
+  for later, need in needs {
+    if needs[..later].find_last_where(earlier => earlier == need) is some(first) {
+      expect shares[first].cartons() - shares[later].cartons() is 0 | 1
+    }
+  }
+}
