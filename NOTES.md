@@ -21,7 +21,8 @@
 - Cartons ordered beyond usual demand never become usual demand by waiting, and an allowance that isn't used in its round is lost.
 - Unmet usual demand builds up, so a pharmacy that has waited longer gets a larger share than a new one of the same size.
 - Once nobody is short, what's left is shared in proportion to the orders beyond usual demand. Those cartons neither pay nor earn a rounding debt.
-- A tie for a spare carton goes to the pharmacy that's waiting for fewer, and then to the one that was added first.
+- A tie for a spare carton goes to the pharmacy that's waiting for fewer, and then to the one that was added first. Cartons beyond usual demand are rounded in the same way, going by what's awaited beyond it.
+- Fractions and debts are kept to a millionth of a carton, and the millionths that are left over go to whoever would win a tie. So they never upset a tie between pharmacies with the same debt and the same fraction. They can settle other ties, and near ties: of two pharmacies that are owed 1/6 + 1/2 and 1/3 + 1/3, the first may be a millionth ahead.
 - A debt only decides who is rounded up. It never lifts a share by more than one carton, and it outlasts a cancellation.
 - A cancellation drops cartons beyond usual demand first. Canceled usual demand can be ordered again, but only up to one round's usual demand.
 - The reserve is filled before anything is divided, even if that takes the whole delivery.

@@ -147,13 +147,15 @@ fn shares(stock: Int, wants: [Int], owed: [Int]) -> List<(Int, Int)> {
   if stock >= total { return wants.map(want => (want, 0)) }
 
   var cartons = wants.map(want => stock * want / total)
-  exact = List.filled_by(
-    wants.size,
-    i => stock * 1_000_000 * wants[..i + 1].sum() / total
-      - stock * 1_000_000 * wants[..i].sum() / total,
-  )
+  var exact = wants.map(want => stock * 1_000_000 * want / total)
+  everyone = List.filled_by(wants.size, i => i)
+  while exact.sum() < stock * 1_000_000 {
+    cut_short = everyone.filter(i => exact[i] * total < stock * 1_000_000 * wants[i])
+    exact[cut_short.min_by(i => (wants[i], i)) else panic("no millionth was lost")] += 1
+  }
+
   while cartons.sum() < stock {
-    rounded_down = List.filled_by(wants.size, i => i).filter(i => cartons[i] * 1_000_000 < exact[i])
+    rounded_down = everyone.filter(i => cartons[i] * 1_000_000 < exact[i])
     next = rounded_down.min_by(i => (cartons[i] * 1_000_000 - exact[i] - owed[i], wants[i], i))
       else panic("nobody was rounded down")
     cartons[next] += 1

@@ -47,6 +47,13 @@ pub fn split(stock: Cartons, wants: [Want]) -> List<Portion> {
   claim result.sum(portion => portion.fraction) == 0
   claim favors_most_owed(result, wants)
 
+  // Of two wants that are alike, the first never gets fewer.
+  claim every later, want in wants {
+    every first in 0..later {
+      if wants[first] == want { result[first].cartons >= result[later].cartons }
+    }
+  }
+
   spec wanted = wants.sum(want => want.cartons)
   claim if stock >= wanted {
     every i in 0..wants.size {
@@ -66,98 +73,98 @@ pub fn split(stock: Cartons, wants: [Want]) -> List<Portion> {
     return wants.map(want => Portion { cartons: want.cartons, fraction: 0 })
   }
 
-  floors = round_down(stock, wants, total)
-  round_up_most_owed(floors, wants, stock - floors.sum(floor => floor.cartons))
+  round_shares(stock, wants.map(want => i128(stock) * want.cartons), total, wants)
 }
 
-// Rounds each exact share down. What's too small to count in millionths is carried on to the next
-// pharmacy, so that the fractions add up exactly to the cartons that are left.
-fn round_down(stock: Cartons, wants: [Want], total: Int) -> List<Portion> {
-  proved require stock < total, total == wants.sum(want => want.cartons)
-  claim result.size == wants.size
-  claim every i in 0..wants.size { is_floor(result[i], stock, wants[i].cartons, total) }
-  claim result.sum(floor => floor.cartons) * millionths_per_carton
-      + result.sum(floor => floor.fraction)
-    == stock * millionths_per_carton
-
-  var floors = List<Portion>(), carry: i128 = 0
-  for at, want in wants {
-    invariant floors.size == at and 0 <= carry < total
-    invariant (
-      floors.sum(floor => floor.cartons) * millionths_per_carton
-        + floors.sum(floor => floor.fraction)
-    ) * total + carry == stock * millionths_per_carton * wants[..at].sum(each => each.cartons)
-
-    product = i128(stock) * want.cartons
-    rest = product % total * millionths_per_carton + carry
-    floors.push(Portion { cartons: Int(product / total), fraction: Int(rest / total) })
-    carry = rest % total
-  }
-
-  floors
-}
-
-spec fn is_floor(floor: Portion, stock: Int, wanted: Int, total: Int) -> Bool {
-  floor.cartons * total <= stock * wanted < (floor.cartons + 1) * total
-    and accounts_for_share(floor, stock, wanted, total)
-    and 0 <= floor.fraction <= millionths_per_carton
-    and (floor.fraction == 0 or floor.cartons * total < stock * wanted)
-}
-
-// Gives one spare carton each to those who are owed most, among those who were rounded down.
-fn round_up_most_owed(floors: [Portion], wants: [Want], spare: Int) -> List<Portion> {
-  proved require floors.size == wants.size
-  proved require every floor in floors { 0 <= floor.fraction <= millionths_per_carton }
-  proved require floors.sum(floor => floor.fraction) == spare * millionths_per_carton
-  claim result.size == floors.size
-  claim result.sum(portion => portion.cartons) == floors.sum(floor => floor.cartons) + spare
-  claim result.sum(portion => portion.fraction) == 0
-  claim every i in 0..floors.size {
-    result[i] == floors[i] or is_rounded_up(result[i], floors[i])
-  }
-
-  claim favors_most_owed(result, wants)
-
-  turns = List.filled_by(floors.size, i => Turn {
-    owed: wants[i].owed + floors[i].fraction,
+// Rounds each exact share, `shares[i] / total`, down. Then it gives one spare carton each to those
+// who are owed most.
+fn round_shares(stock: Cartons, shares: [i128], total: i128, wants: [Want]) -> List<Portion> {
+  floors = round_down(stock, shares, total, wants)
+  turns = List.filled_by(wants.size, i => Turn {
+    owed: wants[i].owed + Int(floors[i].remainder),
     wanted: wants[i].cartons,
   })
 
+  round_up_in_turn(floors, millionths_per_carton, stock - floors.sum(floor => floor.units), turns)
+    .map(share => Portion { cartons: share.units, fraction: Int(share.remainder) })
+}
+
+// An amount as whole units, which are cartons or millionths, and the parts of a unit that are left
+// over. The remainder is negative if the amount was rounded up.
+data Rounded { units: Int, remainder: i128 }
+
+// Returns each share's whole cartons, and its fraction in millionths. The fractions have to add up
+// to the cartons that are left, so some are rounded up by a millionth. Those millionths go to
+// whoever would win a tie, since otherwise they could turn one the wrong way.
+fn round_down(stock: Cartons, shares: [i128], total: i128, wants: [Want]) -> List<Rounded> {
+  cartons = shares.map(share => Int(share / total))
+  floors = shares.map(share => {
+    fraction = share % total * millionths_per_carton
+    Rounded { units: Int(fraction / total), remainder: fraction % total }
+  })
+
+  spare = (stock - cartons.sum()) * millionths_per_carton - floors.sum(floor => floor.units)
+  turns = wants.map(want => Turn { owed: 0, wanted: want.cartons })
+  fractions = round_up_in_turn(floors, total, spare, turns)
+  List.filled_by(shares.size, i => Rounded { units: cartons[i], remainder: fractions[i].units })
+}
+
+// Gives one spare unit each to those whose turns come first, among those who were rounded down.
+// `parts` is how many parts of a remainder make a unit.
+fn round_up_in_turn(floors: [Rounded], parts: i128, spare: Int, turns: [Turn]) -> List<Rounded> {
+  proved require floors.size == turns.size and parts > 0
+  proved require every floor in floors { 0 <= floor.remainder <= parts }
+  proved require floors.sum(floor => floor.remainder) == spare * parts
+  claim result.size == floors.size
+  claim result.sum(amount => amount.units) == floors.sum(floor => floor.units) + spare
+  claim result.sum(amount => amount.remainder) == 0
+  claim every i in 0..floors.size {
+    result[i] == floors[i] or is_rounded_up(result[i], floors[i], parts)
+  }
+
+  claim follows_turns(result, turns)
+
   order = turns.sorted_indexes(comes_before)
-  var portions = copy floors, left = spare
+  var amounts = copy floors, left = spare
   for at, index in order {
-    invariant portions.size == floors.size and left >= 0
-    invariant portions.sum(portion => portion.cartons) + left
-      == floors.sum(floor => floor.cartons) + spare
-    invariant portions.sum(portion => portion.fraction) == left * millionths_per_carton
+    invariant amounts.size == floors.size and left >= 0
+    invariant amounts.sum(amount => amount.units) + left == floors.sum(floor => floor.units) + spare
+    invariant amounts.sum(amount => amount.remainder) == left * parts
     invariant every i in 0..floors.size {
-      portions[i] == floors[i] or is_rounded_up(portions[i], floors[i])
+      amounts[i] == floors[i] or is_rounded_up(amounts[i], floors[i], parts)
     }
 
-    invariant every k in at..order.size { portions[order[k]] == floors[order[k]] }
-    invariant favors_most_owed(portions, wants)
+    invariant every k in at..order.size { amounts[order[k]] == floors[order[k]] }
+    invariant follows_turns(amounts, turns)
     invariant if left > 0 {
-      every k in 0..at { portions[order[k]].fraction <= 0 }
+      every k in 0..at { amounts[order[k]].remainder <= 0 }
     }
 
-    portion = portions[index]
-    if left > 0 and portion.fraction > 0 {
-      portions[index] = Portion {
-        cartons: portion.cartons + 1,
-        fraction: portion.fraction - millionths_per_carton,
-      }
-
+    amount = amounts[index]
+    if left > 0 and amount.remainder > 0 {
+      amounts[index] = Rounded { units: amount.units + 1, remainder: amount.remainder - parts }
       left -= 1
     }
   }
 
-  portions
+  amounts
 }
 
-spec fn is_rounded_up(portion: Portion, floor: Portion) -> Bool {
-  floor.fraction > 0
-    and portion.cartons == floor.cartons + 1
-    and portion.fraction == floor.fraction - millionths_per_carton
+spec fn is_rounded_up(amount: Rounded, floor: Rounded, parts: Int) -> Bool {
+  floor.remainder > 0
+    and amount.units == floor.units + 1
+    and amount.remainder == floor.remainder - parts
+}
+
+// True if everybody who was rounded up had an earlier turn than all who were rounded down.
+spec fn follows_turns(amounts: [Rounded], turns: [Turn]) -> Bool {
+  amounts.size == turns.size and every up in 0..turns.size {
+    every down in 0..turns.size {
+      if amounts[up].remainder < 0 < amounts[down].remainder {
+        comes_before(turns[up], turns[down]) or (turns[up] == turns[down] and up < down)
+      }
+    }
+  }
 }
 
 data Turn { owed: Int, wanted: Cartons }

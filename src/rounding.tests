@@ -26,6 +26,21 @@ test "a tie goes to the smaller want, and then to the first" {
   expect cartons_for(1, [(1, 0), (1, 0)]) == [1, 0]
 }
 
+test "the millionths that are left over go to whoever would win a tie" {
+  expect cartons_for(4, [(7, 0), (1, 0), (4, 0)]) == [2, 1, 1]
+  expect cartons_for(1, [(1, 0), (1, 0), (1, 0)]) == [1, 0, 0]
+  expect cartons_for(2, [(1, 0), (1, 0), (1, 0)]) == [1, 1, 0]
+}
+
+test "a millionth of a debt can settle what exact fractions would call a tie" {
+  debts =
+    split(1, [1, 2, 3].map(cartons => Want { cartons, owed: 0 })).map(portion => portion.fraction)
+  expect debts == [166_667, 333_333, -500_000]
+
+  // Exactly, the first two are owed 1/6 + 1/2 and 1/3 + 1/3, and the smaller want would win.
+  expect cartons_for(1, [(3, debts[0]), (2, debts[1]), (1, debts[2])]) == [1, 0, 0]
+}
+
 test "the largest numbers are split exactly" {
   most = Int.max_value()
   expect cartons_for(most - 1, [(most - 2, 0), (2, 0)]) == [most - 3, 2]
