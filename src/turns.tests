@@ -77,19 +77,32 @@ test "a pharmacy whose turns were all recalled gets them again, one after anothe
   expect real.allocated == [27, 3]
 }
 
-// This records today's answer to an open question in NOTES.md.
-test "a pharmacy that orders once waits longer, as the others' back orders outgrow its own" {
+test "a small pharmacy's turn comes just as soon if it orders only once" {
   pharmacies = [Pharmacy { name: "Big", usual: 100 }, Pharmacy { name: "Small", usual: 1 }]
   keeps_ordering = each(false, true)
+  (delivered, turn) = each((10, 6), (5, 11))
   var real = Distributor(:fair, pharmacies), rounds = 0
   while real.allocated[1] == 0 and rounds < 100 {
     _ = real.apply(:order(0, 100))
     if keeps_ordering or rounds == 0 { _ = real.apply(:order(1, 1)) }
-    _ = real.apply(:deliver(rounds, 10))
+    _ = real.apply(:deliver(rounds, delivered))
     rounds += 1
   }
 
-  expect rounds == if keeps_ordering { 5 } else { 61 }
+  expect rounds == turn
+}
+
+test "a pharmacy that only tops its order up gets as much as those that order in full" {
+  pharmacies = ["Ash", "Birch", "Cedar"].map(name => Pharmacy { name, usual: 20 })
+  var real = Distributor(:fair, pharmacies)
+  for lot in 0..31 {
+    _ = real.apply(:order(0, 20 - real.accounts()[0].on_order))
+    _ = real.apply(:order(1, 20))
+    _ = real.apply(:order(2, 20))
+    _ = real.apply(:deliver(lot, 15))
+  }
+
+  expect real.allocated == [155, 155, 155]
 }
 
 // This is why README.md says to vet urgent requests.
