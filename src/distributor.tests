@@ -1,4 +1,5 @@
 // These tests run on the real Python book.
+import ./generated { Few, Step, distributor_for, events_for, pharmacy_count }
 
 data Outcome { received: List<Int>, on_order: List<Int>, held: Int }
 
@@ -44,6 +45,29 @@ test "an inflated order gains nothing, even in pieces or by waiting" {
 test "usual demand from earlier rounds is met before anything beyond usual demand" {
   expect outcome("order Big 9; deliver A 0; order Big 9; order Small 50; deliver B 20").received
     == [18, 2]
+}
+
+test "whatever the back orders, everybody gets their part by usual demand, or all that's due" (
+  usual: [Few; pharmacy_count],
+  steps: List<Step>,
+) {
+  var real = distributor_for(:fair, usual)
+  for event in events_for(steps) {
+    var due = real.demands.map(demand => Int(demand.due))
+    shipments = real.apply(event)
+    if event is not :deliver(_, _) { continue }
+
+    for lot in shipments.chunks_by(shipment => shipment.lot) {
+      divided = lot.sum(shipment => shipment.share.cartons())
+      for who in 0..pharmacy_count {
+        share = lot.first_where(shipment => shipment.pharmacy == who)?.share else Share {}
+        before_rounding = share.due * book.millionths_per_carton + share.fraction
+        part = divided * book.millionths_per_carton * usual[who] / max(usual.sum(), 1)
+        expect before_rounding >= min(part, due[who] * book.millionths_per_carton)
+        due[who] -= share.due
+      }
+    }
+  }
 }
 
 test "a canceled order gets nothing" {
