@@ -1,15 +1,16 @@
 # Notes
 
 ## Open questions about the spec
-- **Must a small pharmacy's turn come within some number of rounds?** Today shares go by unmet usual demand, so the share of a pharmacy that orders once shrinks as the others' back orders grow. Beside a pharmacy that orders its usual 100 in each round, with 10 delivered, a single order of 1 is met in round 61. If 1 is ordered in each round, the first comes in round 5. With 7 delivered in each round, the single order is met in round 491, with 5 in round 7,701, and with 1 not in 20,000 rounds. A limit would need shares that go by usual demand itself, or by the age of an order.
+- **In a tie, does "the same back order" count cartons beyond usual demand?** We say no, since ordering them must change no share while somebody is short. Two pharmacies usually take 5, have no debt, and have 10 on order. The first ordered 5 in each of two rounds, and the second 10 at once, so it's waiting for only 5 within usual demand. The second wins the tie, just as it would have with an order of 5. For the first to win, ties would have to ignore who's waiting for fewer.
 
 ## Rules that must always hold
 1. No carton is lost or invented. Those allocated and those held back add up exactly to those received.
 2. Nobody gets more than they still have on order.
-3. Ordering more than my usual demand never gets me more while somebody else is short of theirs.
-4. If my share is rounded down, I'm owed the fraction, and spare cartons go to whoever is owed most. So a small pharmacy that keeps ordering gets its turn at the stock that's divided.
+3. Ordering more than my usual demand changes nobody's share while somebody is short of theirs.
+4. If my share is rounded down, I'm owed the fraction, and spare cartons go to whoever is owed most. So a small pharmacy gets its turn at the stock that's divided, even if it orders only once.
 5. Nothing is held back beyond the urgent reserve while somebody is waiting for it.
 6. A recalled carton is never sent out again, and whoever had one is waiting for it again.
+7. While I'm waiting for usual demand, my share before rounding is at least my part of the stock divided, going by everybody's usual demand, or else all that I'm waiting for within mine. Nobody's back order can push it lower.
 
 ## Other rules
 - A pharmacy is "still short of" usual demand that it ordered, in this round or any earlier one, and that isn't yet met or canceled.
@@ -19,7 +20,10 @@
 - Nothing is saved between runs. The file of events is the record.
 - The Python module is in charge of back orders, usual demand and fractions owed. The command stops if its back orders or usual demand disagree with the events.
 - Cartons ordered beyond usual demand never become usual demand by waiting, and an allowance that isn't used in its round is lost.
-- Unmet usual demand builds up, so a pharmacy that has waited longer gets a larger share than a new one of the same size.
+- Unmet usual demand builds up, but it only limits a share. A newcomer gets the same share as a pharmacy of its size that has waited longer.
+- A pharmacy whose exact share reaches what it's waiting for within usual demand gets just that, and its debt doesn't change.
+- There's no fixed number of rounds within which a turn comes. Beside a pharmacy that orders its usual 100 in each round, one that usually takes 1 gets its carton in round 6 if 10 are delivered in each, and in round 11 if 5 are.
+- Usual demands may add up to any amount.
 - Once nobody is short, what's left is shared in proportion to the orders beyond usual demand. Those cartons neither pay nor earn a rounding debt.
 - A tie for a spare carton goes to the pharmacy that's waiting for fewer, and then to the one that was added first. Cartons beyond usual demand are rounded in the same way, going by what's awaited beyond it.
 - Fractions and debts are kept to a millionth of a carton, and the millionths that are left over go to whoever would win a tie. So they never upset a tie between pharmacies with the same debt and the same fraction. They can settle other ties, and near ties: of two pharmacies that are owed 1/6 + 1/2 and 1/3 + 1/3, the first may be a millionth ahead.

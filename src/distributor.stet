@@ -229,7 +229,12 @@ fn Distributor.divide_fairly(edit self, cartons: Cartons) -> List<Share> {
 
   var needs = List<Need>()
   for pharmacy, account in @accounts() {
-    needs.push(Need { on_order: account.on_order, due: @demands[pharmacy].due, owed: account.owed })
+    needs.push(Need {
+      usual: account.usual,
+      on_order: account.on_order,
+      due: @demands[pharmacy].due,
+      owed: account.owed,
+    })
   }
 
   shares = division.divide(cartons, needs).shares

@@ -30,7 +30,7 @@ test "what's left of a delivery is held, and goes out with the next" {
 }
 
 test "a small pharmacy gets its turn, which the old division never gave it" {
-  // By now Small is owed 1/10 + 1/9 + 1/8 + 1/7 of a carton, which is just under half.
+  // By now Small is owed 4/10 of a carton. The next tenth makes a tie, which it wins.
   events = "order Big 9; order Small 1; deliver A 1; deliver B 1; deliver C 1; deliver D 1"
   expect outcome(events).received == [4, 0]
   expect outcome("{events}; deliver E 1").received == [4, 1]

@@ -3,7 +3,8 @@ import ./book { Cartons, millionths_per_carton }
 import ./rounding { Portion, Want }
 
 // `due` is the part of the back order that was within usual demand when it was placed.
-pub data Need { on_order: Cartons, due: Cartons, owed: Int } where due <= on_order
+pub data Need { usual: Cartons, on_order: Cartons, due: Cartons, owed: Int }
+  where due <= on_order and (due == 0 or usual > 0)
 
 // `fraction` is what the rounding adds to the pharmacy's debt, in millionths.
 pub data Share { due: Cartons = 0, extra: Cartons = 0, fraction: Int = 0 }
@@ -36,14 +37,15 @@ pub fn divide(stock: Cartons, needs: [Need]) -> Division {
     every share in result.shares { share.extra == 0 }
   }
 
-  // In a shortage, each share is in proportion to what's due, and the rounding is owed.
-  spec total_due = needs.sum(need => need.due)
-  claim if stock < total_due {
-    every i, share in result.shares {
-      portion = Portion { cartons: share.due, fraction: share.fraction }
-      rounding.is_rounded_share(share.due, stock, needs[i].due, total_due)
-        and rounding.accounts_for_share(portion, stock, needs[i].due, total_due)
-    }
+  // In a shortage, everybody's share is their usual demand at one rate, up to what they're due, and
+  // the rounding is owed. It's the rate at which the exact shares add up to the stock.
+  claim if stock < needs.sum(need => need.due) {
+    rate = rounding.common_rate(stock, usual_wants(needs))
+    needs.sum(need => rounding.scaled_share(rate, need.due, need.usual)) == stock * rate.weight
+      and every i, share in result.shares {
+        portion = Portion { cartons: share.due, fraction: share.fraction }
+        rounding.is_share_at(rate, portion, needs[i].due, needs[i].usual)
+      }
   }
 
   claim result.shares.sum(share => share.fraction) == 0
@@ -80,8 +82,10 @@ pub fn divide(stock: Cartons, needs: [Need]) -> Division {
 
   // These cartons neither pay nor earn a debt. If they did, an inflated order in a good round could
   // win a spare carton in a short one.
-  extra =
-    rounding.split(left, needs.map(need => Want { cartons: need.on_order - need.due, owed: 0 }))
+  extra = rounding.split(left, needs.map(need => {
+    beyond = need.on_order - need.due
+    Want { cartons: beyond, weight: beyond, owed: 0 }
+  }))
 
   Division {
     shares: List.filled_by(needs.size, i => Share {
@@ -94,7 +98,7 @@ pub fn divide(stock: Cartons, needs: [Need]) -> Division {
 }
 
 fn usual_wants(needs: [Need]) -> List<Want> {
-  needs.map(need => Want { cartons: need.due, owed: need.owed })
+  needs.map(need => Want { cartons: need.due, weight: need.usual, owed: need.owed })
 }
 
 pub spec fn is_anyone_short(division: Division, needs: [Need]) -> Bool {
@@ -106,7 +110,9 @@ pub spec fn is_anyone_short(division: Division, needs: [Need]) -> Bool {
 pub proof fn inflating_gains_nothing(stock: Cartons, honest: [Need], inflated: [Need]) {
   require honest.size == inflated.size
   require every i in 0..honest.size {
-    honest[i].due == inflated[i].due and honest[i].owed == inflated[i].owed
+    honest[i].usual == inflated[i].usual
+      and honest[i].due == inflated[i].due
+      and honest[i].owed == inflated[i].owed
   }
 
   claim if is_anyone_short(divide(stock, inflated), inflated) {

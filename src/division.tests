@@ -1,6 +1,7 @@
-// Each pair is what a pharmacy has on order, and how much of that is within usual demand.
+// Each pair is what a pharmacy has on order, and its usual demand, all of which is due.
 fn outcome(stock: Cartons, orders: [(Cartons, Cartons)]) -> (List<Int>, Int) {
-  division = divide(stock, orders.map(((on_order, due)) => Need { on_order, due, owed: 0 }))
+  division =
+    divide(stock, orders.map(((on_order, due)) => Need { usual: due, on_order, due, owed: 0 }))
   (division.shares.map(share => share.cartons()), division.held_back)
 }
 
@@ -18,21 +19,25 @@ test "once usual demand is met, the rest goes to larger orders, and then is held
 }
 
 test "cartons beyond usual demand neither pay nor earn a debt" {
-  needs = [Need { on_order: 3, due: 1, owed: 0 }, Need { on_order: 2, due: 1, owed: 900_000 }]
+  needs = [
+    Need { usual: 1, on_order: 3, due: 1, owed: 0 },
+    Need { usual: 1, on_order: 2, due: 1, owed: 900_000 },
+  ]
   expect divide(3, needs).shares == [Share { due: 1, extra: 1 }, Share { due: 1 }]
 }
 
 type Kind = Int where 0 <= it < 3
 
-// Each kind is what's due, what's ordered beyond that, and a debt. With so few, many are alike.
+// Each kind is a usual demand, what's due, what's ordered beyond that, and a debt. With so few
+// kinds, many pharmacies are alike.
 test "pharmacies that are alike are rounded up in the order that they were added" (
-  kinds: [(u8, u8, i8); 3],
+  kinds: [(u8, u8, u8, i8); 3],
   pharmacies: List<Kind>,
   stock: u16,
 ) {
   needs = pharmacies.map(kind => {
-    (due, beyond, owed) = kinds[kind]
-    Need { on_order: Int(due) + beyond, due, owed: Int(owed) * 10_000 }
+    (usual, due, beyond, owed) = kinds[kind]
+    Need { usual: Int(usual) + 1, on_order: Int(due) + beyond, due, owed: Int(owed) * 10_000 }
   })
 
   shares = divide(stock % (needs.sum(need => need.on_order) + 1), needs).shares

@@ -115,11 +115,20 @@ test "spare cartons aren't counted against a large order when another lot is rec
   expect real.allocated == if order == 10 { [10, 10] } else { [25, 5] }
 }
 
-test "an order between two parts of a delivery counts as another round's usual demand" {
+test "an order between two parts of a delivery earns no larger share" {
   var whole = distributor_for(:fair, [10, 10]), parts = distributor_for(:fair, [10, 10])
   orders: List<Event> = [:order(0, 10), :order(1, 10)]
   _ = apply_all(edit whole, orders + [Event.order(0, 90), :deliver(0, 12)])
   _ = apply_all(edit parts, orders + [Event.deliver(0, 2), :order(0, 90), :deliver(1, 10)])
   expect whole.allocated == [6, 6]
-  expect parts.allocated == [8, 4]
+  expect parts.allocated == [6, 6]
+}
+
+test "an order between two parts of a delivery counts as another round's usual demand" {
+  var whole = distributor_for(:fair, [10, 10]), parts = distributor_for(:fair, [10, 10])
+  orders: List<Event> = [:order(0, 10), :order(1, 20)]
+  _ = apply_all(edit whole, orders + [Event.order(0, 10), :deliver(0, 30)])
+  _ = apply_all(edit parts, orders + [Event.deliver(0, 2), :order(0, 10), :deliver(1, 28)])
+  expect whole.allocated == [15, 15]
+  expect parts.allocated == [20, 10]
 }

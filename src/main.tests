@@ -47,8 +47,8 @@ test "a replay shows each pharmacy's share, and where the divisions diverged" wi
 test "with no file, it replays the made-up shortage" with scenarios {
   with_events("", () => {
     output = run_command("replay").stdout
-    expect output.contains("Harbor        24  29.3%  155  38.4%  121  30.0%   round 4\n")
-    expect output.contains("Island         1   1.2%    2   0.5%    5   1.2%   round 3\n")
+    expect output.contains("Harbor        24  29.3%  155  38.4%  117  29.0%   round 3\n")
+    expect output.contains("Island         1   1.2%    2   0.5%    5   1.2%   round 4\n")
     expect output.ends_with("diverged in round 3, with lot W03.\n")
   })
 }

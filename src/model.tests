@@ -132,8 +132,9 @@ fn Model.divide_as_before(edit self, lot: Int, stock: Int) {
 }
 
 fn Model.divide_fairly(edit self, lot: Int, stock: Int) {
-  first = shares(stock, @within, List.filled_by(@usual.size, pharmacy => @owed(pharmacy)))
-  second = shares(stock - first.sum(share => share.0), @beyond, List.filled(@usual.size, 0))
+  first = shares(stock, @within, @usual, List.filled_by(@usual.size, pharmacy => @owed(pharmacy)))
+  second =
+    shares(stock - first.sum(share => share.0), @beyond, @beyond, List.filled(@usual.size, 0))
   for pharmacy in 0..@usual.size {
     for _ in 0..first[pharmacy].0 { @send_oldest(:within_usual(pharmacy)) }
     for _ in 0..second[pharmacy].0 { @send_oldest(:beyond_usual(pharmacy)) }
@@ -142,15 +143,26 @@ fn Model.divide_fairly(edit self, lot: Int, stock: Int) {
 }
 
 // Returns each pharmacy's cartons, and the millionths by which those fall short of its exact share.
-fn shares(stock: Int, wants: [Int], owed: [Int]) -> List<(Int, Int)> {
-  total = wants.sum()
-  if stock >= total { return wants.map(want => (want, 0)) }
+fn shares(stock: Int, wants: [Int], weights: [Int], owed: [Int]) -> List<(Int, Int)> {
+  if stock >= wants.sum() { return wants.map(want => (want, 0)) }
 
-  var cartons = wants.map(want => stock * want / total)
-  var exact = wants.map(want => stock * 1_000_000 * want / total)
+  // Somebody whose share reaches what they want gets just that, and the others start again.
   everyone = List.filled_by(wants.size, i => i)
+  waiting = everyone.map(i => if wants[i] > 0 { weights[i] } else { 0 })
+  total = waiting.sum()
+  if everyone.first_where(i => wants[i] > 0 and stock * weights[i] >= wants[i] * total)
+      is some(met) {
+    var others = copy wants
+    others[met] = 0
+    var all_shares = shares(stock - wants[met], others, weights, owed)
+    all_shares[met] = (wants[met], 0)
+    return all_shares
+  }
+
+  var cartons = waiting.map(weight => stock * weight / total)
+  var exact = waiting.map(weight => stock * 1_000_000 * weight / total)
   while exact.sum() < stock * 1_000_000 {
-    cut_short = everyone.filter(i => exact[i] * total < stock * 1_000_000 * wants[i])
+    cut_short = everyone.filter(i => exact[i] * total < stock * 1_000_000 * waiting[i])
     exact[cut_short.min_by(i => (wants[i], i)) else panic("no millionth was lost")] += 1
   }
 

@@ -1,27 +1,47 @@
-// Splits cartons in proportion to what each pharmacy wants, and rounds to whole cartons.
+// Splits cartons in proportion to weights, up to what each pharmacy wants, and rounds to whole
+// cartons.
 part debt_limit
 
 import ./book { Cartons, millionths_per_carton }
 
-pub data Want { cartons: Cartons, owed: Int }
+pub data Want { cartons: Cartons, weight: Cartons, owed: Int } where cartons == 0 or weight > 0
+
+// So many cartons for so much weight. The weights together may not fit in an Int.
+pub data Rate { cartons: Cartons, weight: i128 } where weight > 0
 
 // `fraction` is what the rounding adds to the pharmacy's debt: its exact share less `cartons`, in
 // millionths.
 pub data Portion { cartons: Cartons, fraction: Int }
 
-// True if `cartons` is less than one carton away from the exact share, `stock * wanted / total`.
-pub spec fn is_rounded_share(cartons: Int, stock: Int, wanted: Int, total: Int) -> Bool {
-  (cartons - 1) * total < stock * wanted < (cartons + 1) * total
+// True if `cartons` is less than one carton away from the exact share, `stock * weight / total`.
+pub spec fn is_rounded_share(cartons: Int, stock: Int, weight: Int, total: Int) -> Bool {
+  (cartons - 1) * total < stock * weight < (cartons + 1) * total
 }
 
 // True if the cartons and the fraction together are the exact share, to within a millionth.
-pub spec fn accounts_for_share(portion: Portion, stock: Int, wanted: Int, total: Int) -> Bool {
+pub spec fn accounts_for_share(portion: Portion, stock: Int, weight: Int, total: Int) -> Bool {
   is_rounded_share(
     portion.cartons * millionths_per_carton + portion.fraction,
     stock * millionths_per_carton,
-    wanted,
+    weight,
     total,
   )
+}
+
+// True if the portion is the rounded share of `weight` at this rate, or just what's wanted if that
+// share reaches it.
+pub spec fn is_share_at(rate: Rate, portion: Portion, wanted: Int, weight: Int) -> Bool {
+  if rate.cartons * weight >= wanted * rate.weight {
+    portion.cartons == wanted and portion.fraction == 0
+  } else {
+    is_rounded_share(portion.cartons, rate.cartons, weight, rate.weight)
+      and accounts_for_share(portion, rate.cartons, weight, rate.weight)
+  }
+}
+
+// The exact share at this rate, times `rate.weight`.
+pub spec fn scaled_share(rate: Rate, wanted: Int, weight: Int) -> Int {
+  min(rate.cartons * weight, wanted * rate.weight)
 }
 
 // True if nobody who was rounded down was owed more, counting this round's fraction, than somebody
@@ -62,19 +82,46 @@ pub fn split(stock: Cartons, wants: [Want]) -> List<Portion> {
   }
 
   claim if stock < wanted {
-    every i in 0..wants.size {
-      is_rounded_share(result[i].cartons, stock, wants[i].cartons, wanted)
-        and accounts_for_share(result[i], stock, wants[i].cartons, wanted)
+    every i, want in wants {
+      is_share_at(common_rate(stock, wants), result[i], want.cartons, want.weight)
     }
   }
 
-  total = wants.sum(want => want.cartons)
-  if stock >= total {
+  if stock >= wants.sum(want => want.cartons) {
     return wants.map(want => Portion { cartons: want.cartons, fraction: 0 })
   }
 
-  round_shares(stock, wants.map(want => i128(stock) * want.cartons), total, wants)
+  rate = common_rate(stock, wants)
+  shares = wants.map(want => if rate.meets(want) {
+    rate.weight * want.cartons
+  } else {
+    i128(rate.cartons) * want.weight
+  })
+
+  round_shares(stock, shares, rate.weight, wants)
 }
+
+// Returns the rate at which the exact shares add up to the stock, when none may pass its want. Each
+// pass meets the wants that the last rate reached, and shares the rest afresh among the others. The
+// rate never falls, so a want that's met stays met.
+pub fn common_rate(stock: Cartons, wants: [Want]) -> Rate {
+  require stock < wants.sum(want => want.cartons)
+  claim wants.sum(want => scaled_share(result, want.cartons, want.weight)) == stock * result.weight
+
+  var rate = Rate { cartons: 0, weight: 1 }
+  loop {
+    next = Rate {
+      cartons: stock - wants.sum(want => if rate.meets(want) { want.cartons } else { 0 }),
+      weight: wants.sum(want => if rate.meets(want) { 0 } else { i128(want.weight) }),
+    }
+
+    if next == rate { return rate }
+    rate = next
+  }
+}
+
+// This divides, since `want.cartons * @weight` may not fit even in an i128.
+fn Rate.meets(self, want: Want) -> Bool { i128(@cartons) * want.weight / @weight >= want.cartons }
 
 // Rounds each exact share, `shares[i] / total`, down. Then it gives one spare carton each to those
 // who are owed most.

@@ -1,6 +1,8 @@
+// In these tests, shares go by what's wanted, unless the weights are given.
+fn want(cartons: Cartons, owed: Int = 0) -> Want { Want { cartons, weight: cartons, owed } }
+
 fn cartons_for(stock: Cartons, wants: [(Cartons, Int)]) -> List<Int> {
-  split(stock, wants.map(((cartons, owed)) => Want { cartons, owed }))
-    .map(portion => portion.cartons)
+  split(stock, wants.map(((cartons, owed)) => want(cartons, owed))).map(portion => portion.cartons)
 }
 
 expect cartons_for(5, []) == []
@@ -9,8 +11,19 @@ expect cartons_for(0, [(3, 900_000), (4, 0)]) == [0, 0]
 expect cartons_for(9, [(3, 0), (4, 0)]) == [3, 4]
 
 test "the fractions say who gained and who lost by rounding" {
-  expect split(3, [Want { cartons: 9, owed: 0 }, Want { cartons: 1, owed: 0 }])
+  expect split(3, [want(9), want(1)])
     == [Portion { cartons: 3, fraction: -300_000 }, Portion { cartons: 0, fraction: 300_000 }]
+}
+
+test "a share that reaches its want stops there, and the rest is shared afresh" {
+  wants = [(1, 10), (4, 9), (20, 20), (20, 10), (0, 50)].map(((cartons, weight)) => Want {
+    cartons,
+    weight,
+    owed: 0,
+  })
+
+  expect split(21, wants).map(portion => (portion.cartons, portion.fraction))
+    == [(1, 0), (4, 0), (11, -333_333), (5, 333_333), (0, 0)]
 }
 
 test "a debt from earlier rounds wins the spare carton" {
@@ -26,6 +39,11 @@ test "a tie goes to the smaller want, and then to the first" {
   expect cartons_for(1, [(1, 0), (1, 0)]) == [1, 0]
 }
 
+test "among equal weights too, a tie goes to the smaller want" {
+  wants = [9, 8, 7].map(cartons => Want { cartons, weight: 5, owed: 0 })
+  expect split(4, wants).map(portion => portion.cartons) == [1, 1, 2]
+}
+
 test "the millionths that are left over go to whoever would win a tie" {
   expect cartons_for(4, [(7, 0), (1, 0), (4, 0)]) == [2, 1, 1]
   expect cartons_for(1, [(1, 0), (1, 0), (1, 0)]) == [1, 0, 0]
@@ -33,8 +51,7 @@ test "the millionths that are left over go to whoever would win a tie" {
 }
 
 test "a millionth of a debt can settle what exact fractions would call a tie" {
-  debts =
-    split(1, [1, 2, 3].map(cartons => Want { cartons, owed: 0 })).map(portion => portion.fraction)
+  debts = split(1, [1, 2, 3].map(cartons => want(cartons))).map(portion => portion.fraction)
   expect debts == [166_667, 333_333, -500_000]
 
   // Exactly, the first two are owed 1/6 + 1/2 and 1/3 + 1/3, and the smaller want would win.
@@ -51,7 +68,7 @@ test "over many rounds, everyone stays within two cartons of their exact share" 
   deliveries: List<u8>,
 ) {
   total = sizes.sum(size => Int(size))
-  var wants = sizes.map(size => Want { cartons: size, owed: 0 })
+  var wants = sizes.map(size => want(size))
   var received = List.filled(sizes.size, 0), given = 0
   for stock in deliveries.repeat(10) {
     given += min(Int(stock), total)
@@ -64,7 +81,7 @@ test "over many rounds, everyone stays within two cartons of their exact share" 
 }
 
 test "the smallest pharmacy gets exactly its turns" {
-  var wants = [60, 39, 1].map(cartons => Want { cartons, owed: 0 }), received = 0
+  var wants = [60, 39, 1].map(cartons => want(cartons)), received = 0
   for _ in 0..100 {
     portions = split(7, wants)
     for index, portion in portions { wants[index].owed += portion.fraction }

@@ -19,8 +19,8 @@ fn steady_shortage(usual: [Int], reserve: Int, deliveries: [Int]) -> List<List<I
   rounds
 }
 
-// Rounding can put a pharmacy (n - 1) / 2 cartons off. Its effect on the back orders, and so on
-// later shares, can add as much again.
+// Rounding can put a pharmacy (n - 1) / 2 cartons off. A share that stops at the back order leaves
+// the debt as it was, which can add as much again.
 test "as back orders grow, n pharmacies stay within n - 1 cartons of their share of usual demand" (
   first: u8,
   others: [Few; 3],
