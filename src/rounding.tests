@@ -63,6 +63,27 @@ test "the largest numbers are split exactly" {
   expect cartons_for(most - 1, [(most - 2, 0), (2, 0)]) == [most - 3, 2]
 }
 
+type Weight = Int where it > 0
+
+// The proofs cover the calls that return, so this looks for an overflow or a loop that doesn't end.
+test "any stock can be split by weights of any size" (
+  stock: Cartons,
+  pairs: List<(Cartons, Weight)>,
+) {
+  most = Int.max_value() / max(pairs.size, 1)  // A file's orders add up to no more than an Int.
+  is_heavy = each(false, true)
+  wants = pairs.map(((cartons, weight)) => Want {
+    cartons: cartons % most,
+    weight: if is_heavy { Int.max_value() - weight + 1 } else { weight },
+    owed: 0,
+  })
+
+  wanted = wants.sum(want => want.cartons)
+  for given in [stock, stock % max(wanted, 1), max(wanted - 1, 0)] {
+    expect split(given, wants).sum(portion => portion.cartons) == min(given, wanted)
+  }
+}
+
 test "over many rounds, everyone stays within two cartons of their exact share" (
   sizes: [u8; 6],
   deliveries: List<u8>,

@@ -37,3 +37,14 @@ deliver B 1
 END
 "$PROGRAM" replay huge | grep -Eq '^Received +9223372036854775807 +9223372036854775807$'
 "$PROGRAM" allocate huge | grep -q '^1,send,A,Big,9223372036854775804$'
+
+# 1,000 pharmacies with the largest usual demand. Half are met, and the rest tie for one carton.
+awk 'BEGIN {
+  for (p = 0; p < 1000; p++) print "pharmacy P" p, "9223372036854775807"
+  for (p = 0; p < 1000; p++) print "order P" p, (p < 500 ? "1000" : "18000000000000000")
+  print "deliver A 5000000000000500001"
+}' > heavy
+"$PROGRAM" allocate heavy > out
+test "$(grep -c ',1000$' out)" = 500
+test "$(grep -c ',10000000000000000$' out)" = 499
+grep -q '^1,send,A,P500,10000000000000001$' out
