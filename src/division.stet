@@ -39,13 +39,23 @@ pub fn divide(stock: Cartons, needs: [Need]) -> Division {
 
   // In a shortage, everybody's share is their usual demand at one rate, up to what they're due, and
   // the rounding is owed. It's the rate at which the exact shares add up to the stock.
-  claim if stock < needs.sum(need => need.due) {
-    rate = rounding.common_rate(stock, usual_wants(needs))
+  claim if stock < needs.sum(need => need.due)
+      and rounding.common_rate(stock, usual_wants(needs)) returns rate {
     needs.sum(need => rounding.scaled_share(rate, need.due, need.usual)) == stock * rate.weight
       and every i, share in result.shares {
         portion = Portion { cartons: share.due, fraction: share.fraction }
         rounding.is_share_at(rate, portion, needs[i].due, needs[i].usual)
       }
+  }
+
+  // Whatever the back orders, a share before rounding is at least the pharmacy's part of the stock,
+  // going by everybody's usual demand, or else all that it's due. The 1 allows for a lost
+  // millionth.
+  spec total_usual = needs.sum(need => need.usual)
+  claim every i, share in result.shares {
+    before_rounding = share.due * millionths_per_carton + share.fraction
+    (share.due == needs[i].due and share.fraction == 0)
+      or (before_rounding + 1) * total_usual > stock * millionths_per_carton * needs[i].usual
   }
 
   claim result.shares.sum(share => share.fraction) == 0
@@ -78,6 +88,24 @@ pub fn divide(stock: Cartons, needs: [Need]) -> Division {
   }
 
   due = rounding.split(stock, usual_wants(needs))
+  prove every i, portion in due {
+    if stock < needs.sum(need => need.due) {
+      (portion.cartons == needs[i].due and portion.fraction == 0)
+        or (portion.cartons * millionths_per_carton + portion.fraction + 1) * total_usual
+          > stock * millionths_per_carton * needs[i].usual
+    }
+  } by {
+    wants = usual_wants(needs)
+    prove wants.sum(want => want.weight) == total_usual
+    rounding.gets_its_part(
+      rounding.common_rate(stock, wants),
+      portion,
+      wants[i],
+      stock,
+      total_usual,
+    )
+  }
+
   left = stock - due.sum(portion => portion.cartons)
 
   // These cartons neither pay nor earn a debt. If they did, an inflated order in a good round could
@@ -115,7 +143,9 @@ pub proof fn inflating_gains_nothing(stock: Cartons, honest: [Need], inflated: [
       and honest[i].owed == inflated[i].owed
   }
 
-  claim if is_anyone_short(divide(stock, inflated), inflated) {
-    divide(stock, inflated).shares == divide(stock, honest).shares
+  claim if divide(stock, inflated) returns padded and divide(stock, honest) returns plain {
+    if is_anyone_short(padded, inflated) { padded.shares == plain.shares }
   }
+
+  prove usual_wants(honest) == usual_wants(inflated)
 }

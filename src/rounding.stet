@@ -1,6 +1,6 @@
 // Splits cartons in proportion to weights, up to what each pharmacy wants, and rounds to whole
 // cartons.
-part debt_limit
+part debt_limit, share_proofs
 
 import ./book { Cartons, millionths_per_carton }
 
@@ -87,6 +87,15 @@ pub fn split(stock: Cartons, wants: [Want]) -> List<Portion> {
     }
   }
 
+  // If each want is its own weight, the shares are in plain proportion.
+  spec is_plain = every want in wants { want.weight == want.cartons }
+  claim if stock < wanted and is_plain {
+    every i in 0..wants.size {
+      is_rounded_share(result[i].cartons, stock, wants[i].cartons, wanted)
+        and accounts_for_share(result[i], stock, wants[i].cartons, wanted)
+    }
+  }
+
   if stock >= wants.sum(want => want.cartons) {
     return wants.map(want => Portion { cartons: want.cartons, fraction: 0 })
   }
@@ -98,15 +107,29 @@ pub fn split(stock: Cartons, wants: [Want]) -> List<Portion> {
     i128(rate.cartons) * want.weight
   })
 
-  round_shares(stock, shares, rate.weight, wants)
+  portions = round_shares(stock, shares, rate.weight, wants)
+  prove every i in 0..wants.size {
+    if is_plain {
+      is_rounded_share(portions[i].cartons, stock, wants[i].cartons, wanted)
+        and accounts_for_share(portions[i], stock, wants[i].cartons, wanted)
+    }
+  } by {
+    plain_shares_add_up(rate, wants)
+    is_in_proportion(rate, portions[i], wants[i].cartons, stock, wanted)
+  }
+
+  portions
 }
 
 // Returns the rate at which the exact shares add up to the stock, when none may pass its want. Each
 // pass meets the wants that the last rate reached, and shares the rest afresh among the others. The
 // rate never falls, so a want that's met stays met.
 pub fn common_rate(stock: Cartons, wants: [Want]) -> Rate {
-  require stock < wants.sum(want => want.cartons)
+  proved require stock < wants.sum(want => want.cartons)
   claim wants.sum(want => scaled_share(result, want.cartons, want.weight)) == stock * result.weight
+
+  // It's never below the rate that everybody would get if nobody's share stopped.
+  claim result.cartons * wants.sum(want => want.weight) >= stock * result.weight
 
   var rate = Rate { cartons: 0, weight: 1 }
   loop {
@@ -115,6 +138,7 @@ pub fn common_rate(stock: Cartons, wants: [Want]) -> Rate {
       weight: wants.sum(want => if rate.meets(want) { 0 } else { i128(want.weight) }),
     }
 
+    proof shares_add_up(rate, wants)
     if next == rate { return rate }
     rate = next
   }
@@ -126,14 +150,48 @@ fn Rate.meets(self, want: Want) -> Bool { i128(@cartons) * want.weight / @weight
 // Rounds each exact share, `shares[i] / total`, down. Then it gives one spare carton each to those
 // who are owed most.
 fn round_shares(stock: Cartons, shares: [i128], total: i128, wants: [Want]) -> List<Portion> {
+  proved require shares.size == wants.size and are_exact_shares(shares, total, stock)
+  claim result.size == wants.size
+  claim result.sum(portion => portion.cartons) == stock
+  claim result.sum(portion => portion.fraction) == 0
+  claim favors_most_owed(result, wants)
+  claim every i, portion in result {
+    is_rounded_share(portion.cartons, shares[i], 1, total)
+      and accounts_for_share(portion, shares[i], 1, total)
+  }
+
+  claim every later, want in wants {
+    every first in 0..later {
+      if wants[first] == want and shares[first] == shares[later] {
+        result[first].cartons >= result[later].cartons
+      }
+    }
+  }
+
   floors = round_down(stock, shares, total, wants)
   turns = List.filled_by(wants.size, i => Turn {
     owed: wants[i].owed + Int(floors[i].remainder),
     wanted: wants[i].cartons,
   })
 
-  round_up_in_turn(floors, millionths_per_carton, stock - floors.sum(floor => floor.units), turns)
-    .map(share => Portion { cartons: share.units, fraction: Int(share.remainder) })
+  spare = stock - floors.sum(floor => floor.units)
+  rounded = round_up_in_turn(floors, millionths_per_carton, spare, turns)
+  prove every later in 0..wants.size, first in 0..later {
+    if wants[first] == wants[later] and shares[first] == shares[later] {
+      rounded[first].units >= rounded[later].units
+    }
+  } by {
+    prove floors[first].units == floors[later].units
+    prove floors[first].remainder >= floors[later].remainder
+    prove not comes_before(turns[later], turns[first])
+    keeps_order(floors, rounded, turns, first, later)
+  }
+
+  rounded.map(share => Portion { cartons: share.units, fraction: Int(share.remainder) })
+}
+
+spec fn are_exact_shares(shares: [i128], total: Int, stock: Int) -> Bool {
+  total > 0 and shares.sum() == stock * total and every share in shares { share >= 0 }
 }
 
 // An amount as whole units, which are cartons or millionths, and the parts of a unit that are left
@@ -144,6 +202,21 @@ data Rounded { units: Int, remainder: i128 }
 // to the cartons that are left, so some are rounded up by a millionth. Those millionths go to
 // whoever would win a tie, since otherwise they could turn one the wrong way.
 fn round_down(stock: Cartons, shares: [i128], total: i128, wants: [Want]) -> List<Rounded> {
+  proved require shares.size == wants.size and are_exact_shares(shares, total, stock)
+  claim result.size == wants.size
+  claim every i, floor in result { is_floor(floor, shares[i], total) }
+  claim result.sum(floor => floor.units) * millionths_per_carton
+      + result.sum(floor => floor.remainder)
+    == stock * millionths_per_carton
+  claim every later, want in wants {
+    every first in 0..later {
+      if wants[first] == want and shares[first] == shares[later] {
+        result[first].units == result[later].units
+          and result[first].remainder >= result[later].remainder
+      }
+    }
+  }
+
   cartons = shares.map(share => Int(share / total))
   floors = shares.map(share => {
     fraction = share % total * millionths_per_carton
@@ -151,9 +224,22 @@ fn round_down(stock: Cartons, shares: [i128], total: i128, wants: [Want]) -> Lis
   })
 
   spare = (stock - cartons.sum()) * millionths_per_carton - floors.sum(floor => floor.units)
+  proof remainders_add_up(shares, total, cartons, floors)
   turns = wants.map(want => Turn { owed: 0, wanted: want.cartons })
   fractions = round_up_in_turn(floors, total, spare, turns)
   List.filled_by(shares.size, i => Rounded { units: cartons[i], remainder: fractions[i].units })
+}
+
+spec fn is_floor(floor: Rounded, share: Int, total: Int) -> Bool {
+  floor.units * total <= share < (floor.units + 1) * total
+    and is_rounded_share(
+      floor.units * millionths_per_carton + floor.remainder,
+      share,
+      millionths_per_carton,
+      total,
+    )
+    and 0 <= floor.remainder <= millionths_per_carton
+    and (floor.remainder == 0 or floor.units * total < share)
 }
 
 // Gives one spare unit each to those whose turns come first, among those who were rounded down.
@@ -169,7 +255,7 @@ fn round_up_in_turn(floors: [Rounded], parts: i128, spare: Int, turns: [Turn]) -
     result[i] == floors[i] or is_rounded_up(result[i], floors[i], parts)
   }
 
-  claim follows_turns(result, turns)
+  claim follows_turns(result, floors, turns)
 
   order = turns.sorted_indexes(comes_before)
   var amounts = copy floors, left = spare
@@ -182,7 +268,7 @@ fn round_up_in_turn(floors: [Rounded], parts: i128, spare: Int, turns: [Turn]) -
     }
 
     invariant every k in at..order.size { amounts[order[k]] == floors[order[k]] }
-    invariant follows_turns(amounts, turns)
+    invariant follows_turns(amounts, floors, turns)
     invariant if left > 0 {
       every k in 0..at { amounts[order[k]].remainder <= 0 }
     }
@@ -204,10 +290,10 @@ spec fn is_rounded_up(amount: Rounded, floor: Rounded, parts: Int) -> Bool {
 }
 
 // True if everybody who was rounded up had an earlier turn than all who were rounded down.
-spec fn follows_turns(amounts: [Rounded], turns: [Turn]) -> Bool {
-  amounts.size == turns.size and every up in 0..turns.size {
+spec fn follows_turns(amounts: [Rounded], floors: [Rounded], turns: [Turn]) -> Bool {
+  amounts.size == turns.size and floors.size == turns.size and every up in 0..turns.size {
     every down in 0..turns.size {
-      if amounts[up].remainder < 0 < amounts[down].remainder {
+      if amounts[up].units > floors[up].units and amounts[down].remainder > 0 {
         comes_before(turns[up], turns[down]) or (turns[up] == turns[down] and up < down)
       }
     }
