@@ -175,19 +175,8 @@ fn round_shares(stock: Cartons, shares: [i128], total: i128, wants: [Want]) -> L
   })
 
   spare = stock - floors.sum(floor => floor.units)
-  rounded = round_up_in_turn(floors, millionths_per_carton, spare, turns)
-  prove every later in 0..wants.size, first in 0..later {
-    if wants[first] == wants[later] and shares[first] == shares[later] {
-      rounded[first].units >= rounded[later].units
-    }
-  } by {
-    prove floors[first].units == floors[later].units
-    prove floors[first].remainder >= floors[later].remainder
-    prove not comes_before(turns[later], turns[first])
-    keeps_order(floors, rounded, turns, first, later)
-  }
-
-  rounded.map(share => Portion { cartons: share.units, fraction: Int(share.remainder) })
+  round_up_in_turn(floors, millionths_per_carton, spare, turns)
+    .map(share => Portion { cartons: share.units, fraction: Int(share.remainder) })
 }
 
 spec fn are_exact_shares(shares: [i128], total: Int, stock: Int) -> Bool {

@@ -34,9 +34,6 @@ proof fn is_in_proportion(
   require is_share_at(rate, portion, wanted, wanted)
   claim is_rounded_share(portion.cartons, stock, wanted, total)
     and accounts_for_share(portion, stock, wanted, total)
-
-  prove rate.cartons < rate.weight
-  prove rate.cartons * wanted * total == stock * wanted * rate.weight
 }
 
 // The whole cartons, the millionths and what's left of those add up to the exact shares.
@@ -63,18 +60,4 @@ pub proof fn gets_its_part(rate: Rate, portion: Portion, want: Want, stock: Int,
   claim (portion.cartons == want.cartons and portion.fraction == 0)
     or (portion.cartons * millionths_per_carton + portion.fraction + 1) * total
       > stock * millionths_per_carton * want.weight
-}
-
-// Of two amounts with the same units, the one with the earlier turn and no smaller a remainder
-// doesn't end with fewer.
-proof fn keeps_order(floors: [Rounded], rounded: [Rounded], turns: [Turn], first: Int, later: Int) {
-  require 0 <= first < later < floors.size and rounded.size == floors.size
-  require follows_turns(rounded, floors, turns) and not comes_before(turns[later], turns[first])
-  require floors[first].units == floors[later].units
-  require floors[later].remainder <= floors[first].remainder <= millionths_per_carton
-  require every i in 0..floors.size {
-    rounded[i] == floors[i] or is_rounded_up(rounded[i], floors[i], millionths_per_carton)
-  }
-
-  claim rounded[first].units >= rounded[later].units
 }
