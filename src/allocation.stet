@@ -42,6 +42,7 @@ fn action(event: Event) -> Str {
   match event {
     :deliver(_, _) => "send"
     :urgent(_, _) => "urgent"
+    :advance(_, _) => "advance"
     :recall(_) => "recall"
     :order(_, _) | :cancel(_, _) | :reserve(_) => panic("this event moves no cartons")
   }

@@ -227,7 +227,12 @@ test "the rows are the cartons that moved in the model" (
   for event in events {
     was = copy model
     model.apply(event)
-    verb = if event is :urgent(_, _) { "urgent" } else { "send" }
+    verb = match event {
+      :urgent(_, _) => "urgent"
+      :advance(_, _) => "advance"
+      else => "send"
+    }
+
     for lot in 0..round {
       for who in 0..pharmacy_count {
         gained = model.allocated_from(lot, who) - was.allocated_from(lot, who)
@@ -275,7 +280,7 @@ test "the rows account for every carton that was delivered" (
 
     lot = row[2].trim_prefix("L").to_int() else panic("a lot is L and a number")
     match row[1] {
-      "send" | "urgent" => {
+      "send" | "urgent" | "advance" => {
         in_warehouse[lot] -= cartons
         at_pharmacies[lot] += cartons
       }

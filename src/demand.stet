@@ -1,5 +1,6 @@
 // Tracks how much of a pharmacy's back order was within its usual demand when it was placed. The
-// Python book has only the total, in which an inflated order looks like a long wait.
+// Python book has only the total, in which an inflated order looks like a long wait. Nor does the
+// book know of advances.
 import ./book { Account, Cartons }
 import ./division { Share }
 
@@ -13,6 +14,10 @@ pub type Demand {
 
   // How many more cartons count as usual demand in this round.
   pub readonly allowance: Cartons,
+
+  // Cartons that were advanced, less those repaid. It's negative, a credit, if the pharmacy has
+  // repaid cartons that were then recalled.
+  pub readonly borrowed: Int = 0,
 }
   claim @due <= @on_order and @allowance <= @usual
 
@@ -51,15 +56,23 @@ pub fn Demand.cancel(edit self, keeping: Cartons) {
   @allowance += min(dropped, @usual - @allowance)
 }
 
+// Cuts an advance so that it doesn't take what's borrowed past usual demand.
+pub fn Demand.lendable(self, cartons: Cartons) -> Cartons {
+  room = i128(@usual) - @borrowed  // With a credit, this may not fit in an Int.
+  Int(min(max(room, 0), cartons))
+}
+
 pub fn Demand.supply(edit self, share: Share) {
   require share.due <= @due and share.extra <= @on_order - @due
 
   @on_order -= share.cartons()
   @due -= share.due
+  @borrowed += share.lent
 }
 
 // Recalled cartons that were due are due again, without using this round's allowance.
 pub fn Demand.take_back(edit self, share: Share) {
   @on_order += share.cartons()
   @due += share.due
+  @borrowed -= share.lent
 }

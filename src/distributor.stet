@@ -12,7 +12,7 @@ pub type Distributor {
   method: Method,
   book: Book,
   names: List<Text>,
-  demands: List<Demand>,
+  pub readonly demands: List<Demand>,
   reserve: Cartons = 0,  // How many cartons deliveries leave for urgent requests.
   pub readonly stock: Stock,
   pub readonly allocated: List<Cartons>,  // Each pharmacy's cartons so far, less those recalled.
@@ -102,7 +102,11 @@ pub fn Distributor.apply(edit self, event: Event) -> List<Shipment> {
       @reserve = cartons
       []
     }
-    :urgent(pharmacy, cartons) => @send_urgently(pharmacy, cartons)
+    :urgent(pharmacy, cartons) => @send_urgently(pharmacy, cartons, is_loan: false)
+    :advance(pharmacy, cartons) => match @method {
+      :legacy => @send_urgently(pharmacy, cartons, is_loan: false)
+      :fair => @send_urgently(pharmacy, @demands[pharmacy].lendable(cartons), is_loan: true)
+    }
     :deliver(_, cartons) => @deliver(cartons)
     :recall(lot) => @recall(lot)
   }
@@ -128,7 +132,12 @@ fn Distributor.cancel(edit self, pharmacy: Size, keeping: Cartons) {
 
 // Sends what it can at once, from all that's held back. Only cartons that are due can be sent, or a
 // pharmacy could inflate its order and call it urgent.
-fn Distributor.send_urgently(edit self, pharmacy: Size, cartons: Cartons) -> List<Shipment> {
+fn Distributor.send_urgently(
+  edit self,
+  pharmacy: Size,
+  cartons: Cartons,
+  is_loan: Bool,
+) -> List<Shipment> {
   claim @has_shipped(result, old self) and rules.are_urgent_for(pharmacy, result)
   claim cartons_in(result) == min(min(cartons, old @demands[pharmacy].due), old @stock.held)
 
@@ -140,7 +149,8 @@ fn Distributor.send_urgently(edit self, pharmacy: Size, cartons: Cartons) -> Lis
 
     batch = @stock.next_batch(0) else break
     sent = min(wanted, batch.cartons)
-    shipment = Shipment { lot: batch.lot, pharmacy, share: Share { due: sent } }
+    share = Share { due: sent, lent: if is_loan { sent } else { 0 } }
+    shipment = Shipment { lot: batch.lot, pharmacy, share }
     @book.reduce_order(@names[pharmacy], sent)
     @ship(shipment)
     shipments.push(shipment)
@@ -286,8 +296,8 @@ fn is_valid_ration(rations: [Cartons], cartons: Cartons, demands: [Demand]) -> B
   }
 }
 
-// Puts the lot's cartons back on order and undoes its rounding, so that a pharmacy whose turn came
-// with a bad lot is owed that turn again.
+// Puts the lot's cartons back on order and undoes its lending. It also undoes its rounding, so that
+// a pharmacy whose turn came with a bad lot is owed that turn again.
 fn Distributor.recall(edit self, lot: Size) -> List<Shipment> {
   claim (old self).has_supplied(result, self) and @has_allowances_of(old self)
   claim rules.is_whole_recall(lot, old @stock, @stock, result)

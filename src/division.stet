@@ -6,8 +6,9 @@ import ./rounding { Portion, Want }
 pub data Need { usual: Cartons, on_order: Cartons, due: Cartons, owed: Int }
   where due <= on_order and (due == 0 or usual > 0)
 
-// `fraction` is what the rounding adds to the pharmacy's debt, in millionths.
-pub data Share { due: Cartons = 0, extra: Cartons = 0, fraction: Int = 0 }
+// `fraction` is what the rounding adds to the pharmacy's debt, in millionths. `lent` is what the
+// share adds to the cartons that the pharmacy has borrowed.
+pub data Share { due: Cartons = 0, extra: Cartons = 0, fraction: Int = 0, lent: Int = 0 }
 
 pub fn Share.cartons(self) -> Cartons { @due + @extra }
 

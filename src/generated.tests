@@ -8,6 +8,7 @@ pub type Who = Int where 0 <= it < pharmacy_count
 pub type Few = Int where 0 <= it <= 12
 
 // A round is an order from everyone and then a delivery, so that most histories divide something.
+// Likewise, `borrow` fills the reserve and orders before its advance, so that it lends something.
 pub type Step =
   | round(orders: [Few; pharmacy_count], delivered: Few)
   | order(Who, Few)
@@ -15,6 +16,8 @@ pub type Step =
   | change_order(who: Who, first: Few, keeping: Few, second: Few)
   | reserve(Few)
   | urgent(Who, Few)
+  | advance(Who, Few)
+  | borrow(Who, Few)
   | deliver(Few)
   | recall(Few)
 
@@ -37,6 +40,11 @@ pub fn events_for(steps: [Step]) -> List<Event> {
       }
       :reserve(cartons) => events.push(:reserve(cartons))
       :urgent(who, cartons) => events.push(:urgent(who, cartons))
+      :advance(who, cartons) => events.push(:advance(who, cartons))
+      :borrow(who, cartons) => {
+        events.append([:reserve(cartons), :deliver(lots, cartons), :order(who, cartons)])
+        events.append([:advance(who, cartons), :reserve(0)])
+      }
       :deliver(cartons) => events.push(:deliver(lots, cartons))
       :recall(lot) => if lots > 0 { _ = events.push_unique(:recall(lot % lots)) }
     }
@@ -63,6 +71,7 @@ pub fn file_for(usual: [Few], events: [Event]) -> Text {
       :cancel(who, keeping) => "cancel P{who} keep {keeping}"
       :reserve(cartons) => "reserve {cartons}"
       :urgent(who, cartons) => "urgent P{who} {cartons}"
+      :advance(who, cartons) => "advance P{who} {cartons}"
       :deliver(lot, cartons) => "deliver L{lot} {cartons}"
       :recall(lot) => "recall L{lot}"
     })

@@ -10,6 +10,7 @@ pub type Event =
   | cancel(pharmacy: Size, keeping: Cartons)
   | reserve(cartons: Cartons)
   | urgent(pharmacy: Size, cartons: Cartons)
+  | advance(pharmacy: Size, cartons: Cartons)
   | recall(lot: Size)
 
 // The cartons in each delivery, in order.
@@ -24,13 +25,14 @@ pub data History {
 }
 
 pub table Problem   | message: Str {
-  unknown_event     | "expected pharmacy, order, cancel, deliver, reserve, urgent or recall"
+  unknown_event     | "expected pharmacy, order, cancel, deliver, reserve, urgent, advance or recall"
   bad_pharmacy      | "expected: pharmacy NAME USUAL"
   bad_order         | "expected: order PHARMACY CARTONS"
   bad_cancel        | "expected: cancel PHARMACY, or cancel PHARMACY keep CARTONS"
   bad_delivery      | "expected: deliver LOT CARTONS"
   bad_reserve       | "expected: reserve CARTONS"
   bad_urgent        | "expected: urgent PHARMACY CARTONS"
+  bad_advance       | "expected: advance PHARMACY CARTONS"
   bad_recall        | "expected: recall LOT"
   bad_cartons       | "cartons have to be a whole number from 0 to 2^63 - 1"
   bad_name          | "a name can't contain control characters"
@@ -90,6 +92,9 @@ fn Reader.read(edit self, words: [Str]) {
     ["urgent", name, cartons] => {
       @history.events.push(:urgent(@pharmacy_named(name), parse_cartons(cartons)))
     }
+    ["advance", name, cartons] => {
+      @history.events.push(:advance(@pharmacy_named(name), parse_cartons(cartons)))
+    }
     ["recall", lot] => @add_recall(lot)
     ["pharmacy", ..] => fail Problem.bad_pharmacy
     ["order", ..] => fail Problem.bad_order
@@ -97,6 +102,7 @@ fn Reader.read(edit self, words: [Str]) {
     ["cancel", ..] => fail Problem.bad_cancel
     ["reserve", ..] => fail Problem.bad_reserve
     ["urgent", ..] => fail Problem.bad_urgent
+    ["advance", ..] => fail Problem.bad_advance
     ["recall", ..] => fail Problem.bad_recall
     else => fail Problem.unknown_event
   }

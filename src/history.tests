@@ -26,12 +26,13 @@ test "a line of the wrong shape is refused" {
   expect problem_with("cancel Elm 1") == :bad_cancel
   expect problem_with("reserve") == :bad_reserve
   expect problem_with("urgent Elm") == :bad_urgent
+  expect problem_with("advance Elm") == :bad_advance
   expect problem_with("recall L1 1") == :bad_recall
   expect problem_with("deliver 5") == :bad_delivery
 }
 
 test "names have to be known, unique and printable" {
-  expect problem_with("order Oak 1") == :unknown_pharmacy
+  expect problem_with("{each("order", "advance")} Oak 1") == :unknown_pharmacy
   expect problem_with("recall L2") == :unknown_lot
   expect problem_with("pharmacy Elm 1") == :repeated_pharmacy
   expect problem_with("deliver L1 1") == :repeated_lot

@@ -6,6 +6,7 @@ import ./history { Event }
 type Place = warehouse | within_usual(Int) | beyond_usual(Int) | gone
 data Carton { lot: Int, place: Place }
 data Debt { lot: Int, pharmacy: Int, millionths: Int }
+data Loan { lot: Int, pharmacy: Int }  // One carton.
 
 pub type Model {
   method: Method,
@@ -15,6 +16,7 @@ pub type Model {
   counted_this_round: List<Int>,
   cartons: List<Carton> = [],
   debts: List<Debt> = [],
+  advanced: List<Loan> = [],
   reserve: Int = 0,
 }
 
@@ -52,6 +54,10 @@ pub fn Model.owed(self, pharmacy: Int) -> Int {
   @debts.filter(debt => debt.pharmacy == pharmacy).sum(debt => debt.millionths)
 }
 
+pub fn Model.borrowed(self, pharmacy: Int) -> Int {
+  @advanced.count(loan => loan.pharmacy == pharmacy)
+}
+
 pub fn Model.apply(edit self, event: Event) {
   match event {
     :order(pharmacy, cartons) => for _ in 0..cartons { @order_one(pharmacy) }
@@ -59,6 +65,10 @@ pub fn Model.apply(edit self, event: Event) {
     :reserve(cartons) => @reserve = cartons
     :urgent(pharmacy, cartons) => for _ in 0..cartons {
       if @held() > 0 and @within[pharmacy] > 0 { @send_oldest(:within_usual(pharmacy)) }
+    }
+    :advance(pharmacy, cartons) => match @method {
+      :legacy => @apply(:urgent(pharmacy, cartons))
+      :fair => for _ in 0..cartons { @advance_one(pharmacy) }
     }
     :deliver(lot, cartons) => {
       for _ in 0..cartons { @cartons.push(Carton { lot, place: :warehouse }) }
@@ -84,6 +94,14 @@ fn Model.cancel_one(edit self, pharmacy: Int) {
   } else {
     @within[pharmacy] -= 1
     if @counted_this_round[pharmacy] > 0 { @counted_this_round[pharmacy] -= 1 }
+  }
+}
+
+fn Model.advance_one(edit self, pharmacy: Int) {
+  oldest = @cartons.first_where(carton => carton.place == :warehouse) else return
+  if @within[pharmacy] > 0 and @borrowed(pharmacy) < @usual[pharmacy] {
+    @advanced.push(Loan { lot: oldest.lot, pharmacy })
+    @send_oldest(:within_usual(pharmacy))
   }
 }
 
@@ -185,4 +203,5 @@ fn Model.recall(edit self, lot: Int) {
   }
 
   @debts.retain(debt => debt.lot != lot)
+  @advanced.retain(loan => loan.lot != lot)
 }

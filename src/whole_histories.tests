@@ -15,6 +15,7 @@ test "each division agrees with the model" (usual: [Few; pharmacy_count], steps:
     for who, account in real.accounts() {
       expect (real.allocated[who], account.on_order, account.owed)
         == (model.allocated(who), model.on_order(who), model.owed(who))
+      expect real.demands[who].borrowed == model.borrowed(who)
     }
   }
 }
@@ -31,7 +32,7 @@ test "neither division loses a carton, oversupplies, hoards or sends a recalled 
       :order(who, cartons) => waiting[who] += cartons
       :cancel(who, keeping) => waiting[who] = min(waiting[who], keeping)
       :reserve(cartons) => reserve = cartons
-      :urgent(_, _) => {}
+      :urgent(_, _) | :advance(_, _) => {}
       :deliver(_, cartons) => lots.push(cartons)
       :recall(lot) => {
         lots[lot] = 0
