@@ -70,3 +70,179 @@ test "canceling forgives nothing, but what's advanced from a recalled lot is no 
   expect outcome(events) == Outcome { received: [5, 0], borrowed: [5, 0] }
   expect outcome("{events}; recall A") == Outcome { received: [2, 0], borrowed: [2, 0] }
 }
+
+test "an advance is repaid from the next share, and the repaid cartons are shared again" {
+  events = """
+    pharmacy Ash 10
+    pharmacy Birch 10
+    reserve 4
+    order Ash 10
+    order Birch 10
+    deliver L1 8
+    advance Ash 4
+    order Ash 10
+    order Birch 10
+    deliver L2 16
+    """
+  expect rows_for(events) == [
+    "1,send,L1,Ash,2",
+    "1,send,L1,Birch,2",
+    "1,held,,,4",
+    "2,advance,L1,Ash,4",
+    "2,repay,L2,Ash,4",
+    "2,send,L2,Ash,4",
+    "2,send,L2,Birch,8",
+    "2,held,,,4",
+  ]
+}
+
+test "a pharmacy repays as far as its share goes, even after it cancels" {
+  events = """
+    pharmacy Ash 10
+    pharmacy Birch 10
+    pharmacy Cedar 20
+    reserve 6
+    order Ash 10
+    order Birch 10
+    order Cedar 20
+    deliver L1 6
+    advance Ash 6
+    reserve 0
+    deliver L2 16
+    cancel Ash
+    deliver L3 12
+    """
+  expect rows_for(events) == [
+    "1,held,,,6",
+    "2,advance,L1,Ash,6",
+    "2,repay,L2,Ash,4",
+    "2,send,L2,Ash,1",
+    "2,send,L2,Birch,5",
+    "2,send,L2,Cedar,10",
+    "2,held,,,0",
+    "3,repay,L3,Ash,2",
+    "3,send,L3,Birch,4",
+    "3,send,L3,Cedar,8",
+    "3,held,,,0",
+  ]
+}
+
+test "a lot that meets all usual demand withholds nothing, and clears what's owed" {
+  events = """
+    pharmacy Ash 10
+    pharmacy Birch 10
+    reserve 5
+    deliver L1 5
+    order Ash 10
+    order Birch 14
+    advance Ash 5
+    deliver L2 22
+    order Ash 10
+    order Birch 10
+    deliver L3 8
+    """
+  expect rows_for(events) == [
+    "1,held,,,5",
+    "2,advance,L1,Ash,5",
+    "2,repay,L2,Ash,5",
+    "2,send,L2,Ash,5",
+    "2,send,L2,Birch,12",
+    "2,held,,,5",
+    "3,send,L2,Ash,3",
+    "3,send,L2,Birch,2",
+    "3,send,L3,Ash,1",
+    "3,send,L3,Birch,2",
+    "3,held,,,5",
+  ]
+}
+
+test "what was repaid from a recalled lot is owed again" {
+  events = """
+    pharmacy Ash 10
+    pharmacy Birch 10
+    reserve 4
+    order Ash 10
+    order Birch 10
+    deliver L1 8
+    advance Ash 4
+    order Ash 10
+    order Birch 10
+    deliver L2 16
+    recall L2
+    reserve 0
+    deliver L3 12
+    """
+  expect rows_for(events) == [
+    "1,send,L1,Ash,2",
+    "1,send,L1,Birch,2",
+    "1,held,,,4",
+    "2,advance,L1,Ash,4",
+    "2,repay,L2,Ash,4",
+    "2,send,L2,Ash,4",
+    "2,send,L2,Birch,8",
+    "2,held,,,4",
+    "3,recall,L2,Ash,4",
+    "3,recall,L2,Birch,8",
+    "3,write-off,L2,,4",
+    "3,repay,L3,Ash,4",
+    "3,send,L3,Ash,4",
+    "3,send,L3,Birch,8",
+    "3,held,,,0",
+  ]
+}
+
+test "a recall can leave a pharmacy owing more than usual demand, and then it's lent nothing" {
+  borrow = "order Ash 10; advance Ash 10"
+  events = "deliver A 10; {borrow}; deliver B 1; reserve 40; deliver C 30; {borrow}; recall B"
+  expect outcome("{events}; deliver D 0; {borrow}")
+    == Outcome { received: [19, 0], borrowed: [19, 0] }
+}
+
+test "a credit changes no share, outlasts a good round, and is set against later advances" {
+  events = "deliver A 4; order Ash 4; advance Ash 4; deliver B 2; recall A; order Ash 10"
+  expect outcome("{events}; order Birch 10; deliver C 18")
+    == Outcome { received: [10, 10], borrowed: [-4, 0] }
+  expect outcome("{events}; deliver C 50") == Outcome { received: [14, 0], borrowed: [-4, 0] }
+  expect outcome("{events}; reserve 50; deliver C 40; order Ash 10; advance Ash 20")
+    == Outcome { received: [14, 0], borrowed: [10, 0] }
+}
+
+test "a credit and usual demand may add up to more than the largest number of cartons" {
+  events = "deliver A 4; order Ash 4; advance Ash 4; deliver B 9; recall A; advance Ash 3"
+  expect outcome(events, usual: Int.max_value()) == Outcome { received: [3, 0], borrowed: [-1, 0] }
+}
+
+test "what's owed counts in a tie" {
+  // Ash is waiting for fewer, 3 against 4, until the 2 that it owes are counted.
+  events = "deliver A 2; order Ash 5; order Birch 4; advance Ash 2; deliver B 1"
+  expect outcome(events) == Outcome { received: [2, 1], borrowed: [2, 0] }
+}
+
+test "a delivery that only refills the reserve clears nothing, even if nobody is short" {
+  events = "reserve 4; deliver A 4; order Ash 4; advance Ash 4"
+  expect outcome("{events}; deliver B {each(0, 4)}").borrowed == [4, 0]
+  expect outcome("{events}; deliver B 5").borrowed == [0, 0]
+}
+
+test "when two lots go out together, each begins with its own repayments" {
+  events = """
+    pharmacy Ash 10
+    pharmacy Birch 10
+    deliver L1 10
+    order Ash 10
+    order Birch 10
+    advance Birch 5
+    advance Ash 1
+    deliver L2 10
+    """
+  expect rows_for(events)[3..] == [
+    "2,repay,L1,Ash,1",
+    "2,repay,L1,Birch,2",
+    "2,send,L1,Ash,2",
+    "2,send,L1,Birch,2",
+    "2,repay,L2,Birch,3",
+    "2,send,L2,Ash,7",
+    "2,send,L2,Birch,3",
+    "2,held,,,0",
+  ]
+}

@@ -1,7 +1,8 @@
-// Lists, as CSV, every movement of cartons under the new division.
+// Lists, as CSV, every movement of cartons and every repayment under the new division.
 import csv
 import ./distributor { Distributor }
 import ./history { Event, History }
+import ./stock { Shipment }
 
 // Each delivery's rows end with one for all that's then held back. A recall's end with one for the
 // lot's cartons that never left the warehouse, if there are any.
@@ -12,17 +13,18 @@ pub fn to_csv(history: History) -> Text {
   var distributor = Distributor(:fair, history.pharmacies), round = 1
   for event in history.events {
     written_off = if event is :recall(lot) { distributor.stock.lots[lot].held } else { 0 }
-    for shipment in distributor.apply(event) {
-      cartons = shipment.share.cartons()
-      if cartons == 0 { continue }  // This share was only a fraction.
-      pharmacy = history.pharmacies[shipment.pharmacy].name
-      writer.write_row([
-        "{round}",
-        action(event),
-        history.lots[shipment.lot],
-        pharmacy,
-        "{cartons}",
-      ])
+    shipments = distributor.apply(event)
+    for lot in shipments.chunks_by(shipment => shipment.lot) {
+      for row in rows_for_lot(event, lot) {
+        pharmacy = history.pharmacies[row.pharmacy].name
+        writer.write_row([
+          "{round}",
+          row.action,
+          history.lots[lot[0].lot],
+          pharmacy,
+          "{row.cartons}",
+        ])
+      }
     }
 
     if event is :recall(lot) and written_off > 0 {
@@ -36,6 +38,25 @@ pub fn to_csv(history: History) -> Text {
   }
 
   writer.take_text()
+}
+
+data Row { action: Str, pharmacy: Size, cartons: Int }
+
+// A division's repayments come first. A recall undoes them without a row.
+fn rows_for_lot(event: Event, shipments: [Shipment]) -> List<Row> {
+  var rows = List<Row>()
+  for Shipment { pharmacy, share, .. } in shipments {
+    if share.repaid() > 0 and event is not :recall(_) {
+      rows.push(Row { action: "repay", pharmacy, cartons: share.repaid() })
+    }
+  }
+
+  for Shipment { pharmacy, share, .. } in shipments {
+    if share.cartons() == 0 { continue }  // This share was only a fraction or a repayment.
+    rows.push(Row { action: action(event), pharmacy, cartons: share.cartons() })
+  }
+
+  rows
 }
 
 fn action(event: Event) -> Str {

@@ -235,6 +235,11 @@ test "the rows are the cartons that moved in the model" (
 
     for lot in 0..round {
       for who in 0..pharmacy_count {
+        repaid = model.repaid_from(lot, who) - was.repaid_from(lot, who)
+        if repaid > 0 { expected.push("{round} repay L{lot} P{who} {repaid}") }
+      }
+
+      for who in 0..pharmacy_count {
         gained = model.allocated_from(lot, who) - was.allocated_from(lot, who)
         if gained <= 0 { continue }
         movement = "L{lot} P{who} {gained}"
@@ -284,6 +289,7 @@ test "the rows account for every carton that was delivered" (
         in_warehouse[lot] -= cartons
         at_pharmacies[lot] += cartons
       }
+      "repay" => {}
       "recall" => at_pharmacies[lot] -= cartons
       "write-off" => in_warehouse[lot] -= cartons
       else => panic("an unknown action")

@@ -244,6 +244,7 @@ fn Distributor.divide_fairly(edit self, cartons: Cartons) -> List<Share> {
       on_order: account.on_order,
       due: @demands[pharmacy].due,
       owed: account.owed,
+      borrowed: max(@demands[pharmacy].borrowed, 0),  // A credit changes no share.
     })
   }
 

@@ -61,7 +61,7 @@ test "whatever the back orders, everybody gets their part by usual demand, or al
       divided = lot.sum(shipment => shipment.share.cartons())
       for who in 0..pharmacy_count {
         share = lot.first_where(shipment => shipment.pharmacy == who)?.share else Share {}
-        before_rounding = share.due * book.millionths_per_carton + share.fraction
+        before_rounding = (share.due + share.repaid()) * book.millionths_per_carton + share.fraction
         part = divided * book.millionths_per_carton * usual[who] / max(usual.sum(), 1)
         expect before_rounding >= min(part, due[who] * book.millionths_per_carton)
         due[who] -= share.due

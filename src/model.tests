@@ -17,6 +17,7 @@ pub type Model {
   cartons: List<Carton> = [],
   debts: List<Debt> = [],
   advanced: List<Loan> = [],
+  repaid: List<Loan> = [],
   reserve: Int = 0,
 }
 
@@ -56,6 +57,11 @@ pub fn Model.owed(self, pharmacy: Int) -> Int {
 
 pub fn Model.borrowed(self, pharmacy: Int) -> Int {
   @advanced.count(loan => loan.pharmacy == pharmacy)
+    - @repaid.count(loan => loan.pharmacy == pharmacy)
+}
+
+pub fn Model.repaid_from(self, lot: Int, pharmacy: Int) -> Int {
+  @repaid.count(loan => loan == Loan { lot, pharmacy })
 }
 
 pub fn Model.apply(edit self, event: Event) {
@@ -150,14 +156,41 @@ fn Model.divide_as_before(edit self, lot: Int, stock: Int) {
 }
 
 fn Model.divide_fairly(edit self, lot: Int, stock: Int) {
-  first = shares(stock, @within, @usual, List.filled_by(@usual.size, pharmacy => @owed(pharmacy)))
-  second =
-    shares(stock - first.sum(share => share.0), @beyond, @beyond, List.filled(@usual.size, 0))
+  to_repay = List.filled_by(@usual.size, pharmacy => max(@borrowed(pharmacy), 0))
+  if stock < @within.sum() { return @divide_shortage(lot, stock, to_repay) }
+
+  spare = shares(stock - @within.sum(), @beyond, @beyond, List.filled(@usual.size, 0))
   for pharmacy in 0..@usual.size {
-    for _ in 0..first[pharmacy].0 { @send_oldest(:within_usual(pharmacy)) }
-    for _ in 0..second[pharmacy].0 { @send_oldest(:beyond_usual(pharmacy)) }
-    @debts.push(Debt { lot, pharmacy, millionths: first[pharmacy].1 })
+    while @within[pharmacy] > 0 { @send_oldest(:within_usual(pharmacy)) }
+    for _ in 0..spare[pharmacy].0 { @send_oldest(:beyond_usual(pharmacy)) }
+    for _ in 0..to_repay[pharmacy] { @repaid.push(Loan { lot, pharmacy }) }
   }
+}
+
+fn Model.divide_shortage(edit self, lot: Int, stock: Int, to_repay: [Int]) {
+  counted = List.filled_by(@usual.size, pharmacy => @within[pharmacy] + to_repay[pharmacy])
+  var withheld = 0
+  for pharmacy, share in @share_and_round(lot, stock, counted) {
+    for carton in 0..share {
+      if carton < to_repay[pharmacy] {
+        @repaid.push(Loan { lot, pharmacy })
+        withheld += 1
+      } else {
+        @send_oldest(:within_usual(pharmacy))
+      }
+    }
+  }
+
+  for pharmacy, share in @share_and_round(lot, withheld, @within) {
+    for _ in 0..share { @send_oldest(:within_usual(pharmacy)) }
+  }
+}
+
+// Shares cartons by usual demand, and records the rounding debts.
+fn Model.share_and_round(edit self, lot: Int, stock: Int, wants: [Int]) -> List<Int> {
+  rounded = shares(stock, wants, @usual, List.filled_by(@usual.size, pharmacy => @owed(pharmacy)))
+  for pharmacy, (_, millionths) in rounded { @debts.push(Debt { lot, pharmacy, millionths }) }
+  rounded.map(share => share.0)
 }
 
 // Returns each pharmacy's cartons, and the millionths by which those fall short of its exact share.
@@ -204,4 +237,5 @@ fn Model.recall(edit self, lot: Int) {
 
   @debts.retain(debt => debt.lot != lot)
   @advanced.retain(loan => loan.lot != lot)
+  @repaid.retain(loan => loan.lot != lot)
 }
