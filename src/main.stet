@@ -6,6 +6,7 @@ import ./allocation
 import ./history { History }
 import ./replay
 import ./report
+import ./statement
 
 const made_up_shortage: Str = embed "../examples/shortage.txt"
 
@@ -13,8 +14,9 @@ const made_up_shortage: Str = embed "../examples/shortage.txt"
 data Options { command: Command }
 
 type Command =
-  | allocate(file: cli.File)  // list what to send, by the new division, as CSV
-  | replay(Replay)            // compare the old division with the new one
+  | allocate(file: cli.File)   // list what to send, by the new division, as CSV
+  | replay(Replay)             // compare the old division with the new one
+  | statement(file: cli.File)  // list where each pharmacy stands, as CSV
 
 data Replay {
   file: cli.File?,  // the events, or else a made-up shortage
@@ -29,6 +31,7 @@ fn read_history(file: cli.File) -> History { history.parse(io.read_text(file.pat
 fn run(command: Command) -> Text {
   match command {
     :allocate(file) => allocation.to_csv(read_history(file))
+    :statement(file) => statement.to_csv(read_history(file))
     :replay(options) => {
       events = if options.file is some(file) {
         read_history(file)

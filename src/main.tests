@@ -75,6 +75,40 @@ test "a recall after the last delivery can be where the divisions diverge" with 
   })
 }
 
+test "in a replay, only the new division has advances repaid" with scenarios {
+  events = """
+    pharmacy Ash 10
+    pharmacy Birch 10
+    reserve 4
+    order Ash 10
+    order Birch 10
+    deliver L1 8
+    advance Ash 4
+    order Ash 10
+    order Birch 10
+    deliver L2 16
+    order Ash 10
+    order Birch 10
+    advance Ash 3
+    deliver L3 5
+    """
+  summary = """
+    Pharmacy   Usual  Share  Old  Share  New  Share  Diverged
+    Ash           10  50.0%   14  56.0%   13  52.0%   round 2
+    Birch         10  50.0%   11  44.0%   12  48.0%   round 2
+
+    Allocated                 25          25
+    Held back                  4           4
+    Recalled                   0           0
+    Received                  29          29
+
+    The old and new divisions diverged in round 2, with lot L2.
+    """
+  with_events(events, () => {
+    expect run_command("replay in") == CommandResult { stdout: "{summary}\n" }
+  })
+}
+
 test "allocate lists what to send" with scenarios {
   with_events(inflated_order, () => {
     expect run_command("allocate in").stdout
@@ -82,14 +116,35 @@ test "allocate lists what to send" with scenarios {
   })
 }
 
+test "statement lists where each pharmacy stands" with scenarios {
+  rows = """
+    pharmacy,usual,sent,on_order,short,advance,fraction
+    Big,9,15,21,3,0,0.00
+    Small,3,5,1,1,0,0.00
+    Idle,0,0,0,0,0,0.00
+    """
+  with_events(inflated_order, () => {
+    expect run_command("statement in") == CommandResult { stdout: "{rows}\n" }
+  })
+}
+
+test "an advance with no cartons is a mistake" with scenarios {
+  with_events("pharmacy Ash 10\norder Ash 10\nadvance Ash\n", () => {
+    expect run_command("statement in") == CommandResult {
+      exit_code: 1,
+      stderr: "fair-shares: line 3: expected: advance PHARMACY CARTONS\n",
+    }
+  })
+}
+
 test "a bad line or a missing file is reported, and nothing is printed" with scenarios {
   with_events("deliver A 5\norder Elm 1", () => {
-    expect run_command("{each("replay", "allocate")} in") == CommandResult {
+    expect run_command("{each("replay", "allocate", "statement")} in") == CommandResult {
       exit_code: 1,
       stderr: "fair-shares: line 2: no earlier line adds that pharmacy\n",
     }
 
-    expect run_command("replay x")
+    expect run_command("{each("replay", "statement")} x")
       == CommandResult { exit_code: 2, stderr: "fair-shares: \"x\": no such file or folder\n" }
   })
 }

@@ -34,6 +34,8 @@ pub fn Model.received(self) -> Int { @cartons.size }
 
 pub fn Model.on_order(self, pharmacy: Int) -> Int { @within[pharmacy] + @beyond[pharmacy] }
 
+pub fn Model.short(self, pharmacy: Int) -> Int { @within[pharmacy] }
+
 pub fn Model.is_anyone_short(self) -> Bool { @within.sum() > 0 }
 
 pub fn Model.has_ordered_usual(self, pharmacy: Int) -> Bool {

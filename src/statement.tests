@@ -1,0 +1,67 @@
+import ./allocation
+import ./generated { Few, Steps, events_for, file_for, pharmacy_count }
+import ./model { Model }
+
+fn rows_for(events: Str) -> List<Text> {
+  to_csv(history.parse(events)).lines()[1..].map(row => Text(row))
+}
+
+test "a statement shows what's sent, awaited and owed, and a credit" {
+  events = """
+    pharmacy Ash 10
+    pharmacy Birch 10
+    pharmacy Cedar 12
+    pharmacy Elm 0
+    reserve 4
+    deliver L1 4
+    order Ash 10
+    order Birch 25
+    order Cedar 12
+    order Elm 3
+    advance Ash 4
+    deliver L2 22
+    advance Birch 3
+    recall L1
+    """
+  expect rows_for(events) == [
+    "Ash,10,3,7,7,-4,-0.13",
+    "Birch,10,10,15,0,3,-0.13",
+    "Cedar,12,8,4,4,0,0.25",
+    "Elm,0,0,3,0,0,0.00",
+  ]
+}
+
+test "a fraction's halves are rounded away from zero, and there's no negative zero" {
+  (millionths, text) =
+    each((5_000, "0.01"), (124_999, "0.12"), (125_000, "0.13"), (1_995_000, "2.00"))
+  expect "{in_cartons(millionths)}" == text
+  expect "{in_cartons(-millionths)}" == "-{text}"
+  expect "{in_cartons(each(-4_999, -1, 0, 4_999))}" == "0.00"
+}
+
+test "a name is written as in allocate, and the numbers beside it stay plain" {
+  (name, cell) = each(("007", `"'007"`), ("=a", `"'=a"`), ("a,b", `"a,b"`))
+  events = """
+    pharmacy {name} 9223372036854775807
+    deliver A 4
+    order {name} 4
+    advance {name} 4
+    deliver B 1
+    recall A
+    """
+  expect rows_for(events) == ["{cell},9223372036854775807,0,4,4,-4,0.00"]
+  expect allocation.to_csv(history.parse(events)).contains(",{cell},")
+}
+
+test "each row is where the pharmacy stands in the model" (
+  usual: [Few; pharmacy_count],
+  steps: Steps,
+) {
+  events = events_for(steps)
+  var model = Model(usual.map(cartons => Int(cartons)))
+  for event in events { model.apply(event) }
+  expect rows_for(file_for(usual, events)) == List.filled_by(pharmacy_count, who => {
+    cartons = "{model.allocated(who)},{model.on_order(who)},{model.short(who)}"
+    "P{who},{usual[who]},{cartons},{model.borrowed(who)},{in_cartons(model.owed(who))}"
+  })
+}
