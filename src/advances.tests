@@ -1,7 +1,9 @@
 // Tests lending from the reserve, on the real Python book.
 import ./allocation
 import ./distributor { Distributor, Method }
+import ./generated { Few, Step, distributor_for, events_for, pharmacy_count }
 import ./history
+import ./stock { Shipment }
 
 fn rows_for(events: Str) -> List<Text> {
   allocation.to_csv(history.parse(events)).lines()[1..].map(row => Text(row))
@@ -245,4 +247,49 @@ test "when two lots go out together, each begins with its own repayments" {
     "2,send,L2,Birch,3",
     "2,held,,,0",
   ]
+}
+
+// Both order their usual demand in each of 22 rounds, and 8 cartons arrive in each.
+test "a pharmacy that borrows in every round is ahead of its equal by just what it owes" {
+  request = each("urgent", "advance")
+  var events = "reserve 4; deliver L0 4"
+  for round in 1..=22 {
+    events.add("; order Ash 10; order Birch 10; {request} Ash 4; deliver L{round} 8")
+  }
+
+  expect outcome(events)
+    == if request == "urgent" {
+      Outcome { received: [132, 44], borrowed: [0, 0] }
+    } else {
+      Outcome { received: [92, 84], borrowed: [8, 0] }
+    }
+}
+
+test "what's owed is the advances less the repayments, and neither goes too far" (
+  usual: [Few; pharmacy_count],
+  steps: List<Step>,
+) {
+  var real = distributor_for(:fair, usual), ledger = List<Shipment>()
+  for event in events_for(steps) {
+    shipments = real.apply(event)
+    if event is :recall(lot) {
+      ledger.retain(shipment => shipment.lot != lot)
+    } else {
+      for shipment in shipments {
+        ledger.push(shipment)
+        balance = balance_of(shipment.pharmacy, ledger)
+        if event is :advance(who, _) {
+          expect shipment.share.lent == shipment.share.cartons() and balance <= usual[who]
+        } else if shipment.share.lent != 0 {
+          expect event is :deliver(_, _) and shipment.share.lent < 0 and balance >= 0
+        }
+      }
+    }
+
+    for who, demand in real.demands { expect demand.borrowed == balance_of(who, ledger) }
+  }
+}
+
+fn balance_of(who: Int, ledger: [Shipment]) -> Int {
+  ledger.filter(shipment => shipment.pharmacy == who).sum(shipment => shipment.share.lent)
 }

@@ -3,7 +3,7 @@
 set -e
 set -u
 
-# Two years of weekly rounds for 1,000 pharmacies, with every kind of event.
+# Two years of weekly rounds for 1,000 pharmacies, with every kind of event but an advance.
 awk 'BEGIN {
   for (p = 0; p < 1000; p++) print "pharmacy P" p, 1 + p % 40
   print "reserve 50"
@@ -48,3 +48,36 @@ awk 'BEGIN {
 test "$(grep -c ',1000$' out)" = 500
 test "$(grep -c ',10000000000000000$' out)" = 499
 grep -q '^1,send,A,P500,10000000000000001$' out
+
+# The long history again, with ten advances in each round. The statement has to match the rows.
+awk '{ print } $1 == "urgent" { for (i = 0; i < 10; i++) print "advance P" (++n * 7 % 1000), 6 }' \
+  long > lending
+"$PROGRAM" allocate lending > rows
+grep -q ',repay,' rows
+awk -F, '
+  $2 == "recall" || $3 ~ /9$/ { next }  # The lots whose names end in 9 are recalled.
+  $2 ~ /send|urgent|advance/ { sent[$4] += $5 }
+  $2 == "advance" { owed[$4] += $5 }
+  $2 == "repay" { owed[$4] -= $5 }
+  END { for (p = 0; p < 1000; p++) print "P" p "," sent["P" p] + 0 "," owed["P" p] + 0 }
+' rows > expected
+"$PROGRAM" statement lending > out
+tail -n +2 out | cut -d, -f1,3,6 | cmp - expected
+
+# Half of the largest number of cartons is lent, repaid, and then recalled.
+cat > huge_loan <<END
+pharmacy Ash 9223372036854775807
+pharmacy Birch 9223372036854775807
+deliver A 4611686018427387903
+order Ash 4611686018427387903
+advance Ash 9223372036854775807
+order Birch 4611686018427387904
+deliver B 4611686018427387902
+deliver C 2
+recall A
+END
+"$PROGRAM" allocate huge_loan > out
+grep -qx '2,repay,B,Ash,2305843009213693951' out
+grep -qx '2,send,B,Birch,4611686018427387902' out
+"$PROGRAM" statement huge_loan > out
+grep -q '^Ash,.*,-4611686018427387903,0.00$' out
