@@ -4,7 +4,7 @@ import ./demand { Demand }
 import ./division { Need, Share }
 import ./history { Event, Pharmacy }
 import ./rules { is_supplied }
-import ./stock { Shipment, Stock, cartons_in, cartons_to }
+import ./stock { Shipment, Stock, cartons_in, cartons_to, lent_to }
 
 pub type Method = legacy | fair
 
@@ -22,12 +22,16 @@ pub type Distributor {
   // No event loses or invents a carton, or credits one to the wrong pharmacy.
   claim @stock.accounts_for(@allocated)
 
+  // What's owed is exactly what was advanced less what was repaid, leaving out recalled lots.
+  claim every pharmacy, demand in @demands { demand.borrowed == @stock.borrowed_by(pharmacy) }
+
 pub fn Distributor.new(method: Method, pharmacies: [Pharmacy]) -> Distributor {
   claim result.method == method and result.demands.size == pharmacies.size
   claim every pharmacy, demand in result.demands {
     demand.usual == pharmacies[pharmacy].usual
       and demand.allowance == demand.usual
       and demand.on_order == 0
+      and demand.borrowed == 0
   }
 
   var book = Book.open()
@@ -70,7 +74,29 @@ pub fn Distributor.apply(edit self, event: Event) -> List<Shipment> {
   // An urgent request is met as far as the held stock goes, but never beyond usual demand.
   claim if event is :urgent(pharmacy, cartons) {
     cartons_in(result) == min(min(cartons, old @demands[pharmacy].due), old @stock.held)
-      and rules.are_urgent_for(pharmacy, result)
+      and rules.are_urgent_for(pharmacy, result, is_loan: false)
+  }
+
+  // So is an advance. The new division lends it, as far as usual demand leaves room.
+  claim if event is :advance(pharmacy, cartons) {
+    was = (old @demands)[pharmacy]
+    if_urgent = min(min(cartons, was.due), old @stock.held)
+    room = max(was.usual - was.borrowed, 0)
+    rules.are_urgent_for(pharmacy, result, is_loan: @method == :fair)
+      and cartons_in(result) == if @method == :fair { min(if_urgent, room) } else { if_urgent }
+  }
+
+  // Recalls aside, a pharmacy only comes to owe more by its own advance, and never past its usual
+  // demand. It only repays at a delivery, and never more than it owes.
+  claim every pharmacy, was in old @demands {
+    borrowed = @demands[pharmacy].borrowed
+    match event {
+      :advance(who, _) if who == pharmacy =>
+        was.borrowed <= borrowed <= max(was.borrowed, was.usual)
+      :deliver(_, _) => min(was.borrowed, 0) <= borrowed <= was.borrowed
+      :recall(_) => borrowed == was.borrowed - lent_to(pharmacy, result)
+      else => borrowed == was.borrowed
+    }
   }
 
   // A delivery fills the reserve first, and holds back no more while somebody is waiting.
@@ -138,12 +164,14 @@ fn Distributor.send_urgently(
   cartons: Cartons,
   is_loan: Bool,
 ) -> List<Shipment> {
-  claim @has_shipped(result, old self) and rules.are_urgent_for(pharmacy, result)
+  claim pharmacy < @demands.size
+  claim @has_shipped(result, old self) and rules.are_urgent_for(pharmacy, result, is_loan)
   claim cartons_in(result) == min(min(cartons, old @demands[pharmacy].due), old @stock.held)
 
   var shipments = List<Shipment>(), wanted = min(cartons, @demands[pharmacy].due)
   while wanted > 0 {
-    invariant @has_shipped(shipments, old self) and rules.are_urgent_for(pharmacy, shipments)
+    invariant @has_shipped(shipments, old self)
+      and rules.are_urgent_for(pharmacy, shipments, is_loan)
     invariant cartons_in(shipments) + wanted == min(cartons, old @demands[pharmacy].due)
     invariant cartons_in(shipments) + @stock.held == old @stock.held
 
@@ -168,6 +196,7 @@ fn Distributor.deliver(edit self, cartons: Cartons) -> List<Shipment> {
   claim @stock.held >= min(@reserve, old @stock.held + cartons)
   claim @stock.held <= @reserve or rules.is_nobody_waiting(@demands)
   claim if @method == :fair { rules.meets_usual_first(result, @demands) }
+  claim rules.only_repays(old @demands, @demands)
 
   @stock.receive(cartons)
   shipments = @distribute()
@@ -182,12 +211,14 @@ fn Distributor.distribute(edit self) -> List<Shipment> {
   claim @stock.held >= min(@reserve, old @stock.held)
   claim @stock.held <= @reserve or rules.is_nobody_waiting(@demands)
   claim if @method == :fair { rules.meets_usual_first(result, @demands) }
+  claim rules.only_repays(old @demands, @demands)
 
   var shipments = List<Shipment>()
   while @stock.next_batch(@reserve) is some(batch) {
     invariant @has_shipped(shipments, old self)
     invariant @stock.held >= min(@reserve, old @stock.held)
     invariant if @method == :fair { rules.meets_usual_first(shipments, @demands) }
+    invariant rules.only_repays(old @demands, @demands)
 
     shares = match @method {
       :legacy => @divide_as_before(batch.cartons)
@@ -233,7 +264,7 @@ fn Distributor.ship_shares(edit self, lot: Size, shares: [Share]) -> List<Shipme
 
 // Enters the new division's shares in the book, and returns them.
 fn Distributor.divide_fairly(edit self, cartons: Cartons) -> List<Share> {
-  claim rules.divides(cartons, result, @demands)
+  claim rules.divides(cartons, result, @demands) and rules.fit_loans(result, @demands)
   claim result.all(share => share.extra == 0)
     or every pharmacy, share in result { share.due == @demands[pharmacy].due }
 
@@ -259,7 +290,7 @@ fn Distributor.divide_fairly(edit self, cartons: Cartons) -> List<Share> {
 
 // The old division enters its own shares in the book, so its fractions are read back from there.
 fn Distributor.divide_as_before(edit self, cartons: Cartons) -> List<Share> {
-  claim rules.divides(cartons, result, @demands)
+  claim rules.divides(cartons, result, @demands) and rules.fit_loans(result, @demands)
 
   before = @accounts()
   rations = @book.ration(cartons)
@@ -270,7 +301,9 @@ fn Distributor.divide_as_before(edit self, cartons: Cartons) -> List<Share> {
   for pharmacy, ration in rations {
     invariant shares.size == pharmacy and rules.total(shares) == rations[..pharmacy].sum()
     invariant every i, share in shares {
-      rules.fits_order(share, @demands[i]) and share.due + share.extra == rations[i]
+      rules.fits_order(share, @demands[i])
+        and share.due + share.extra == rations[i]
+        and share.lent == 0
     }
 
     due = min(ration, @demands[pharmacy].due)

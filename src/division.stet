@@ -5,7 +5,9 @@ import ./rounding { Portion, Want }
 // `due` is the part of the back order that was within usual demand when it was placed. `owed` is
 // the rounding debt to the pharmacy, and `borrowed` is the cartons that it has to repay.
 pub data Need { usual: Cartons, on_order: Cartons, due: Cartons, owed: Int, borrowed: Cartons = 0 }
-  where due <= on_order and (usual > 0 or (due == 0 and borrowed == 0))
+  where due <= on_order
+    and (usual > 0 or (due == 0 and borrowed == 0))
+    and borrowed <= Int.max_value() - due  // Both were ordered, and the orders' total fits.
 
 // `fraction` is what the rounding adds to the pharmacy's debt, in millionths. `lent` is what the
 // share adds to the cartons that the pharmacy has borrowed, so it's negative for a repayment.
@@ -56,17 +58,23 @@ pub fn divide(stock: Cartons, needs: [Need]) -> Division {
 
   // Whatever the back orders and the advances, a share before rounding, counting what's repaid, is
   // at least the pharmacy's part of the stock, going by everybody's usual demand, or else all that
-  // it's due. The 1 allows for a lost millionth.
-  spec total_usual = needs.sum(need => need.usual)
-  claim every i, share in result.shares {
-    before_rounding = (share.due - share.lent) * millionths_per_carton + share.fraction
-    (share.due == needs[i].due and share.fraction == 0)
-      or (before_rounding + 1) * total_usual > stock * millionths_per_carton * needs[i].usual
+  // it's due.
+  claim have_their_parts(result.shares, stock, needs)
+
+  // Nobody repays more than they owe, and a division lends nothing.
+  claim every i, share in result.shares { -needs[i].borrowed <= share.lent <= 0 }
+
+  // Stock that meets all usual demand withholds nothing, and clears every advance.
+  claim if stock >= needs.sum(need => need.due) {
+    every i, share in result.shares {
+      share.due == needs[i].due and share.fraction == 0 and share.lent == -needs[i].borrowed
+    }
   }
 
   claim result.shares.sum(share => share.fraction) == 0
 
-  // Nobody who's rounded down is left owed over a carton more than somebody who's rounded up.
+  // Nobody who's rounded down is left owed over a carton more than somebody who's rounded up. With
+  // advances there are two roundings, and `split` claims this and the next rule of each.
   claim every up, favored in result.shares {
     every down, passed_over in result.shares {
       if has_no_advances and favored.fraction < 0 < passed_over.fraction {
@@ -86,14 +94,16 @@ pub fn divide(stock: Cartons, needs: [Need]) -> Division {
     }
   }
 
-  // Usual demand is met by `split`, which sees nothing of what was ordered beyond it.
-  spec portions = rounding.split(stock, usual_wants(needs))
-  claim if has_no_advances {
+  // With no advances, usual demand is met by one `split`, which sees nothing of what was ordered
+  // beyond it.
+  claim if has_no_advances and rounding.split(stock, usual_wants(needs)) returns portions {
     every i in 0..needs.size {
       result.shares[i].due == portions[i].cartons
         and result.shares[i].fraction == portions[i].fraction
     }
   }
+
+  claim if stock < needs.sum(need => need.due) { result.shares == meet_usual_demand(stock, needs) }
 
   usual = meet_usual_demand(stock, needs)
   left = stock - usual.sum(share => share.due)
@@ -105,13 +115,33 @@ pub fn divide(stock: Cartons, needs: [Need]) -> Division {
     Want { cartons: beyond, weight: beyond, owed: 0 }
   }))
 
-  Division {
-    shares: List.filled_by(needs.size, i => Share { ..usual[i], extra: extra[i].cartons }),
-    held_back: left - extra.sum(portion => portion.cartons),
+  shares = List.filled_by(needs.size, i => Share { ..usual[i], extra: extra[i].cartons })
+  prove every i, share in shares {
+    share.due == usual[i].due
+      and share.fraction == usual[i].fraction
+      and share.lent == usual[i].lent
   }
+
+  prove shares.sum(share => share.fraction) == usual.sum(share => share.fraction)
+  Division { shares, held_back: left - extra.sum(portion => portion.cartons) }
 }
 
 fn meet_usual_demand(stock: Cartons, needs: [Need]) -> List<Share> {
+  claim fit_needs(result, needs)
+  claim result.sum(share => share.due) == min(stock, needs.sum(need => need.due))
+  claim result.sum(share => share.fraction) == 0
+  claim have_their_parts(result, stock, needs)
+  claim if needs.all(need => need.borrowed == 0)
+      and rounding.split(stock, usual_wants(needs)) returns portions {
+    repay_from(portions, result, needs)
+  }
+
+  // In a shortage, each repays as far as its first share goes, and nothing from its second.
+  claim if stock < needs.sum(need => need.due)
+      and rounding.split(stock, usual_wants(needs)) returns first {
+    every i, share in result { share.lent == -min(needs[i].borrowed, first[i].cartons) }
+  }
+
   if stock >= needs.sum(need => need.due) {
     return needs.map(need => Share { due: need.due, lent: -need.borrowed })
   }
@@ -121,7 +151,39 @@ fn meet_usual_demand(stock: Cartons, needs: [Need]) -> List<Share> {
 
 // The first sharing of a shortage. Each pharmacy repays what it can, and keeps the rest.
 fn withhold_repayments(stock: Cartons, needs: [Need]) -> List<Share> {
+  proved require stock < needs.sum(need => need.due)
+  claim fit_needs(result, needs)
+  claim result.sum(share => share.due) + result.sum(share => share.repaid()) == stock
+  claim result.sum(share => share.fraction) == 0
+  claim have_their_parts(result, stock, needs)
+  claim repay_from(rounding.split(stock, usual_wants(needs)), result, needs)
+
+  // What's kept and repaid is usual demand at one rate, up to what's due and borrowed.
+  claim if rounding.common_rate(stock, usual_wants(needs)) returns rate {
+    every i, share in result {
+      portion = Portion { cartons: share.due - share.lent, fraction: share.fraction }
+      rounding.is_share_at(rate, portion, needs[i].due + needs[i].borrowed, needs[i].usual)
+    }
+  }
+
   portions = rounding.split(stock, usual_wants(needs))
+  spec total_usual = needs.sum(need => need.usual)
+  prove every i, portion in portions {
+    (portion.cartons == needs[i].due + needs[i].borrowed and portion.fraction == 0)
+      or (portion.cartons * millionths_per_carton + portion.fraction + 1) * total_usual
+        > stock * millionths_per_carton * needs[i].usual
+  } by {
+    wants = usual_wants(needs)
+    prove wants.sum(want => want.weight) == total_usual
+    rounding.gets_its_part(
+      rounding.common_rate(stock, wants),
+      portion,
+      wants[i],
+      stock,
+      total_usual,
+    )
+  }
+
   List.filled_by(needs.size, i => {
     repaid = min(needs[i].borrowed, portions[i].cartons)
     Share { due: portions[i].cartons - repaid, fraction: portions[i].fraction, lent: -repaid }
@@ -129,7 +191,37 @@ fn withhold_repayments(stock: Cartons, needs: [Need]) -> List<Share> {
 }
 
 // The second sharing, which adds the repaid cartons to what was kept from the first.
-fn share_repaid(take kept: List<Share>, needs: [Need]) -> List<Share> {
+fn share_repaid(kept: [Share], needs: [Need]) -> List<Share> {
+  proved require fit_needs(kept, needs)
+  proved require kept.sum(share => share.due) + kept.sum(share => share.repaid())
+    < needs.sum(need => need.due)
+  claim fit_needs(result, needs)
+  claim result.sum(share => share.due)
+    == kept.sum(share => share.due) + kept.sum(share => share.repaid())
+  claim result.sum(share => share.fraction) == kept.sum(share => share.fraction)
+
+  // Nobody repays from this sharing, or loses by it.
+  claim every i, share in result {
+    share.lent == kept[i].lent
+      and before_rounding(share) >= before_rounding(kept[i])
+      and (kept[i].due < needs[i].due or share == kept[i])
+  }
+
+  claim if kept.all(share => share.lent == 0) { result == kept }
+
+  // What's added is usual demand at one rate, up to what's really still due.
+  spec total = kept.sum(share => share.repaid())
+  claim if total > 0 and rounding.common_rate(total, remaining_wants(kept, needs)) returns rate {
+    every i, share in result {
+      added = Portion {
+        cartons: share.due - kept[i].due,
+        fraction: share.fraction - kept[i].fraction,
+      }
+
+      rounding.is_share_at(rate, added, needs[i].due - kept[i].due, needs[i].usual)
+    }
+  }
+
   repaid = kept.sum(share => share.repaid())
   if repaid == 0 { return kept }
 
@@ -154,6 +246,35 @@ fn usual_wants(needs: [Need]) -> List<Want> {
   needs.map(need => Want { cartons: need.due + need.borrowed, weight: need.usual, owed: need.owed })
 }
 
+// True if each share is its portion, less as much of it as the pharmacy has to repay.
+spec fn repay_from(portions: [Portion], shares: [Share], needs: [Need]) -> Bool {
+  shares.size == needs.size and portions.size == needs.size and every i, share in shares {
+    share.lent == -min(needs[i].borrowed, portions[i].cartons)
+      and share.due - share.lent == portions[i].cartons
+      and share.fraction == portions[i].fraction
+  }
+}
+
+spec fn fit_needs(shares: [Share], needs: [Need]) -> Bool {
+  shares.size == needs.size and every i, share in shares {
+    share.due <= needs[i].due and share.extra == 0 and -needs[i].borrowed <= share.lent <= 0
+  }
+}
+
+// A share of usual demand in millionths, counting what's repaid.
+pub spec fn before_rounding(share: Share) -> Int {
+  (share.due - share.lent) * millionths_per_carton + share.fraction
+}
+
+// The 1 allows for a lost millionth.
+pub spec fn have_their_parts(shares: [Share], stock: Int, needs: [Need]) -> Bool {
+  total_usual = needs.sum(need => need.usual)
+  shares.size == needs.size and every i, share in shares {
+    (share.due == needs[i].due and share.fraction == 0)
+      or (before_rounding(share) + 1) * total_usual > stock * millionths_per_carton * needs[i].usual
+  }
+}
+
 pub spec fn is_anyone_short(division: Division, needs: [Need]) -> Bool {
   division.shares.size == needs.size
     and any i in 0..needs.size { division.shares[i].due < needs[i].due }
@@ -174,4 +295,25 @@ pub proof fn inflating_gains_nothing(stock: Cartons, honest: [Need], inflated: [
   }
 
   prove usual_wants(honest) == usual_wants(inflated)
+  prove honest.sum(need => need.due) == inflated.sum(need => need.due)
+
+  if stock < honest.sum(need => need.due)
+      and withhold_repayments(stock, honest) returns kept
+      and withhold_repayments(stock, inflated) returns also_kept {
+    prove kept == also_kept
+    if remaining_wants(kept, honest) returns wants
+        and remaining_wants(kept, inflated) returns also_wants {
+      prove wants == also_wants
+    }
+
+    if share_repaid(kept, honest) returns shares
+        and share_repaid(kept, inflated) returns also_shares {
+      prove shares == also_shares
+    }
+
+    if meet_usual_demand(stock, honest) returns usual
+        and meet_usual_demand(stock, inflated) returns also_usual {
+      prove usual == also_usual
+    }
+  }
 }

@@ -2,7 +2,7 @@
 import ./demand { Demand }
 import ./division { Share }
 import ./history { Event }
-import ./stock { Shipment, Stock, cartons_to }
+import ./stock { Shipment, Stock, cartons_to, lent_to }
 
 // The part of `cartons_to` that's within usual demand.
 pub spec fn due_to(pharmacy: Int, shipments: [Shipment]) -> Int {
@@ -13,6 +13,7 @@ pub spec fn due_to(pharmacy: Int, shipments: [Shipment]) -> Int {
 pub spec fn is_supplied(pharmacy: Int, was: Demand, now: Demand, shipments: [Shipment]) -> Bool {
   now.on_order == was.on_order - cartons_to(pharmacy, shipments)
     and now.due == was.due - due_to(pharmacy, shipments)
+    and now.borrowed == was.borrowed + lent_to(pharmacy, shipments)
     and now.usual == was.usual
 }
 
@@ -63,11 +64,28 @@ pub spec fn is_whole_recall(recalled: Int, was: Stock, now: Stock, shipments: [S
     }
 }
 
-// True if the shipments all go to this pharmacy, within its usual demand, and change no debt.
-pub spec fn are_urgent_for(pharmacy: Int, shipments: [Shipment]) -> Bool {
+// True if the shipments all go to this pharmacy, within its usual demand, and change no rounding
+// debt. Their cartons are all owed if it's a loan, and otherwise free.
+pub spec fn are_urgent_for(pharmacy: Int, shipments: [Shipment], is_loan: Bool) -> Bool {
   every shipment in shipments {
-    shipment.pharmacy == pharmacy and shipment.share.extra == 0 and shipment.share.fraction == 0
+    shipment.pharmacy == pharmacy
+      and shipment.share.extra == 0
+      and shipment.share.fraction == 0
+      and shipment.share.lent == if is_loan { shipment.share.due } else { 0 }
   }
+}
+
+// True if nobody has borrowed more, or repaid more than they owed.
+pub spec fn only_repays(was: [Demand], now: [Demand]) -> Bool {
+  was.size == now.size and every pharmacy, demand in was {
+    min(demand.borrowed, 0) <= now[pharmacy].borrowed <= demand.borrowed
+  }
+}
+
+// True if the shares lend nothing, and take back no more than is owed.
+pub spec fn fit_loans(shares: [Share], demands: [Demand]) -> Bool {
+  shares.size == demands.size
+    and every pharmacy, share in shares { -max(demands[pharmacy].borrowed, 0) <= share.lent <= 0 }
 }
 
 pub spec fn is_nobody_waiting(demands: [Demand]) -> Bool {
@@ -99,5 +117,7 @@ pub spec fn fits_order(share: Share, demand: Demand) -> Bool {
 }
 
 pub spec fn has_received(share: Share, was: Demand, now: Demand) -> Bool {
-  now.due == was.due - share.due and now.on_order == was.on_order - share.due - share.extra
+  now.due == was.due - share.due
+    and now.on_order == was.on_order - share.due - share.extra
+    and now.borrowed == was.borrowed + share.lent
 }

@@ -16,6 +16,11 @@ pub spec fn cartons_to(pharmacy: Int, shipments: [Shipment]) -> Int {
   })
 }
 
+// What the shipments advance to a pharmacy, less what it repays in them.
+pub spec fn lent_to(pharmacy: Int, shipments: [Shipment]) -> Int {
+  shipments.sum(shipment => if shipment.pharmacy == pharmacy { shipment.share.lent } else { 0 })
+}
+
 pub type Lot {
   pub readonly received: Cartons,
   pub readonly held: Cartons,
@@ -64,6 +69,11 @@ pub spec fn Stock.lot_sizes(self) -> [Int] { @lots.map(lot => Int(lot.received))
 // What the lots' ledgers say that a pharmacy has.
 pub spec fn Stock.shipped_to(self, pharmacy: Int) -> Int {
   @lots.sum(lot => cartons_to(pharmacy, lot.shipments))
+}
+
+// What the lots' ledgers say that a pharmacy owes. A recalled lot's ledger is empty.
+pub spec fn Stock.borrowed_by(self, pharmacy: Int) -> Int {
+  @lots.sum(lot => lent_to(pharmacy, lot.shipments))
 }
 
 // True if each pharmacy's total is what the ledgers say, and the totals, the cartons held back and
