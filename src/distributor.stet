@@ -270,6 +270,13 @@ fn Distributor.divide_fairly(edit self, cartons: Cartons) -> List<Share> {
 
   var needs = List<Need>()
   for pharmacy, account in @accounts() {
+    invariant needs.size == pharmacy
+    invariant every i, need in needs {
+      need.on_order == @demands[i].on_order
+        and need.due == @demands[i].due
+        and need.borrowed == max(@demands[i].borrowed, 0)
+    }
+
     needs.push(Need {
       usual: account.usual,
       on_order: account.on_order,
