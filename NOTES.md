@@ -1,7 +1,7 @@
 # Notes
 
 ## Open questions about the spec
-- **Does a delivery that leaves nothing above the reserve clear advances, if nobody is short?** We say no, since no lot is divided, so there's none for them to be repaid from. Ash borrows the whole reserve of 4, which fills the only order. A delivery of 4 then just refills the reserve, and Ash still owes 4. A delivery of 5 would have cleared it all.
+- **When the ceiling cuts an order, may cartons that were ordered beyond usual demand crowd out usual demand?** We say no, though the ticket says that a cut order counts as only what fits. That would break rule 3, so the rule wins, and the usual demand takes those cartons' place. The back order is always as the ticket has it. Birch and then Ash each usually take 10, under `ceiling 2`. Birch orders 10, Ash orders 20, and 2 cartons arrive. Each orders 10 more, of which only 1 of Ash's fits. By the ticket's words Ash is short of 10, against 19 if it hadn't inflated, so it wins the tie for the next carton, which would have been Birch's. We have it short of 19 either way.
 
 ## Rules that must always hold
 1. No carton is lost or invented. Those allocated and those held back add up exactly to those received.
@@ -12,6 +12,7 @@
 6. A recalled carton is never sent out again, and whoever had one is waiting for it again.
 7. While I'm waiting for usual demand, my share before rounding, counting what I repay, is at least my part of the stock divided, going by everybody's usual demand, or else all that I'm waiting for within mine. Nobody's back order or advance can push it lower.
 8. What I owe is exactly the cartons advanced to me less those repaid, leaving out recalled lots. No advance takes it past my usual demand, and I never repay more than I owe.
+9. No order takes my back order past my ceiling, or raises one that's already past it.
 
 ## Other rules
 - A pharmacy is "still short of" usual demand that it ordered, in this round or any earlier one, and that isn't yet met or canceled.
@@ -21,10 +22,14 @@
 - An advance is sent like an urgent request, but is owed. Canceling forgives none of it.
 - A lot that can't meet all that's awaited within usual demand is shared twice. First each pharmacy counts as also waiting for what it owes, in ties too, and repays what it can from that share. Then the repaid cartons are shared by what's really still awaited, from the rounding debts that the first sharing left. Borrowers take part in that, and repay nothing from it. The rules on rounding apply to each sharing.
 - A lot that can meet it all withholds nothing, and all that's owed counts as repaid from it, even if that's more than its cartons, or nobody is waiting.
+- A delivery that leaves nothing above the reserve clears no advance, even if nobody is short.
 - A recall undoes the lot's advances and repayments. That can leave a pharmacy owing more than its usual demand, or with a credit. A credit is set against later advances, changes no share, and outlasts a good round.
 - Nothing is saved between runs. The file of events is the record.
 - The Python module is in charge of back orders, usual demand and fractions owed. The command stops if its back orders or usual demand disagree with the events.
 - Cartons ordered beyond usual demand never become usual demand by waiting, and an allowance that isn't used in its round is lost.
+- Under a ceiling, an order counts as usual demand just as far as it would if nothing were on order beyond usual demand. What's cut and isn't counted uses none of the round's allowance, so it can be ordered again once there's room.
+- Every `ceiling ROUNDS` line cuts each back order that's above it, even one that a recall put there, and even if ROUNDS hasn't changed.
+- Only orders are cut to a ceiling after its line. What's owed for advances takes up none of it, and a recall can pass it.
 - Unmet usual demand builds up, but it only limits a share. A newcomer gets the same share as a pharmacy of its size that has waited longer.
 - A pharmacy whose exact share reaches what it's waiting for within usual demand gets just that, and its debt doesn't change.
 - There's no fixed number of rounds within which a turn comes. Beside a pharmacy that orders its usual 100 in each round, one that usually takes 1 gets its carton in round 6 if 10 are delivered in each, and in round 11 if 5 are.
@@ -38,12 +43,12 @@
 - An urgent request is met as far as the held stock goes, first come, first served. The rest stays an ordinary back order.
 - The oldest lot goes out first, and each lot is divided by itself. Stock that's held back is only divided at a delivery, which may be of 0 cartons.
 - A recall takes back every carton of the lot, even from a pharmacy that has since canceled.
-- In a replay, both sides handle reserves, cancellations and recalls in the same way. Only the division differs, and the old one treats an advance as an urgent request.
+- In a replay, both sides handle reserves, ceilings, cancellations and recalls in the same way. Only the division differs, and the old one treats an advance as an urgent request.
 - A pharmacy's totals have diverged at the first round that ends with them different. Events after the last delivery count as one more round, which `--rounds` doesn't list. A replay names a round by the lot that ended it, even if a recall, an urgent request or an advance made the difference.
 - An urgent request or an advance that sends nothing has no row in `allocate`.
 - In `allocate`, a lot's `repay` rows come before its `send` rows, and one `send` row has both of a pharmacy's sharings. A recall has no row for a repayment.
 - A statement rounds the debt that's kept, in millionths, to two decimals, with halves away from zero. It never shows `-0.00`.
 - In `allocate` and `statement`, a name that a spreadsheet would run or change, such as `=a` or `007`, has a `'` put before it.
 - A `#` begins a comment even inside a word, so no name can have one, and `cancel Elm#2` cancels Elm.
-- A mistake on any line refuses the whole file. So do orders, or deliveries, that add up to more than 2^63 - 1 cartons.
+- A mistake on any line refuses the whole file. So do orders, or deliveries, that add up to more than 2^63 - 1 cartons. That counts orders as they're written, before a ceiling cuts them.
 - Lines end with LF or CR LF. Any other line break in the middle of one, such as a CR by itself, is a mistake, even in a comment.
