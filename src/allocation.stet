@@ -65,6 +65,6 @@ fn action(event: Event) -> Str {
     :urgent(_, _) => "urgent"
     :advance(_, _) => "advance"
     :recall(_) => "recall"
-    :order(_, _) | :cancel(_, _) | :reserve(_) => panic("this event moves no cartons")
+    :order(_, _) | :cancel(_, _) | :reserve(_) | :ceiling(_) => panic("this event moves no cartons")
   }
 }

@@ -3,6 +3,7 @@
 // book know of advances.
 import ./book { Account, Cartons }
 import ./division { Share }
+import ./history { Rounds }
 
 pub type Demand {
   // A proof can't see into Python, so these two say what the book has to have.
@@ -39,6 +40,13 @@ pub fn Demand.order(edit self, cartons: Cartons) {
   @on_order += cartons
   @due += counted
   @allowance -= counted
+}
+
+// Returns how many of these cartons fit under the ceiling, beside those that are `waiting`.
+pub fn Demand.fitting(self, cartons: Cartons, waiting: Cartons, ceiling: Rounds?) -> Cartons {
+  rounds = ceiling else return cartons
+  room = i128(rounds) * @usual - waiting  // This may not fit in an Int.
+  Int(min(max(room, 0), cartons))
 }
 
 // Cuts the back order down to `keeping` cartons, of which as many as possible stay due. A

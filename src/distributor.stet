@@ -2,7 +2,7 @@
 import ./book { Book, Cartons }
 import ./demand { Demand }
 import ./division { Need, Share }
-import ./history { Event, Pharmacy }
+import ./history { Event, Pharmacy, Rounds }
 import ./rules { is_supplied }
 import ./stock { Shipment, Stock, cartons_in, cartons_to, lent_to }
 
@@ -14,6 +14,7 @@ pub type Distributor {
   names: List<Text>,
   pub readonly demands: List<Demand>,
   reserve: Cartons = 0,  // How many cartons deliveries leave for urgent requests.
+  ceiling: Rounds? = none,
   pub readonly stock: Stock,
   pub readonly allocated: List<Cartons>,  // Each pharmacy's cartons so far, less those recalled.
 }
@@ -116,8 +117,9 @@ pub fn Distributor.apply(edit self, event: Event) -> List<Shipment> {
 
   match event {
     :order(pharmacy, cartons) => {
-      @book.order(@names[pharmacy], cartons)
-      @demands[pharmacy].order(cartons)
+      added = @demands[pharmacy].fitting(cartons, @demands[pharmacy].on_order, @ceiling)
+      @book.order(@names[pharmacy], added)
+      @demands[pharmacy].order(added)
       []
     }
     :cancel(pharmacy, keeping) => {
@@ -126,6 +128,10 @@ pub fn Distributor.apply(edit self, event: Event) -> List<Shipment> {
     }
     :reserve(cartons) => {
       @reserve = cartons
+      []
+    }
+    :ceiling(rounds) => {
+      @set_ceiling(rounds)
       []
     }
     :urgent(pharmacy, cartons) => @send_urgently(pharmacy, cartons, is_loan: false)
@@ -154,6 +160,16 @@ fn Distributor.cancel(edit self, pharmacy: Size, keeping: Cartons) {
   }
 
   @demands[pharmacy].cancel(keeping)
+}
+
+// Cancels whatever is on order above the new ceiling.
+fn Distributor.set_ceiling(edit self, ceiling: Rounds?) {
+  @ceiling = ceiling
+  for pharmacy in 0..@demands.size {
+    on_order = @demands[pharmacy].on_order
+    keeping = @demands[pharmacy].fitting(on_order, waiting: 0, ceiling)
+    if keeping < on_order { @cancel(pharmacy, keeping) }
+  }
 }
 
 // Sends what it can at once, from all that's held back. Only cartons that are due can be sent, or a

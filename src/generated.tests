@@ -70,6 +70,8 @@ pub fn file_for(usual: [Few], events: [Event]) -> Text {
       :cancel(who, 0) => "cancel P{who}"
       :cancel(who, keeping) => "cancel P{who} keep {keeping}"
       :reserve(cartons) => "reserve {cartons}"
+      :ceiling(none) => "ceiling none"
+      :ceiling(some(rounds)) => "ceiling {rounds}"
       :urgent(who, cartons) => "urgent P{who} {cartons}"
       :advance(who, cartons) => "advance P{who} {cartons}"
       :deliver(lot, cartons) => "deliver L{lot} {cartons}"

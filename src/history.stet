@@ -3,12 +3,16 @@ import ./book { Cartons }
 
 pub data Pharmacy { name: Text, usual: Cartons }
 
+// A ceiling limits each back order to this many times the pharmacy's usual demand.
+pub type Rounds = Int where it >= 1
+
 // Pharmacies and lots are named by their positions in the History's lists.
 pub type Event =
   | order(pharmacy: Size, cartons: Cartons)
   | deliver(lot: Size, cartons: Cartons)
   | cancel(pharmacy: Size, keeping: Cartons)
   | reserve(cartons: Cartons)
+  | ceiling(rounds: Rounds?)
   | urgent(pharmacy: Size, cartons: Cartons)
   | advance(pharmacy: Size, cartons: Cartons)
   | recall(lot: Size)
@@ -25,16 +29,18 @@ pub data History {
 }
 
 pub table Problem   | message: Str {
-  unknown_event     | "expected pharmacy, order, cancel, deliver, reserve, urgent, advance or recall"
+  unknown_event     | "expected pharmacy, order, cancel, deliver, reserve, ceiling, urgent, advance or recall"
   bad_pharmacy      | "expected: pharmacy NAME USUAL"
   bad_order         | "expected: order PHARMACY CARTONS"
   bad_cancel        | "expected: cancel PHARMACY, or cancel PHARMACY keep CARTONS"
   bad_delivery      | "expected: deliver LOT CARTONS"
   bad_reserve       | "expected: reserve CARTONS"
+  bad_ceiling       | "expected: ceiling ROUNDS, or ceiling none"
   bad_urgent        | "expected: urgent PHARMACY CARTONS"
   bad_advance       | "expected: advance PHARMACY CARTONS"
   bad_recall        | "expected: recall LOT"
   bad_cartons       | "cartons have to be a whole number from 0 to 2^63 - 1"
+  bad_rounds        | "a ceiling has to be none, or a whole number from 1 to 2^63 - 1"
   bad_name          | "a name can't contain control characters"
   bad_line_ending   | "a line has to end with LF or CR LF"
   too_many_cartons  | "the orders or the deliveries add up to more than 2^63 - 1 cartons"
@@ -89,6 +95,8 @@ fn Reader.read(edit self, words: [Str]) {
       @history.events.push(:cancel(@pharmacy_named(name), parse_cartons(cartons)))
     }
     ["reserve", cartons] => @history.events.push(:reserve(parse_cartons(cartons)))
+    ["ceiling", "none"] => @history.events.push(:ceiling(none))
+    ["ceiling", rounds] => @history.events.push(:ceiling(parse_rounds(rounds)))
     ["urgent", name, cartons] => {
       @history.events.push(:urgent(@pharmacy_named(name), parse_cartons(cartons)))
     }
@@ -101,6 +109,7 @@ fn Reader.read(edit self, words: [Str]) {
     ["deliver", ..] => fail Problem.bad_delivery
     ["cancel", ..] => fail Problem.bad_cancel
     ["reserve", ..] => fail Problem.bad_reserve
+    ["ceiling", ..] => fail Problem.bad_ceiling
     ["urgent", ..] => fail Problem.bad_urgent
     ["advance", ..] => fail Problem.bad_advance
     ["recall", ..] => fail Problem.bad_recall
@@ -148,4 +157,9 @@ fn check_name(name: Str) {
 fn parse_cartons(word: Str) -> Cartons {
   number = word.parse_digits(10) else fail Problem.bad_cartons
   Cartons.of(number) else fail Problem.bad_cartons
+}
+
+fn parse_rounds(word: Str) -> Rounds {
+  number = word.parse_digits(10) else fail Problem.bad_rounds
+  Rounds.of(number) else fail Problem.bad_rounds
 }

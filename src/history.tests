@@ -25,6 +25,7 @@ test "a line of the wrong shape is refused" {
   expect problem_with("order Elm") == :bad_order
   expect problem_with("cancel Elm 1") == :bad_cancel
   expect problem_with("reserve") == :bad_reserve
+  expect problem_with(each("ceiling", "ceiling Elm 2", "ceiling none 2")) == :bad_ceiling
   expect problem_with("urgent Elm") == :bad_urgent
   expect problem_with("advance Elm") == :bad_advance
   expect problem_with("recall L1 1") == :bad_recall
@@ -44,6 +45,19 @@ test "cartons are whole numbers whose totals fit" {
   event = each("order Elm", "deliver L2")
   expect problem_with("{event} 9223372036854775806") is none
   expect problem_with("{event} 9223372036854775807") == :too_many_cartons
+}
+
+test "a ceiling is none, or a whole number of rounds from 1" {
+  expect parse("ceiling 1\nceiling 9223372036854775807\nceiling none").events
+    == [:ceiling(1), :ceiling(Int.max_value()), :ceiling(none)]
+  rounds = each("0", "-1", "+1", "1.5", "None", "9223372036854775808")
+  expect problem_with("ceiling {rounds}") == :bad_rounds
+}
+
+test "the orders' total counts them as written, whatever a ceiling would cut" {
+  expect parse(
+    "pharmacy Elm 0\nceiling 1\norder Elm 9223372036854775807\norder Elm 1"
+  ) fails BadLine { number: 4, problem: :too_many_cartons }
 }
 
 expect parse("deliver A 1\nrecall A\nrecall A") fails BadLine {

@@ -109,6 +109,34 @@ test "in a replay, only the new division has advances repaid" with scenarios {
   })
 }
 
+test "in a replay, both sides have the ceiling" with scenarios {
+  events = """
+    pharmacy Ash 10
+    pharmacy Birch 10
+    ceiling 2
+    order Ash 100
+    order Birch 10
+    deliver L1 12
+    order Birch 20
+    deliver L2 16
+    """
+  summary = """
+    Pharmacy   Usual  Share  Old  Share  New  Share  Diverged
+    Ash           10  50.0%   14  50.0%   10  35.7%   round 1
+    Birch         10  50.0%   14  50.0%   18  64.3%   round 1
+
+    Allocated                 28          28
+    Held back                  0           0
+    Recalled                   0           0
+    Received                  28          28
+
+    The old and new divisions diverged in round 1, with lot L1.
+    """
+  with_events(events, () => {
+    expect run_command("replay in") == CommandResult { stdout: "{summary}\n" }
+  })
+}
+
 test "allocate lists what to send" with scenarios {
   with_events(inflated_order, () => {
     expect run_command("allocate in").stdout
@@ -133,6 +161,15 @@ test "an advance with no cartons is a mistake" with scenarios {
     expect run_command("statement in") == CommandResult {
       exit_code: 1,
       stderr: "fair-shares: line 3: expected: advance PHARMACY CARTONS\n",
+    }
+  })
+}
+
+test "a ceiling of 0 is a mistake" with scenarios {
+  with_events("pharmacy Ash 10\norder Ash 10\nceiling 0\ndeliver L1 5\n", () => {
+    expect run_command("allocate in") == CommandResult {
+      exit_code: 1,
+      stderr: "fair-shares: line 3: a ceiling has to be none, or a whole number from 1 to 2^63 - 1\n",
     }
   })
 }

@@ -19,6 +19,7 @@ pub type Model {
   advanced: List<Loan> = [],
   repaid: List<Loan> = [],
   reserve: Int = 0,
+  ceiling: Int? = none,
 }
 
 pub fn Model.new(usual: [Int], method: Method = :fair) -> Model {
@@ -71,6 +72,11 @@ pub fn Model.apply(edit self, event: Event) {
     :order(pharmacy, cartons) => for _ in 0..cartons { @order_one(pharmacy) }
     :cancel(pharmacy, keeping) => while @on_order(pharmacy) > keeping { @cancel_one(pharmacy) }
     :reserve(cartons) => @reserve = cartons
+    :ceiling(ceiling) => {
+      @ceiling = ceiling
+      rounds = ceiling else return
+      for pharmacy in 0..@usual.size { @apply(:cancel(pharmacy, rounds * @usual[pharmacy])) }
+    }
     :urgent(pharmacy, cartons) => for _ in 0..cartons {
       if @held() > 0 and @within[pharmacy] > 0 { @send_oldest(:within_usual(pharmacy)) }
     }
@@ -88,6 +94,7 @@ pub fn Model.apply(edit self, event: Event) {
 }
 
 fn Model.order_one(edit self, pharmacy: Int) {
+  if @ceiling is some(rounds) and @on_order(pharmacy) >= rounds * @usual[pharmacy] { return }
   if @counted_this_round[pharmacy] < @usual[pharmacy] {
     @counted_this_round[pharmacy] += 1
     @within[pharmacy] += 1

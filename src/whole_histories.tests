@@ -26,12 +26,21 @@ test "neither division loses a carton, oversupplies, hoards or sends a recalled 
   steps: List<Step>,
 ) {
   var real = distributor_for(method, usual), waiting = List.filled(pharmacy_count, 0)
-  var lots = List<Int>(), recalled = Set<Int>(), reserve = 0
+  var lots = List<Int>(), recalled = Set<Int>(), reserve = 0, ceiling: Int? = none
   for event in events_for(steps) {
     match event {
-      :order(who, cartons) => waiting[who] += cartons
+      :order(who, cartons) => {
+        room = if ceiling is some(rounds) { rounds * usual[who] - waiting[who] } else { cartons }
+        waiting[who] += room.clamp(0, cartons)
+      }
       :cancel(who, keeping) => waiting[who] = min(waiting[who], keeping)
       :reserve(cartons) => reserve = cartons
+      :ceiling(rounds) => {
+        ceiling = rounds
+        if rounds is some(limit) {
+          for who in 0..pharmacy_count { waiting[who] = min(waiting[who], limit * usual[who]) }
+        }
+      }
       :urgent(_, _) | :advance(_, _) => {}
       :deliver(_, cartons) => lots.push(cartons)
       :recall(lot) => {

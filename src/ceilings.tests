@@ -1,0 +1,150 @@
+// Tests the ceiling on back orders, on the real Python book.
+import ./allocation
+import ./history
+import ./statement
+
+fn allocation_rows(events: Str) -> List<Text> {
+  allocation.to_csv(history.parse(events)).lines()[1..].map(row => Text(row))
+}
+
+// The columns are pharmacy, usual, sent, on_order, short, advance and fraction.
+fn statement_rows(events: Str) -> List<Text> {
+  statement.to_csv(history.parse(events)).lines()[1..].map(row => Text(row))
+}
+
+test "orders are cut to fit, even for a later pharmacy or one with no usual demand" {
+  events = """
+    pharmacy Ash 10
+    pharmacy Birch 5
+    pharmacy Elm 0
+    ceiling 3
+    order Ash 100
+    order Birch 15
+    order Birch 1
+    order Elm 4
+    pharmacy Cedar 2
+    order Cedar 9
+    """
+  expect statement_rows(events) == [
+    "Ash,10,0,30,10,0,0.00",
+    "Birch,5,0,15,5,0,0.00",
+    "Elm,0,0,0,0,0,0.00",
+    "Cedar,2,0,6,2,0,0.00",
+  ]
+}
+
+test "unmet usual demand builds up only as far as the ceiling" {
+  events = """
+    pharmacy Ash 10
+    pharmacy Birch 10
+    ceiling 2
+    order Ash 10
+    order Birch 10
+    deliver L1 6
+    order Ash 10
+    order Birch 10
+    deliver L2 6
+    order Ash 10
+    order Birch 5
+    deliver L3 6
+    """
+  expect statement_rows(events) == [
+    "Ash,10,9,17,17,0,0.00",
+    "Birch,10,9,16,16,0,0.00",
+  ]
+}
+
+test "a ceiling cuts the back orders that are above it, and keeps their usual demand" {
+  events = """
+    pharmacy Ash 10
+    pharmacy Birch 10
+    order Ash 100
+    order Birch 10
+    deliver L1 10
+    ceiling 2
+    deliver L2 8
+    deliver L3 60
+    """
+  expect allocation_rows(events) == [
+    "1,send,L1,Ash,5",
+    "1,send,L1,Birch,5",
+    "1,held,,,0",
+    "2,send,L2,Ash,4",
+    "2,send,L2,Birch,4",
+    "2,held,,,0",
+    "3,send,L3,Ash,16",
+    "3,send,L3,Birch,1",
+    "3,held,,,43",
+  ]
+}
+
+test "a ceiling replaces the last or is lifted, and what was cut never comes back" {
+  events = """
+    pharmacy Ash 10
+    pharmacy Birch 4
+    pharmacy Elm 0
+    ceiling 1
+    order Ash 25
+    ceiling 2
+    order Ash 25
+    ceiling 9223372036854775807
+    order Birch 500
+    order Elm 7
+    ceiling none
+    order Ash 5
+    order Elm 3
+    """
+  expect statement_rows(events) == [
+    "Ash,10,0,25,10,0,0.00",
+    "Birch,4,0,500,4,0,0.00",
+    "Elm,0,0,3,0,0,0.00",
+  ]
+}
+
+test "a recall can pass the ceiling, and orders then add nothing until there's room" {
+  events = """
+    pharmacy Ash 10
+    pharmacy Birch 10
+    ceiling 1
+    order Ash 10
+    order Birch 10
+    deliver L1 12
+    order Ash 10
+    order Birch 2
+    recall L1
+    order Ash 3
+    order Birch 3
+    deliver L2 8
+    order Ash 10
+    order Birch 10
+    """
+  expect statement_rows(events) == [
+    "Ash,10,4,12,12,0,0.00",
+    "Birch,10,4,10,10,0,0.00",
+  ]
+}
+
+test "what's owed for advances doesn't count toward the ceiling" {
+  events = """
+    pharmacy Ash 10
+    ceiling 1
+    reserve 4
+    order Ash 10
+    deliver L1 4
+    advance Ash 4
+    order Ash 10
+    """
+  expect statement_rows(events) == ["Ash,10,4,10,10,4,0.00"]
+}
+
+test "what a ceiling cuts can be ordered again as usual demand, once there's room" {
+  events = "pharmacy Ash 10\norder Ash 10\nreserve 4\ndeliver L1 4\n"
+  cut = each("ceiling 1\norder Ash 10", "order Ash 10\nceiling 1")
+  expect statement_rows("{events}{cut}\nurgent Ash 4\norder Ash 10") == ["Ash,10,4,10,10,0,0.00"]
+}
+
+test "the same ceiling again cuts what a recall put back above it" {
+  events = "pharmacy Ash 10\nceiling 1\norder Ash 10\ndeliver L1 6\norder Ash 6\nrecall L1"
+  expect statement_rows(events) == ["Ash,10,0,16,16,0,0.00"]
+  expect statement_rows("{events}\nceiling 1") == ["Ash,10,0,10,10,0,0.00"]
+}
