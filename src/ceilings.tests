@@ -1,5 +1,7 @@
 // Tests the ceiling on back orders, on the real Python book.
 import ./allocation
+import ./distributor { Method }
+import ./generated { Few, LowCeiling, Step, distributor_for, events_for, pharmacy_count }
 import ./history
 import ./statement
 
@@ -147,4 +149,64 @@ test "the same ceiling again cuts what a recall put back above it" {
   events = "pharmacy Ash 10\nceiling 1\norder Ash 10\ndeliver L1 6\norder Ash 6\nrecall L1"
   expect statement_rows(events) == ["Ash,10,0,16,16,0,0.00"]
   expect statement_rows("{events}\nceiling 1") == ["Ash,10,0,10,10,0,0.00"]
+}
+
+test "an inflated order that fills the ceiling wins no tie" {
+  (order, on_order) = each((10, 19), (11, 20), (20, 20), (100, 20))
+  events = """
+    pharmacy Birch 10
+    pharmacy Ash 10
+    ceiling 2
+    order Birch 10
+    order Ash {order}
+    deliver L1 2
+    order Birch 10
+    order Ash 10
+    deliver L2 1
+    """
+  expect statement_rows(events) == ["Birch,10,2,18,18,0,-0.50", "Ash,10,1,{on_order},19,0,0.50"]
+}
+
+test "an inflated order that fills the ceiling crowds out no share or advance" {
+  (order, on_order) = each((10, 0), (20, 4))
+  events = """
+    pharmacy Ash 10
+    pharmacy Birch 10
+    ceiling 2
+    reserve 6
+    order Ash {order}
+    order Birch 10
+    deliver L1 14
+    order Ash 10
+    order Birch 10
+    deliver L2 20
+    advance Ash 6
+    """
+  expect statement_rows(events) == ["Ash,10,20,{on_order},0,6,0.00", "Birch,10,14,6,6,0,0.00"]
+}
+
+test "past the ceiling after a recall, usual demand replaces padding but adds no carton" {
+  events = "pharmacy Ash 10\nceiling 2\norder Ash 20\ndeliver L1 6\norder Ash 6\nrecall L1"
+  expect statement_rows(events) == ["Ash,10,0,26,16,0,0.00"]
+  expect statement_rows("{events}\norder Ash 3") == ["Ash,10,0,26,19,0,0.00"]
+  expect statement_rows("{events}\ndeliver L2 0\norder Ash 10") == ["Ash,10,0,26,20,0,0.00"]
+}
+
+test "no order takes a back order past its ceiling, or raises one that's already past it" (
+  method: Method,
+  usual: [Few; pharmacy_count],
+  first: LowCeiling,
+  steps: List<Step>,
+) {
+  var real = distributor_for(method, usual), ceiling: Int? = none
+  for event in events_for([Step.ceiling(first)] + steps) {
+    before = real.accounts()
+    _ = real.apply(event)
+    if event is :ceiling(rounds) { ceiling = rounds }
+    if event is :order(_, _) and ceiling is some(rounds) {
+      for who, account in real.accounts() {
+        expect account.on_order <= max(rounds * usual[who], before[who].on_order)
+      }
+    }
+  }
 }

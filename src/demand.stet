@@ -30,16 +30,21 @@ pub fn Demand.agrees_with(self, account: Account) -> Bool {
 
 pub fn Demand.begin_round(edit self) { @allowance = @usual }
 
-pub fn Demand.order(edit self, cartons: Cartons) {
+// Returns the cartons that it adds to the back order. Usual demand that doesn't fit takes the place
+// of cartons that were ordered beyond usual demand. Otherwise an inflated order would crowd it out,
+// and so change everybody's share.
+pub fn Demand.order(edit self, cartons: Cartons, ceiling: Rounds?) -> Cartons {
   claim @due == old @due + min(cartons, old @allowance)
 
   // However an order is cut up, no more than the round's allowance becomes due.
   claim @due + @allowance == old (@due + @allowance)
 
-  counted = min(cartons, @allowance)
-  @on_order += cartons
+  added = @fitting(cartons, waiting: @on_order, ceiling)
+  counted = @fitting(min(cartons, @allowance), waiting: @due, ceiling)
+  @on_order += added
   @due += counted
   @allowance -= counted
+  added
 }
 
 // Returns how many of these cartons fit under the ceiling, beside those that are `waiting`.

@@ -117,9 +117,8 @@ pub fn Distributor.apply(edit self, event: Event) -> List<Shipment> {
 
   match event {
     :order(pharmacy, cartons) => {
-      added = @demands[pharmacy].fitting(cartons, @demands[pharmacy].on_order, @ceiling)
+      added = @demands[pharmacy].order(cartons, @ceiling)
       @book.order(@names[pharmacy], added)
-      @demands[pharmacy].order(added)
       []
     }
     :cancel(pharmacy, keeping) => {

@@ -6,6 +6,7 @@ pub const pharmacy_count = 3
 
 pub type Who = Int where 0 <= it < pharmacy_count
 pub type Few = Int where 0 <= it <= 12
+pub type LowCeiling = Int where 1 <= it <= 3  // A higher one would seldom cut anything.
 
 // A round is an order from everyone and then a delivery, so that most histories divide something.
 // Likewise, `borrow` fills the reserve and orders before its advance, so that it lends something.
@@ -15,6 +16,7 @@ pub type Step =
   | cancel(Who, Few)
   | change_order(who: Who, first: Few, keeping: Few, second: Few)
   | reserve(Few)
+  | ceiling(LowCeiling?)
   | urgent(Who, Few)
   | advance(Who, Few)
   | borrow(Who, Few)
@@ -39,6 +41,7 @@ pub fn events_for(steps: [Step]) -> List<Event> {
         events.append([:order(who, first), :cancel(who, keeping), :order(who, second)])
       }
       :reserve(cartons) => events.push(:reserve(cartons))
+      :ceiling(rounds) => events.push(:ceiling(rounds))
       :urgent(who, cartons) => events.push(:urgent(who, cartons))
       :advance(who, cartons) => events.push(:advance(who, cartons))
       :borrow(who, cartons) => {

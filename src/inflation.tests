@@ -1,7 +1,7 @@
 // Compares generated histories with copies of themselves in which any of the pharmacies inflate.
 import ./distributor { Distributor }
 import ./generated { Few, Step, Steps, distributor_for, events_for, pharmacy_count }
-import ./history { Event }
+import ./history { Event, Pharmacy }
 import ./model { Model }
 import ./stock { Shipment }
 
@@ -75,8 +75,18 @@ fn within_usual(shipments: [Shipment]) -> List<[Int; 4]> {
     ])
 }
 
-// On both sides, a wholesaler with no usual demand takes whatever is spare. So both always have the
-// same stock, and can be compared from the first event to the last.
+// Renumbers an event's lot, for a history that has one more delivery before it.
+fn after_another_lot(event: Event) -> Event {
+  match event {
+    :deliver(lot, cartons) => :deliver(lot + 1, cartons)
+    :recall(lot) => :recall(lot + 1)
+    else => event
+  }
+}
+
+// On both sides, a wholesaler takes whatever is spare. So both always have the same stock, and can
+// be compared from the first event to the last. Its usual demand is large enough that no ceiling
+// cuts its order, and is met by a first lot, so that it has no part in any shortage.
 test "inflating in a good round wins no debt or priority for a later shortage" (
   usual: [Few; pharmacy_count],
   paddings: [Padding; pharmacy_count],
@@ -84,12 +94,15 @@ test "inflating in a good round wins no debt or priority for a later shortage" (
   plenty: u8,
   later: Steps,
 ) {
-  everyone: List<Few> = usual[..] + [0]
-  var honest = distributor_for(:fair, everyone), inflated = distributor_for(:fair, everyone)
-  var model = Model(everyone.map(cartons => Int(cartons)))
   events = around_a_good_round(earlier, plenty, later)
   delivered = events.sum(event => if event is :deliver(_, cartons) { cartons } else { 0 })
-  for event in [Event.order(pharmacy_count, delivered)] + events {
+  everyone = usual.map(cartons => Int(cartons)) + [delivered]
+  pharmacies =
+    List.filled_by(everyone.size, who => Pharmacy { name: "{who}", usual: everyone[who] })
+  var honest = Distributor(:fair, pharmacies), inflated = Distributor(:fair, pharmacies)
+  var model = Model(everyone)
+  opening: List<Event> = [:order(pharmacy_count, 2 * delivered), :deliver(0, delivered)]
+  for event in opening + events.map(after_another_lot) {
     shipments =
       apply_all(edit inflated, inflate(event, paddings[..] + [Padding.honest], edit model))
     expect within_usual(shipments) == within_usual(honest.apply(event))

@@ -94,8 +94,14 @@ pub fn Model.apply(edit self, event: Event) {
 }
 
 fn Model.order_one(edit self, pharmacy: Int) {
-  if @ceiling is some(rounds) and @on_order(pharmacy) >= rounds * @usual[pharmacy] { return }
-  if @counted_this_round[pharmacy] < @usual[pharmacy] {
+  is_usual = @counted_this_round[pharmacy] < @usual[pharmacy]
+  if @ceiling is some(rounds) and @on_order(pharmacy) >= rounds * @usual[pharmacy] {
+    // There's no room, unless it's only cartons beyond usual demand that keep out a usual one.
+    if not is_usual or @within[pharmacy] >= rounds * @usual[pharmacy] { return }
+    @beyond[pharmacy] -= 1
+  }
+
+  if is_usual {
     @counted_this_round[pharmacy] += 1
     @within[pharmacy] += 1
   } else {
