@@ -34,7 +34,12 @@ pub fn Demand.begin_round(edit self) { @allowance = @usual }
 // of cartons that were ordered beyond usual demand. Otherwise an inflated order would crowd it out,
 // and so change everybody's share.
 pub fn Demand.order(edit self, cartons: Cartons, ceiling: Rounds?) -> Cartons {
-  claim @due == old @due + min(cartons, old @allowance)
+  claim result == @on_order - old @on_order
+
+  // Unless cartons beyond usual demand keep some of it out, it counts as an order of what fits.
+  claim if result == cartons or old (@on_order == @due) {
+    @due == old @due + min(result, old @allowance)
+  }
 
   // However an order is cut up, no more than the round's allowance becomes due.
   claim @due + @allowance == old (@due + @allowance)
@@ -45,6 +50,25 @@ pub fn Demand.order(edit self, cartons: Cartons, ceiling: Rounds?) -> Cartons {
   @due += counted
   @allowance -= counted
   added
+}
+
+// Whatever the ceiling, cartons beyond usual demand, whether they're in this order or already on
+// order, make no difference to what's due or to what's left of the allowance.
+pub fn padding_crowds_out_nothing(
+  edit honest: Demand,
+  edit inflated: Demand,
+  cartons: Cartons,
+  padded: Cartons,
+  ceiling: Rounds?,
+) -> Bool {
+  require honest.usual == inflated.usual
+  require honest.due == inflated.due and honest.allowance == inflated.allowance
+  require padded == cartons or padded > cartons >= honest.allowance
+  claim result
+
+  _ = honest.order(cartons, ceiling)
+  _ = inflated.order(padded, ceiling)
+  honest.due == inflated.due and honest.allowance == inflated.allowance
 }
 
 // Returns how many of these cartons fit under the ceiling, beside those that are `waiting`.

@@ -28,6 +28,7 @@ pub type Distributor {
 
 pub fn Distributor.new(method: Method, pharmacies: [Pharmacy]) -> Distributor {
   claim result.method == method and result.demands.size == pharmacies.size
+  claim result.ceiling is none
   claim every pharmacy, demand in result.demands {
     demand.usual == pharmacies[pharmacy].usual
       and demand.allowance == demand.usual
@@ -64,8 +65,15 @@ pub fn Distributor.apply(edit self, event: Event) -> List<Shipment> {
   }
 
   claim every pharmacy, was in old @demands {
-    rules.keeps_back_order(pharmacy, was, @demands[pharmacy], event, result)
+    rules.keeps_back_order(pharmacy, was, @demands[pharmacy], event, result, @ceiling)
       and rules.keeps_allowance(pharmacy, was, @demands[pharmacy], event)
+  }
+
+  // Only a recall takes a back order past its ceiling, or raises one that's already past it.
+  claim if event is not :recall(_) and @ceiling is some(rounds) {
+    every pharmacy, was in old @demands {
+      @demands[pharmacy].on_order <= max(rounds * was.usual, was.on_order)
+    }
   }
 
   // Every shipment is in its lot's ledger, and a recalled lot is never sent again.
@@ -111,8 +119,9 @@ pub fn Distributor.apply(edit self, event: Event) -> List<Shipment> {
     rules.meets_usual_first(result, @demands)
   }
 
-  claim if event is :order(_, _) | :cancel(_, _) | :reserve(_) { result.is_empty() }
+  claim if event is :order(_, _) | :cancel(_, _) | :reserve(_) | :ceiling(_) { result.is_empty() }
   claim @reserve == if event is :reserve(cartons) { cartons } else { old @reserve }
+  claim @ceiling == if event is :ceiling(rounds) { rounds } else { old @ceiling }
   claim @method == old @method
 
   match event {

@@ -1,7 +1,7 @@
 // What an event may do, for the claims on `Distributor.apply`. None of this runs.
 import ./demand { Demand }
 import ./division { Share }
-import ./history { Event }
+import ./history { Event, Rounds }
 import ./stock { Shipment, Stock, cartons_to, lent_to }
 
 // The part of `cartons_to` that's within usual demand.
@@ -17,37 +17,54 @@ pub spec fn is_supplied(pharmacy: Int, was: Demand, now: Demand, shipments: [Shi
     and now.usual == was.usual
 }
 
-// True if a back order changed only by the pharmacy's own order or cancellation, or by the cartons
-// that it was sent or gave back.
+// What `waiting` cartons grow to when more are ordered, and are cut to fit the ceiling.
+pub spec fn after_order(waiting: Int, ordered: Int, usual: Int, ceiling: Rounds?) -> Int {
+  rounds = ceiling else return waiting + ordered
+  max(waiting, min(waiting + ordered, rounds * usual))
+}
+
+// True if the back order was cut down to `keeping` cartons, of which as many as possible stay due.
+pub spec fn is_cut_to(keeping: Int, was: Demand, now: Demand) -> Bool {
+  now.on_order == min(was.on_order, keeping) and now.due == min(was.due, keeping)
+}
+
+// True if a back order changed only by the pharmacy's own order or cancellation, by a new ceiling,
+// or by the cartons that it was sent or gave back.
 pub spec fn keeps_back_order(
   pharmacy: Int,
   was: Demand,
   now: Demand,
   event: Event,
   shipments: [Shipment],
+  ceiling: Rounds?,
 ) -> Bool {
   match event {
     :order(who, cartons) if who == pharmacy => {
-      now.on_order == was.on_order + cartons and now.due == was.due + min(cartons, was.allowance)
+      now.on_order == after_order(was.on_order, cartons, was.usual, ceiling)
+        and now.due == after_order(was.due, min(cartons, was.allowance), was.usual, ceiling)
     }
-    :cancel(who, keeping) if who == pharmacy => {
-      now.on_order == min(was.on_order, keeping) and now.due == min(was.due, keeping)
-    }
+    :cancel(who, keeping) if who == pharmacy => is_cut_to(keeping, was, now)
+    :ceiling(some(rounds)) => is_cut_to(rounds * was.usual, was, now)
     :recall(_) => is_supplied(pharmacy, now, was, shipments)  // A recall undoes a supply.
     else => is_supplied(pharmacy, was, now, shipments)
   }
 }
 
-// True if only a delivery renewed the allowance. The pharmacy's own orders and cancellations just
-// move cartons between its allowance and what's due.
+// True if only a delivery renewed the allowance. The pharmacy's own orders and cancellations, and
+// a new ceiling, just move cartons between its allowance and what's due.
 pub spec fn keeps_allowance(pharmacy: Int, was: Demand, now: Demand, event: Event) -> Bool {
   now.usual == was.usual and match event {
     :deliver(_, _) => now.allowance == was.usual
     :order(who, _) if who == pharmacy => now.due + now.allowance == was.due + was.allowance
-    :cancel(who, _) if who == pharmacy =>
-      now.allowance == min(was.allowance + was.due - now.due, was.usual)
+    :cancel(who, _) if who == pharmacy => may_order_again(was, now)
+    :ceiling(some(_)) => may_order_again(was, now)
     else => now.allowance == was.allowance
   }
+}
+
+// True if what's no longer due went back to the allowance, as far as usual demand.
+pub spec fn may_order_again(was: Demand, now: Demand) -> Bool {
+  now.allowance == min(was.allowance + was.due - now.due, was.usual)
 }
 
 // True if the lot is written off, all that was shipped from it comes back, and no other lot
