@@ -3,6 +3,7 @@ import ./allocation
 import ./distributor { Method }
 import ./generated { Few, LowCeiling, Step, distributor_for, events_for, pharmacy_count }
 import ./history
+import ./replay
 import ./statement
 
 fn allocation_rows(events: Str) -> List<Text> {
@@ -149,6 +150,22 @@ test "the same ceiling again cuts what a recall put back above it" {
   events = "pharmacy Ash 10\nceiling 1\norder Ash 10\ndeliver L1 6\norder Ash 6\nrecall L1"
   expect statement_rows(events) == ["Ash,10,0,16,16,0,0.00"]
   expect statement_rows("{events}\nceiling 1") == ["Ash,10,0,10,10,0,0.00"]
+}
+
+test "each side of a replay cuts an order by its own back orders" {
+  // The old division sends Ash 8 of the first lot, and the new one 6. So 8 more fit, or 6.
+  events = """
+    pharmacy Ash 10
+    pharmacy Birch 10
+    ceiling 2
+    order Ash 20
+    order Birch 10
+    deliver L1 12
+    order Ash 20
+    deliver L2 100
+    """
+  comparison = replay.compare(history.parse(events))
+  expect (comparison.legacy.allocated, comparison.fair.allocated) == ([28, 10], [26, 10])
 }
 
 test "an inflated order that fills the ceiling wins no tie" {

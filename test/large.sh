@@ -81,3 +81,24 @@ grep -qx '2,repay,B,Ash,2305843009213693951' out
 grep -qx '2,send,B,Birch,4611686018427387902' out
 "$PROGRAM" statement huge_loan > out
 grep -q '^Ash,.*,-4611686018427387903,0.00$' out
+
+# The long history again, with a ceiling that each round lowers or raises, ending at 2.
+awk '{ print } $1 == "urgent" { print "ceiling", (++n % 2 ? 5 : 2) }' long > capped
+"$PROGRAM" replay capped | grep -Eq '^Allocated +469950 +469950$'
+"$PROGRAM" statement capped > out
+test "$(awk -F, 'NR > 1 && $2 <= $4 && $4 <= 2 * $2' out | wc -l)" -eq 999
+grep -Eq '^P604,5,[0-9]+,0,' out  # It canceled all but 2 in the last round, and was sent those.
+
+# Ash's ceiling is beyond the largest number of cartons, and Birch's is just within it.
+cat > huge_ceiling <<END
+pharmacy Ash 9223372036854775807
+pharmacy Birch 1
+ceiling 9223372036854775807
+order Ash 7
+order Birch 9223372036854775790
+ceiling 9223372036854775780
+order Birch 10
+END
+"$PROGRAM" statement huge_ceiling > out
+grep -qx 'Ash,9223372036854775807,0,7,7,0,0.00' out
+grep -qx 'Birch,1,0,9223372036854775780,1,0,0.00' out
