@@ -1,7 +1,7 @@
 # Notes
 
 ## Open questions about the spec
-- **When the ceiling cuts an order, may cartons that were ordered beyond usual demand crowd out usual demand?** We say no, though the ticket says that a cut order counts as only what fits. That would break rule 3, so the rule wins, and the usual demand takes those cartons' place. The back order is always as the ticket has it. Birch and then Ash each usually take 10, under `ceiling 2`. Birch orders 10, Ash orders 20, and 2 cartons arrive. Each orders 10 more, of which only 1 of Ash's fits. By the ticket's words Ash is short of 10, against 19 if it hadn't inflated, so it wins the tie for the next carton, which would have been Birch's. We have it short of 19 either way.
+- **When the ceiling cuts an order, may cartons that were ordered beyond usual demand crowd out usual demand?** We say no, though the ticket says that a cut order counts as only what fits. That would break rule 3, so the rule wins, and the usual demand takes those cartons' place. The back order is always as the ticket has it. Birch and then Ash each usually take 10, under `ceiling 2`. Birch orders 10, Ash orders 20, and 2 cartons arrive. Each orders 10 more, of which only 1 of Ash's fits. By the ticket's words Ash is short of 10, against 19 if it hadn't inflated, so it wins the tie for the next carton, which would have been Birch's. We have it short of 19 either way. Both sides of a replay count it so.
 
 ## Rules that must always hold
 1. No carton is lost or invented. Those allocated and those held back add up exactly to those received.
@@ -29,7 +29,6 @@
 - Cartons ordered beyond usual demand never become usual demand by waiting, and an allowance that isn't used in its round is lost.
 - Under a ceiling, an order counts as usual demand just as far as it would if nothing were on order beyond usual demand. What's cut and isn't counted uses none of the round's allowance, so it can be ordered again once there's room.
 - Every `ceiling ROUNDS` line cuts each back order that's above it, even one that a recall put there, and even if ROUNDS hasn't changed.
-- Only orders are cut to a ceiling after its line. What's owed for advances takes up none of it, and a recall can pass it.
 - Unmet usual demand builds up, but it only limits a share. A newcomer gets the same share as a pharmacy of its size that has waited longer.
 - A pharmacy whose exact share reaches what it's waiting for within usual demand gets just that, and its debt doesn't change.
 - There's no fixed number of rounds within which a turn comes. Beside a pharmacy that orders its usual 100 in each round, one that usually takes 1 gets its carton in round 6 if 10 are delivered in each, and in round 11 if 5 are.
