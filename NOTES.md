@@ -1,7 +1,7 @@
 # Notes
 
 ## Open questions about the spec
-- **When the ceiling cuts an order, may cartons that were ordered beyond usual demand crowd out usual demand?** We say no, though the ticket says that a cut order counts as only what fits. That would break rule 3, so the rule wins, and the usual demand takes those cartons' place. The back order is always as the ticket has it. Birch and then Ash each usually take 10, under `ceiling 2`. Birch orders 10, Ash orders 20, and 2 cartons arrive. Each orders 10 more, of which only 1 of Ash's fits. By the ticket's words Ash is short of 10, against 19 if it hadn't inflated, so it wins the tie for the next carton, which would have been Birch's. We have it short of 19 either way. Both sides of a replay count it so.
+None.
 
 ## Rules that must always hold
 1. No carton is lost or invented. Those allocated and those held back add up exactly to those received.
@@ -27,7 +27,8 @@
 - Nothing is saved between runs. The file of events is the record.
 - The Python module is in charge of back orders, usual demand and fractions owed. The command stops if its back orders or usual demand disagree with the events.
 - Cartons ordered beyond usual demand never become usual demand by waiting, and an allowance that isn't used in its round is lost.
-- Under a ceiling, an order counts as usual demand just as far as it would if nothing were on order beyond usual demand. What's cut and isn't counted uses none of the round's allowance, so it can be ordered again once there's room.
+- Under a ceiling, an order counts as usual demand just as far as it would if nothing were on order beyond usual demand. If it doesn't fit, it takes those cartons' place, on both sides of a replay.
+- What's cut and isn't counted uses none of the round's allowance, so it can be ordered again once there's room.
 - Every `ceiling ROUNDS` line cuts each back order that's above it, even one that a recall put there, and even if ROUNDS hasn't changed.
 - Unmet usual demand builds up, but it only limits a share. A newcomer gets the same share as a pharmacy of its size that has waited longer.
 - A pharmacy whose exact share reaches what it's waiting for within usual demand gets just that, and its debt doesn't change.
