@@ -1,0 +1,72 @@
+// Tests deliveries whose stock is in several lots, on the real Python book.
+import ./allocation
+import ./history
+import ./statement
+
+// The columns are pharmacy, usual, sent, on_order, short, advance and fraction. Events are
+// separated by semicolons.
+fn statement_rows(events: Str) -> List<Text> {
+  statement.to_csv(history.parse(events.replace(";", "\n"))).lines()[1..].map(row => Text(row))
+}
+
+fn allocation_rows(events: Str) -> List<Text> {
+  allocation.to_csv(history.parse(events)).lines()[1..].map(row => Text(row))
+}
+
+test "a reserve costs a small pharmacy nothing, even if its back order can't grow" {
+  (ceiling, cancel) = each(("ceiling 1", ""), ("", "cancel Small"))
+  reserve = each(0, 1)
+  var events =
+    "pharmacy Big 9; pharmacy Small 1; {ceiling}; reserve {reserve}; deliver L0 {reserve}"
+  for round in 1..=100 {
+    events.add("; order Big 9; {cancel}; order Small 1; deliver L{round} 9")
+  }
+
+  awaited = if cancel.is_empty() { 1 } else { 90 }
+  expect statement_rows(events) == ["Big,9,810,{awaited},{awaited},0,0.00", "Small,1,90,0,0,0,0.00"]
+}
+
+test "each lot is divided by what's left of the totals, and a recall undoes just its part" {
+  events = """
+    pharmacy Ash 10
+    pharmacy Birch 10
+    pharmacy Cedar 20
+    reserve 16
+    deliver L1 8
+    deliver L2 8
+    order Ash 10
+    order Birch 10
+    order Cedar 20
+    advance Ash 4
+    reserve 0
+    deliver L3 12
+    recall L2
+    """
+  expect allocation_rows(events) == [
+    "1,held,,,8",
+    "2,held,,,16",
+    "3,advance,L1,Ash,4",
+    "3,repay,L1,Ash,1",
+    "3,send,L1,Birch,1",
+    "3,send,L1,Cedar,3",
+    "3,repay,L2,Ash,2",
+    "3,send,L2,Ash,1",
+    "3,send,L2,Birch,2",
+    "3,send,L2,Cedar,5",
+    "3,repay,L3,Ash,1",
+    "3,send,L3,Ash,2",
+    "3,send,L3,Birch,4",
+    "3,send,L3,Cedar,6",
+    "3,held,,,0",
+    "4,recall,L2,Ash,1",
+    "4,recall,L2,Birch,2",
+    "4,recall,L2,Cedar,5",
+  ]
+}
+
+test "a delivery that fills every order leaves no rounding debt, until one of its lots is recalled" {
+  opening = "pharmacy Ash 10; pharmacy Birch 10; reserve 1; deliver L1 1"
+  events = "{opening}; order Ash 10; order Birch 10; deliver L2 20"
+  expect statement_rows(events) == ["Ash,10,10,0,0,0,0.00", "Birch,10,10,0,0,0,0.00"]
+  expect statement_rows("{events}; recall L1") == ["Ash,10,9,1,1,0,0.50", "Birch,10,10,0,0,0,-0.50"]
+}
