@@ -1,5 +1,6 @@
 // Tests deliveries whose stock is in several lots, on the real Python book.
 import ./allocation
+import ./generated { Few, Step, distributor_for, events_for, pharmacy_count }
 import ./history
 import ./statement
 
@@ -69,4 +70,33 @@ test "a delivery that fills every order leaves no rounding debt, until one of it
   events = "{opening}; order Ash 10; order Birch 10; deliver L2 20"
   expect statement_rows(events) == ["Ash,10,10,0,0,0,0.00", "Birch,10,10,0,0,0,0.00"]
   expect statement_rows("{events}; recall L1") == ["Ash,10,9,1,1,0,0.50", "Birch,10,10,0,0,0,-0.50"]
+}
+
+// One side has the whole history's cartons from the start, in a single lot, and keeps those that
+// are still to come in its reserve. Recalls are left out, since they name a lot.
+test "however the stock is split into lots, each pharmacy gets, awaits, owes and is owed the same" (
+  usual: [Few; pharmacy_count],
+  steps: List<Step>,
+) {
+  events = events_for(steps.filter(step => step is not :recall(_)))
+  var to_come = events.sum(event => if event is :deliver(_, cartons) { cartons } else { 0 })
+  var split = distributor_for(:fair, usual), whole = distributor_for(:fair, usual), reserve = 0
+  _ = whole.apply(:deliver(0, to_come))
+  for event in events {
+    if event is :reserve(cartons) { reserve = cartons }
+    _ = whole.apply(match event {
+      :deliver(lot, cartons) => {
+        to_come -= cartons
+        _ = whole.apply(:reserve(reserve + to_come))
+        :deliver(lot + 1, 0)
+      }
+      :urgent(who, cartons) => :urgent(who, min(cartons, split.stock.held))
+      :advance(who, cartons) => :advance(who, min(cartons, split.stock.held))
+      else => event
+    })
+
+    _ = split.apply(event)
+    expect (split.allocated, split.demands, split.accounts())
+      == (whole.allocated, whole.demands, whole.accounts())
+  }
 }

@@ -2,14 +2,20 @@
 // reserve cuts each delivery into two lots.
 import ./book { millionths_per_carton }
 import ./distributor { Distributor }
-import ./generated { Few, Step, distributor_for, events_for, pharmacy_count }
+import ./generated { Few, LowCeiling, Step, distributor_for, events_for, pharmacy_count }
 import ./history { Pharmacy }
 
 // Everyone orders their usual demand in each round. Returns the totals after each delivery.
-fn steady_shortage(usual: [Int], reserve: Int, deliveries: [Int]) -> List<List<Int>> {
+fn steady_shortage(
+  usual: [Int],
+  reserve: Int,
+  deliveries: [Int],
+  ceiling: LowCeiling? = none,
+) -> List<List<Int>> {
   pharmacies = List.filled_by(usual.size, who => Pharmacy { name: "{who}", usual: usual[who] })
   var real = Distributor(:fair, pharmacies), rounds = List<List<Int>>()
   _ = real.apply(:reserve(reserve))
+  _ = real.apply(:ceiling(ceiling))
   for lot, delivered in deliveries {
     for who, cartons in usual { _ = real.apply(:order(who, cartons)) }
     _ = real.apply(:deliver(lot, delivered))
@@ -26,6 +32,7 @@ test "as back orders grow, n pharmacies stay within n - 1 cartons of their share
   others: [Few; 3],
   reserve: Few,
   deliveries: [Few; 6],
+  ceiling: LowCeiling,
 ) {
   set_time_limit(120s)
   usual: List<Int> = [1, Int(first)] + others[..each(0, 1, 3)].map(cartons => Int(cartons))
@@ -33,6 +40,7 @@ test "as back orders grow, n pharmacies stay within n - 1 cartons of their share
     usual,
     reserve,
     deliveries.map(cartons => Int(cartons)).repeat(10),
+    each(none, some(ceiling)),
   ) {
     for who, total in totals {
       expect (total * usual.sum() - totals.sum() * usual[who]).abs()
