@@ -1,7 +1,7 @@
 # Notes
 
 ## Open questions about the spec
-None.
+- **May a spare carton decide which lot carries a delivery's rounding debts?** We follow the ticket, so it can, and a recall then lets it change a later tie. Ash and Birch each usually take 10, and lots A of 1 and B of 19 are held. Each orders 10, and C of 1 arrives. A leaves Birch owed half a carton, and B, the last lot needed, undoes that. If Birch orders 11, it's C that undoes it. So if C is recalled, Birch is owed the half again, and wins the next shortage's spare carton, which would have been Ash's. We take rule 3 not to cover that, since Birch inflated for a delivery that left nobody short. To rule it out, the lot that covers the last carton within usual demand would take the remaining debts.
 
 ## Rules that must always hold
 1. No carton is lost or invented. Those allocated and those held back add up exactly to those received.
@@ -10,9 +10,10 @@ None.
 4. If my share is rounded down, I'm owed the fraction, and spare cartons go to whoever is owed most. So a small pharmacy gets its turn at the stock that's divided, even if it orders only once.
 5. Nothing is held back beyond the urgent reserve while somebody is waiting for it.
 6. A recalled carton is never sent out again, and whoever had one is waiting for it again.
-7. While I'm waiting for usual demand, my share before rounding, counting what I repay, is at least my part of the stock divided, going by everybody's usual demand, or else all that I'm waiting for within mine. Nobody's back order or advance can push it lower.
+7. While I'm waiting for usual demand, my share before rounding, counting what I repay, is at least my part of all the stock that a delivery divides, going by everybody's usual demand, or else all that I'm waiting for within mine. Nobody's back order or advance can push it lower.
 8. What I owe is exactly the cartons advanced to me less those repaid, leaving out recalled lots. No advance takes it past my usual demand, and I never repay more than I owe.
 9. No order takes my back order past my ceiling, or raises one that's already past it.
+10. How the stock is split into lots changes none of my totals for a delivery under the new division.
 
 ## Other rules
 - A pharmacy is "still short of" usual demand that it ordered, in this round or any earlier one, and that isn't yet met or canceled.
@@ -20,8 +21,8 @@ None.
 - Urgent cartons, and spare ones from a good round, aren't charged to later shares, even after a recall. The distributor vets each urgent request.
 - An urgent request never goes beyond usual demand.
 - An advance is sent like an urgent request, but is owed. Canceling forgives none of it.
-- A lot that can't meet all that's awaited within usual demand is shared twice. First each pharmacy counts as also waiting for what it owes, in ties too, and repays what it can from that share. Then the repaid cartons are shared by what's really still awaited, from the rounding debts that the first sharing left. Borrowers take part in that, and repay nothing from it. The rules on rounding apply to each sharing.
-- A lot that can meet it all withholds nothing, and all that's owed counts as repaid from it, even if that's more than its cartons, or nobody is waiting.
+- Stock that can't meet all that's awaited within usual demand is shared twice. First each pharmacy counts as also waiting for what it owes, in ties too, and repays what it can from that share. Then the repaid cartons are shared by what's really still awaited, from the rounding debts that the first sharing left. Borrowers take part in that, and repay nothing from it. The rules on rounding apply to each sharing.
+- Stock that can meet it all withholds nothing, and all that's owed counts as repaid from it, even if that's more than its cartons, or nobody is waiting.
 - A delivery that leaves nothing above the reserve clears no advance, even if nobody is short.
 - A recall undoes the lot's advances and repayments. That can leave a pharmacy owing more than its usual demand, or with a credit. A credit is set against later advances, changes no share, and outlasts a good round.
 - Nothing is saved between runs. The file of events is the record.
@@ -41,7 +42,10 @@ None.
 - A cancellation drops cartons beyond usual demand first. Canceled usual demand can be ordered again, but only up to one round's usual demand.
 - The reserve is filled before anything is divided, even if that takes the whole delivery.
 - An urgent request is met as far as the held stock goes, first come, first served. The rest stays an ordinary back order.
-- The oldest lot goes out first, and each lot is divided by itself. Stock that's held back is only divided at a delivery, which may be of 0 cartons.
+- The rules on shares, rounding and repaying apply to a pharmacy's totals for a delivery: cartons within usual demand, cartons beyond it, repayment and rounding debt.
+- The oldest lot goes out first. The new division divides each by the same rules, from the debts that the earlier lots left, as if each pharmacy were waiting for, and had to repay, only what's left of its totals. The first lot that can cover all the remaining cartons, even if there are none, takes all that's left, including repayments and rounding debts. The old division divides each lot by itself.
+- A recall undoes just its lot's part of the totals, so it can leave rounding debts from a delivery that filled every order.
+- Stock that's held back is only divided at a delivery, which may be of 0 cartons.
 - A recall takes back every carton of the lot, even from a pharmacy that has since canceled.
 - In a replay, both sides handle reserves, ceilings, cancellations and recalls in the same way. Only the division differs, and the old one treats an advance as an urgent request.
 - A pharmacy's totals have diverged at the first round that ends with them different. Events after the last delivery count as one more round, which `--rounds` doesn't list. A replay names a round by the lot that ended it, even if a recall, an urgent request or an advance made the difference.

@@ -223,32 +223,29 @@ fn Distributor.deliver(edit self, cartons: Cartons) -> List<Shipment> {
   claim rules.only_repays(old @demands, @demands)
 
   @stock.receive(cartons)
-  shipments = @distribute()
+  shipments = match @method {
+    :legacy => @distribute_as_before()
+    :fair => @distribute_fairly()
+  }
+
   for edit demand in @demands { demand.begin_round() }
   shipments
 }
 
-// Sends out the stock above the reserve. Each lot is divided by itself, so that every carton and
-// every rounding debt can be traced to one lot.
-fn Distributor.distribute(edit self) -> List<Shipment> {
+// Sends out the stock above the reserve by the old division, which divides each lot by itself.
+fn Distributor.distribute_as_before(edit self) -> List<Shipment> {
   claim @has_shipped(result, old self)
   claim @stock.held >= min(@reserve, old @stock.held)
   claim @stock.held <= @reserve or rules.is_nobody_waiting(@demands)
-  claim if @method == :fair { rules.meets_usual_first(result, @demands) }
   claim rules.only_repays(old @demands, @demands)
 
   var shipments = List<Shipment>()
   while @stock.next_batch(@reserve) is some(batch) {
     invariant @has_shipped(shipments, old self)
     invariant @stock.held >= min(@reserve, old @stock.held)
-    invariant if @method == :fair { rules.meets_usual_first(shipments, @demands) }
     invariant rules.only_repays(old @demands, @demands)
 
-    shares = match @method {
-      :legacy => @divide_as_before(batch.cartons)
-      :fair => @divide_fairly(batch.cartons)
-    }
-
+    shares = @divide_as_before(batch.cartons)
     spec unsent = @stock
     sent = @ship_shares(batch.lot, shares)
     proof stock.records_join(old @stock, shipments, unsent, sent, @stock)
@@ -261,6 +258,101 @@ fn Distributor.distribute(edit self) -> List<Shipment> {
   shipments
 }
 
+// Sends out the stock above the reserve by the new division, which shares it as if it were one lot.
+fn Distributor.distribute_fairly(edit self) -> List<Shipment> {
+  claim @has_shipped(result, old self)
+  claim @stock.held >= min(@reserve, old @stock.held)
+  claim @stock.held <= @reserve or rules.is_nobody_waiting(@demands)
+  claim rules.meets_usual_first(result, @demands)
+  claim rules.only_repays(old @demands, @demands)
+
+  if @stock.held <= @reserve { return [] }
+  @ship_totals(division.divide(@stock.held - @reserve, @needs()).shares)
+}
+
+fn Distributor.needs(self) -> List<Need> {
+  claim result.size == @demands.size
+  claim every pharmacy, need in result {
+    need.on_order == @demands[pharmacy].on_order
+      and need.due == @demands[pharmacy].due
+      and need.borrowed == max(@demands[pharmacy].borrowed, 0)
+  }
+
+  accounts = @accounts()
+  List.filled_by(accounts.size, pharmacy => Need {
+    usual: accounts[pharmacy].usual,
+    on_order: accounts[pharmacy].on_order,
+    due: @demands[pharmacy].due,
+    owed: accounts[pharmacy].owed,
+    borrowed: max(@demands[pharmacy].borrowed, 0),  // A credit changes no share.
+  })
+}
+
+// Sends each pharmacy its totals for a delivery, a lot at a time, so that every carton, repayment
+// and rounding debt can be traced to one lot.
+fn Distributor.ship_totals(edit self, totals: [Share]) -> List<Shipment> {
+  proved require @stock.held > @reserve and rules.total(totals) <= @stock.held - @reserve
+  proved require rules.fit_orders(totals, @demands)
+  claim @has_shipped(result, old self)
+  claim @stock.held == old @stock.held - rules.total(totals)
+
+  // However the stock is split into lots, their parts add up to each pharmacy's totals.
+  claim every pharmacy, total in totals { rules.leaves(pharmacy, total, result, left: Share {}) }
+  claim if totals.all(total => total.extra == 0) {
+    result.all(shipment => shipment.share.extra == 0)
+  }
+
+  var shipments = List<Shipment>(), left = copy totals
+  loop {
+    invariant @has_shipped(shipments, old self)
+    invariant @stock.held > @reserve and rules.fit_orders(left, @demands)
+    invariant @stock.held - rules.total(left) == old @stock.held - rules.total(totals)
+    invariant every pharmacy, total in totals {
+      rules.leaves(pharmacy, total, shipments, left[pharmacy])
+    }
+
+    invariant if totals.all(total => total.extra == 0) {
+      left.all(share => share.extra == 0) and shipments.all(shipment => shipment.share.extra == 0)
+    }
+
+    batch = @stock.next_batch(@reserve) else panic("the totals fit the stock above the reserve")
+    is_last = batch.cartons >= left.sum(share => share.cartons())
+    parts = if is_last { copy left } else { @divide_lot(batch.cartons, left) }
+    for pharmacy, part in parts {
+      @book.reduce_order(@names[pharmacy], part.cartons())
+      @book.add_fraction(@names[pharmacy], part.fraction)
+    }
+
+    spec unsent = @stock
+    sent = @ship_shares(batch.lot, parts)
+    proof stock.records_join(old @stock, shipments, unsent, sent, @stock)
+    shipments.append(sent)
+    if is_last { return shipments }
+
+    left = List.filled_by(left.size, pharmacy => left[pharmacy].minus(parts[pharmacy]))
+  }
+}
+
+// Divides a lot as if each pharmacy were waiting for, and had to repay, only what's left of its
+// totals.
+fn Distributor.divide_lot(self, cartons: Cartons, left: [Share]) -> List<Share> {
+  claim result.size == left.size and rules.total(result) <= cartons
+  claim every pharmacy, part in result {
+    part.due <= left[pharmacy].due and part.extra <= left[pharmacy].extra
+  }
+
+  accounts = @accounts()
+  needs = List.filled_by(left.size, pharmacy => Need {
+    usual: accounts[pharmacy].usual,
+    on_order: left[pharmacy].cartons(),
+    due: left[pharmacy].due,
+    owed: accounts[pharmacy].owed,
+    borrowed: left[pharmacy].repaid(),
+  })
+
+  division.divide(cartons, needs).shares
+}
+
 fn Distributor.ship_shares(edit self, lot: Size, shares: [Share]) -> List<Shipment> {
   proved require lot < @stock.lots.size and @stock.lots[lot].recalled == 0
   proved require rules.fit_orders(shares, @demands) and rules.total(shares) <= @stock.lots[lot].held
@@ -268,6 +360,7 @@ fn Distributor.ship_shares(edit self, lot: Size, shares: [Share]) -> List<Shipme
   claim @stock.held == old @stock.held - rules.total(shares)
   claim every pharmacy, share in shares {
     rules.has_received(share, (old @demands)[pharmacy], @demands[pharmacy])
+      and rules.fraction_to(pharmacy, result) == share.fraction
   }
 
   claim every shipment in result { shares.has(shipment.share) }
@@ -276,6 +369,9 @@ fn Distributor.ship_shares(edit self, lot: Size, shares: [Share]) -> List<Shipme
   for pharmacy, share in shares {
     invariant @has_shipped(shipments, old self)
     invariant @stock.lots[lot].held >= rules.total(shares[pharmacy..])
+    invariant every i in 0..shares.size {
+      rules.fraction_to(i, shipments) == if i < pharmacy { shares[i].fraction } else { 0 }
+    }
 
     if share == Share {} { continue }
     shipment = Shipment { lot, pharmacy, share }
@@ -284,39 +380,6 @@ fn Distributor.ship_shares(edit self, lot: Size, shares: [Share]) -> List<Shipme
   }
 
   shipments
-}
-
-// Enters the new division's shares in the book, and returns them.
-fn Distributor.divide_fairly(edit self, cartons: Cartons) -> List<Share> {
-  claim rules.divides(cartons, result, @demands) and rules.fit_loans(result, @demands)
-  claim result.all(share => share.extra == 0)
-    or every pharmacy, share in result { share.due == @demands[pharmacy].due }
-
-  var needs = List<Need>()
-  for pharmacy, account in @accounts() {
-    invariant needs.size == pharmacy
-    invariant every i, need in needs {
-      need.on_order == @demands[i].on_order
-        and need.due == @demands[i].due
-        and need.borrowed == max(@demands[i].borrowed, 0)
-    }
-
-    needs.push(Need {
-      usual: account.usual,
-      on_order: account.on_order,
-      due: @demands[pharmacy].due,
-      owed: account.owed,
-      borrowed: max(@demands[pharmacy].borrowed, 0),  // A credit changes no share.
-    })
-  }
-
-  shares = division.divide(cartons, needs).shares
-  for pharmacy, share in shares {
-    @book.reduce_order(@names[pharmacy], share.cartons())
-    @book.add_fraction(@names[pharmacy], share.fraction)
-  }
-
-  shares
 }
 
 // The old division enters its own shares in the book, so its fractions are read back from there.

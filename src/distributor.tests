@@ -53,19 +53,18 @@ test "whatever the back orders, everybody gets their part by usual demand, or al
 ) {
   var real = distributor_for(:fair, usual)
   for event in events_for(steps) {
-    var due = real.demands.map(demand => Int(demand.due))
+    due = real.demands.map(demand => Int(demand.due))
     shipments = real.apply(event)
     if event is not :deliver(_, _) { continue }
 
-    for lot in shipments.chunks_by(shipment => shipment.lot) {
-      divided = lot.sum(shipment => shipment.share.cartons())
-      for who in 0..pharmacy_count {
-        share = lot.first_where(shipment => shipment.pharmacy == who)?.share else Share {}
-        before_rounding = (share.due + share.repaid()) * book.millionths_per_carton + share.fraction
-        part = divided * book.millionths_per_carton * usual[who] / max(usual.sum(), 1)
-        expect before_rounding >= min(part, due[who] * book.millionths_per_carton)
-        due[who] -= share.due
-      }
+    divided = shipments.sum(shipment => shipment.share.cartons())
+    for who in 0..pharmacy_count {
+      shares =
+        shipments.filter(shipment => shipment.pharmacy == who).map(shipment => shipment.share)
+      before_rounding = shares.sum(share => share.due + share.repaid()) * book.millionths_per_carton
+        + shares.sum(share => share.fraction)
+      part = divided * book.millionths_per_carton * usual[who] / max(usual.sum(), 1)
+      expect before_rounding >= min(part, due[who] * book.millionths_per_carton)
     }
   }
 }

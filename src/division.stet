@@ -17,6 +17,15 @@ pub fn Share.cartons(self) -> Cartons { @due + @extra }
 
 pub fn Share.repaid(self) -> Cartons { max(-@lent, 0) }
 
+pub fn Share.minus(self, part: Share) -> Share {
+  Share {
+    due: @due - part.due,
+    extra: @extra - part.extra,
+    fraction: @fraction - part.fraction,
+    lent: @lent - part.lent,
+  }
+}
+
 pub data Division { shares: List<Share>, held_back: Cartons }
 
 pub fn divide(stock: Cartons, needs: [Need]) -> Division {

@@ -72,6 +72,22 @@ test "a delivery that fills every order leaves no rounding debt, until one of it
   expect statement_rows("{events}; recall L1") == ["Ash,10,9,1,1,0,0.50", "Birch,10,10,0,0,0,-0.50"]
 }
 
+test "the first lot that covers the remaining cartons takes all the repayments, even if none remain" {
+  events = "pharmacy Ash 10\ndeliver L1 5\ndeliver L2 3\norder Ash 4\nadvance Ash 4"
+  expect allocation_rows("{events}\ndeliver L3 9")[3..] == ["3,repay,L1,Ash,4", "3,held,,,13"]
+  expect allocation_rows("{events}\norder Ash 4\ndeliver L3 9")[3..]
+    == ["3,repay,L1,Ash,1", "3,send,L1,Ash,1", "3,repay,L2,Ash,3", "3,send,L2,Ash,3", "3,held,,,9"]
+}
+
+// This is the open question in NOTES.md. A's debts are undone by B, or by C if Birch orders 11.
+test "a spare carton can decide which lot settles the rounding, and so who wins a tie after a recall" {
+  (order, birch) = each((10, "Birch,10,10,10,10,0,0.50"), (11, "Birch,10,11,10,9,0,0.00"))
+  opening = "pharmacy Ash 10; pharmacy Birch 10; deliver A 1; deliver B 19"
+  good_round = "order Ash 10; order Birch {order}; deliver C 1; recall C"
+  rows = statement_rows("{opening}; {good_round}; order Ash 10; order Birch 10; deliver D 1")
+  expect rows[1] == birch
+}
+
 // One side has the whole history's cartons from the start, in a single lot, and keeps those that
 // are still to come in its reserve. Recalls are left out, since they name a lot.
 test "however the stock is split into lots, each pharmacy gets, awaits, owes and is owed the same" (

@@ -47,7 +47,7 @@ test "a replay shows each pharmacy's share, and where the divisions diverged" wi
 test "with no file, it replays the made-up shortage" with scenarios {
   with_events("", () => {
     output = run_command("replay").stdout
-    expect output.contains("Harbor        24  29.3%  155  38.4%  117  29.0%   round 3\n")
+    expect output.contains("Harbor        24  29.3%  155  38.4%  118  29.2%   round 3\n")
     expect output.contains("Island         1   1.2%    2   0.5%    5   1.2%   round 4\n")
     expect output.ends_with("diverged in round 3, with lot W03.\n")
   })
@@ -94,8 +94,8 @@ test "in a replay, only the new division has advances repaid" with scenarios {
     """
   summary = """
     Pharmacy   Usual  Share  Old  Share  New  Share  Diverged
-    Ash           10  50.0%   14  56.0%   13  52.0%   round 2
-    Birch         10  50.0%   11  44.0%   12  48.0%   round 2
+    Ash           10  50.0%   14  56.0%   14  56.0%   round 2
+    Birch         10  50.0%   11  44.0%   11  44.0%   round 2
 
     Allocated                 25          25
     Held back                  4           4

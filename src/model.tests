@@ -86,7 +86,11 @@ pub fn Model.apply(edit self, event: Event) {
     }
     :deliver(lot, cartons) => {
       for _ in 0..cartons { @cartons.push(Carton { lot, place: :warehouse }) }
-      for each_lot in 0..=lot { @divide(each_lot) }
+      match @method {
+        :legacy => for each_lot in 0..=lot { @divide_as_before(each_lot) }
+        :fair => @divide_fairly()
+      }
+
       @counted_this_round.fill(0)
     }
     :recall(lot) => @recall(lot)
@@ -133,19 +137,18 @@ fn Model.send_oldest(edit self, place: Place) {
   if place is :beyond_usual(pharmacy) { @beyond[pharmacy] -= 1 }
 }
 
-fn Model.divide(edit self, lot: Int) {
+// How many of the lot's cartons can go out without touching the reserve.
+fn Model.free_in(self, lot: Int) -> Int {
   in_lot = @cartons.count(carton => carton == Carton { lot, place: :warehouse })
-  stock = min(in_lot, max(@held() - @reserve, 0))
-  if stock == 0 { return }
-  match @method {
-    :legacy => @divide_as_before(lot, stock)
-    :fair => @divide_fairly(lot, stock)
-  }
+  min(in_lot, max(@held() - @reserve, 0))
 }
 
 // Goes by back orders of up to four rounds' demand, and gives each loose carton to the biggest
 // order that has room for it.
-fn Model.divide_as_before(edit self, lot: Int, stock: Int) {
+fn Model.divide_as_before(edit self, lot: Int) {
+  stock = @free_in(lot)
+  if stock == 0 { return }
+
   everyone = List.filled_by(@usual.size, i => i)
   orders = everyone.map(i => @on_order(i))
   counted = everyone.map(i => min(orders[i], 4 * @usual[i]))
@@ -170,42 +173,57 @@ fn Model.divide_as_before(edit self, lot: Int, stock: Int) {
   }
 }
 
-fn Model.divide_fairly(edit self, lot: Int, stock: Int) {
+// What each pharmacy gets, repays and comes to be owed, in a whole delivery or in one lot.
+data Amounts { within: List<Int>, beyond: List<Int>, repaid: List<Int>, millionths: List<Int> }
+
+fn Model.divide_fairly(edit self) {
+  if @held() <= @reserve { return }
+
   to_repay = List.filled_by(@usual.size, pharmacy => max(@borrowed(pharmacy), 0))
-  if stock < @within.sum() { return @divide_shortage(lot, stock, to_repay) }
+  var left = @share_out(@held() - @reserve, @within, @beyond, to_repay)
+  while @cartons.first_where(carton => carton.place == :warehouse)?.lot is some(lot) {
+    if @free_in(lot) >= left.within.sum() + left.beyond.sum() { return @send_from(lot, left) }
 
-  spare = shares(stock - @within.sum(), @beyond, @beyond, List.filled(@usual.size, 0))
-  for pharmacy in 0..@usual.size {
-    while @within[pharmacy] > 0 { @send_oldest(:within_usual(pharmacy)) }
-    for _ in 0..spare[pharmacy].0 { @send_oldest(:beyond_usual(pharmacy)) }
-    for _ in 0..to_repay[pharmacy] { @repaid.push(Loan { lot, pharmacy }) }
-  }
-}
-
-fn Model.divide_shortage(edit self, lot: Int, stock: Int, to_repay: [Int]) {
-  counted = List.filled_by(@usual.size, pharmacy => @within[pharmacy] + to_repay[pharmacy])
-  var withheld = 0
-  for pharmacy, share in @share_and_round(lot, stock, counted) {
-    for carton in 0..share {
-      if carton < to_repay[pharmacy] {
-        @repaid.push(Loan { lot, pharmacy })
-        withheld += 1
-      } else {
-        @send_oldest(:within_usual(pharmacy))
-      }
+    part = @share_out(@free_in(lot), left.within, left.beyond, left.repaid)
+    @send_from(lot, part)
+    for pharmacy in 0..@usual.size {
+      left.within[pharmacy] -= part.within[pharmacy]
+      left.beyond[pharmacy] -= part.beyond[pharmacy]
+      left.repaid[pharmacy] -= part.repaid[pharmacy]
+      left.millionths[pharmacy] -= part.millionths[pharmacy]
     }
   }
+}
 
-  for pharmacy, share in @share_and_round(lot, withheld, @within) {
-    for _ in 0..share { @send_oldest(:within_usual(pharmacy)) }
+fn Model.send_from(edit self, lot: Int, part: Amounts) {
+  for pharmacy in 0..@usual.size {
+    for _ in 0..part.within[pharmacy] { @send_oldest(:within_usual(pharmacy)) }
+    for _ in 0..part.beyond[pharmacy] { @send_oldest(:beyond_usual(pharmacy)) }
+    for _ in 0..part.repaid[pharmacy] { @repaid.push(Loan { lot, pharmacy }) }
+    @debts.push(Debt { lot, pharmacy, millionths: part.millionths[pharmacy] })
   }
 }
 
-// Shares cartons by usual demand, and records the rounding debts.
-fn Model.share_and_round(edit self, lot: Int, stock: Int, wants: [Int]) -> List<Int> {
-  rounded = shares(stock, wants, @usual, List.filled_by(@usual.size, pharmacy => @owed(pharmacy)))
-  for pharmacy, (_, millionths) in rounded { @debts.push(Debt { lot, pharmacy, millionths }) }
-  rounded.map(share => share.0)
+fn Model.share_out(self, stock: Int, within: [Int], beyond: [Int], to_repay: [Int]) -> Amounts {
+  everyone = List.filled_by(@usual.size, i => i)
+  zeros = List.filled(@usual.size, 0)
+  if stock >= within.sum() {
+    spare = shares(stock - within.sum(), beyond, beyond, zeros).map(share => share.0)
+    return Amounts { within, beyond: spare, repaid: to_repay, millionths: zeros }
+  }
+
+  owed = everyone.map(i => @owed(i))
+  first = shares(stock, everyone.map(i => within[i] + to_repay[i]), @usual, owed)
+  repaid = everyone.map(i => min(first[i].0, to_repay[i]))
+  kept = everyone.map(i => first[i].0 - repaid[i])
+  awaited = everyone.map(i => within[i] - kept[i])
+  second = shares(repaid.sum(), awaited, @usual, everyone.map(i => owed[i] + first[i].1))
+  Amounts {
+    within: everyone.map(i => kept[i] + second[i].0),
+    beyond: zeros,
+    repaid,
+    millionths: everyone.map(i => first[i].1 + second[i].1),
+  }
 }
 
 // Returns each pharmacy's cartons, and the millionths by which those fall short of its exact share.

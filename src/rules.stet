@@ -9,6 +9,19 @@ pub spec fn due_to(pharmacy: Int, shipments: [Shipment]) -> Int {
   shipments.sum(shipment => if shipment.pharmacy == pharmacy { Int(shipment.share.due) } else { 0 })
 }
 
+// What the shipments add to a pharmacy's rounding debt.
+pub spec fn fraction_to(pharmacy: Int, shipments: [Shipment]) -> Int {
+  shipments.sum(shipment => if shipment.pharmacy == pharmacy { shipment.share.fraction } else { 0 })
+}
+
+// True if these shipments leave just `left` of a pharmacy's totals for a delivery.
+pub spec fn leaves(pharmacy: Int, totals: Share, shipments: [Shipment], left: Share) -> Bool {
+  left.due == totals.due - due_to(pharmacy, shipments)
+    and left.due + left.extra == totals.due + totals.extra - cartons_to(pharmacy, shipments)
+    and left.lent == totals.lent - lent_to(pharmacy, shipments)
+    and left.fraction == totals.fraction - fraction_to(pharmacy, shipments)
+}
+
 // True if `now` is what's left of `was` once these shipments have gone out.
 pub spec fn is_supplied(pharmacy: Int, was: Demand, now: Demand, shipments: [Shipment]) -> Bool {
   now.on_order == was.on_order - cartons_to(pharmacy, shipments)

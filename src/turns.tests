@@ -26,7 +26,8 @@ fn steady_shortage(
 }
 
 // Rounding can put a pharmacy (n - 1) / 2 cartons off. A share that stops at the back order leaves
-// the debt as it was, which can add as much again.
+// the debt as it was, which can add as much again. Under a ceiling, the limit only holds while no
+// delivery passes a round's usual demand, as the next test shows.
 test "as back orders grow, n pharmacies stay within n - 1 cartons of their share of usual demand" (
   first: u8,
   others: [Few; 3],
@@ -36,17 +37,21 @@ test "as back orders grow, n pharmacies stay within n - 1 cartons of their share
 ) {
   set_time_limit(120s)
   usual: List<Int> = [1, Int(first)] + others[..each(0, 1, 3)].map(cartons => Int(cartons))
-  for totals in steady_shortage(
-    usual,
-    reserve,
-    deliveries.map(cartons => Int(cartons)).repeat(10),
-    each(none, some(ceiling)),
-  ) {
+  (rounds, most) = each<(LowCeiling?, Int)>((none, Int.max_value()), (some(ceiling), usual.sum()))
+  delivered = deliveries.map(cartons => min(Int(cartons), most)).repeat(10)
+  for totals in steady_shortage(usual, reserve, delivered, rounds) {
     for who, total in totals {
       expect (total * usual.sum() - totals.sum() * usual[who]).abs()
         <= (usual.size - 1) * usual.sum()
     }
   }
+}
+
+// The ceiling keeps its back order so short that a large delivery fills it, and then it isn't owed
+// the rest of its proportion.
+test "if deliveries swing from none to more than usual, a low ceiling can still cost a small pharmacy" {
+  (ceiling, totals) = each((2, [350, 1150]), (3, [375, 1125]))
+  expect steady_shortage([1, 3], 0, [0, 0, 0, 5, 5, 5].repeat(100), ceiling)[599] == totals
 }
 
 test "through a long shortage, a pharmacy with 1% of the demand is within a carton of 1%" {
