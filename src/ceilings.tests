@@ -140,6 +140,62 @@ test "what's owed for advances doesn't count toward the ceiling" {
   expect statement_rows(events) == ["Ash,10,4,10,10,4,0.00"]
 }
 
+test "under a ceiling, a steady borrower doesn't keep what it's lent" {
+  var events = "pharmacy Ash 10\npharmacy Birch 10\nceiling 1\nreserve 9\ndeliver S 9\n"
+  for round in 1..=50 {
+    events.add("order Ash 10\norder Birch 10\nadvance Ash 9\ndeliver A{round} 9\n")
+    events.add("order Ash 10\norder Birch 10\ndeliver B{round} 19\n")
+  }
+
+  expect statement_rows(events) == ["Ash,10,704,1,1,6,0.00", "Birch,10,696,0,0,0,0.00"]
+}
+
+test "a repayment counts only as far as the ceiling leaves room, even if nobody is short" {
+  events = """
+    pharmacy Ash 10
+    pharmacy Birch 10
+    ceiling 1
+    reserve 8
+    deliver L1 8
+    order Ash 10
+    order Birch 10
+    advance Ash 8
+    reserve 0
+    deliver L2 0
+    order Ash 10
+    order Birch 10
+    deliver L3 18
+    order Ash 10
+    order Birch 10
+    deliver L4 20
+    order Ash 7
+    order Birch 10
+    deliver L5 17
+    ceiling none
+    order Ash 10
+    deliver L6 10
+    """
+  expect allocation_rows(events) == [
+    "1,held,,,8",
+    "2,advance,L1,Ash,8",
+    "2,held,,,0",
+    "3,repay,L3,Ash,2",
+    "3,send,L3,Ash,8",
+    "3,send,L3,Birch,10",
+    "3,held,,,0",
+    "4,send,L4,Ash,10",
+    "4,send,L4,Birch,10",
+    "4,held,,,0",
+    "5,repay,L5,Ash,3",
+    "5,send,L5,Ash,7",
+    "5,send,L5,Birch,10",
+    "5,held,,,0",
+    "6,repay,L6,Ash,3",
+    "6,send,L6,Ash,10",
+    "6,held,,,0",
+  ]
+}
+
 test "what a ceiling cuts can be ordered again as usual demand, once there's room" {
   events = "pharmacy Ash 10\norder Ash 10\nreserve 4\ndeliver L1 4\n"
   cut = each("ceiling 1\norder Ash 10", "order Ash 10\nceiling 1")
