@@ -1,7 +1,7 @@
 // Tests lending from the reserve, on the real Python book.
 import ./allocation
 import ./distributor { Distributor, Method }
-import ./generated { Few, Step, distributor_for, events_for, pharmacy_count }
+import ./generated { Few, LowCeiling, Step, distributor_for, events_for, pharmacy_count }
 import ./history
 import ./stock { Shipment }
 
@@ -263,6 +263,30 @@ test "a pharmacy that borrows in every round is ahead of its equal by just what 
     } else {
       Outcome { received: [92, 84], borrowed: [8, 0] }
     }
+}
+
+// Each round is an advance, and how far its delivery falls short of all that's awaited. Rounding
+// can give one of them a carton of the other's, which moves the lead by 2.
+test "with any ceiling, in a shortage, what a borrower repays comes off its lead over its equal" (
+  usual: Few,
+  ceiling: LowCeiling?,
+  rounds: [(Few, Few); 12],
+) {
+  var real = distributor_for(:fair, [usual, usual])
+  for event in [history.Event.ceiling(ceiling), :reserve(usual), :deliver(0, usual)] {
+    _ = real.apply(event)
+  }
+
+  for at, (advance, missing) in rounds {
+    for who in 0..2 { _ = real.apply(:order(who, usual)) }
+    _ = real.apply(:advance(0, advance))
+    (lead, borrowed) = (real.allocated[0] - real.allocated[1], real.demands[0].borrowed)
+
+    divided = max(real.demands.sum(demand => demand.due) - 1 - missing, 0)
+    _ = real.apply(:deliver(at + 1, divided + usual - real.stock.held))
+    given_up = lead - (real.allocated[0] - real.allocated[1])
+    expect borrowed - real.demands[0].borrowed <= max(given_up, 0) + 2
+  }
 }
 
 test "what's owed is the advances less the repayments, and neither goes too far" (

@@ -108,6 +108,10 @@ pub fn Distributor.apply(edit self, event: Event) -> List<Shipment> {
     }
   }
 
+  // No repayment takes a pharmacy's cartons within usual demand plus its repayment, in one
+  // delivery, past its ceiling.
+  claim if event is :deliver(_, _) { rules.repay_within_ceiling(result, @demands, @ceiling) }
+
   // A delivery fills the reserve first, and holds back no more while somebody is waiting.
   claim if event is :deliver(_, cartons) {
     @stock.held >= min(@reserve, old @stock.held + cartons)
