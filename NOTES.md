@@ -1,6 +1,7 @@
 # Notes
 
 ## Open questions about the spec
+- **Should cartons that go straight back to the borrower count as repaid?** We follow the ticket, so they do, as far as the ceiling leaves room. But then a borrower can still keep what it's lent, even under `ceiling 2`. Ash and Birch each order their usual 10 in every round, with a full reserve of 10. Deliveries go 10, 0, 39 and 20, over and over, and Ash borrows 10 before each delivery of 10. After 100 rounds, all short, Ash has 975 and owes nothing, and Birch has 750. With no ceiling it's 863 and 862. The ceiling cuts Birch's longer back order, which is then filled, and misses the repaid cartons.
 - **May a spare carton decide which lot carries a delivery's rounding debts?** We follow the ticket, so it can, and a recall then lets it change a later tie. Ash and Birch each usually take 10, and lots A of 1 and B of 19 are held. Each orders 10, and C of 1 arrives. A leaves Birch owed half a carton, and B, the last lot needed, undoes that. If Birch orders 11, it's C that undoes it. So if C is recalled, Birch is owed the half again, and wins the next shortage's spare carton, which would have been Ash's. We take rule 3 not to cover that, since Birch inflated for a delivery that left nobody short. To rule it out, the lot that covers the last carton within usual demand would take the remaining debts.
 
 ## Rules that must always hold
@@ -10,10 +11,11 @@
 4. If my share is rounded down, I'm owed the fraction, and spare cartons go to whoever is owed most. So a small pharmacy gets its turn at the stock that's divided, even if it orders only once.
 5. Nothing is held back beyond the urgent reserve while somebody is waiting for it.
 6. A recalled carton is never sent out again, and whoever had one is waiting for it again.
-7. While I'm waiting for usual demand, my share before rounding, counting what I repay, is at least my part of all the stock that a delivery divides, going by everybody's usual demand, or else all that I'm waiting for within mine. Nobody's back order or advance can push it lower.
+7. While I'm waiting for usual demand, my share before rounding, counting what I repay before a ceiling limits it, is at least my part of all the stock that a delivery divides, going by everybody's usual demand, or else all that I'm waiting for within mine. Nobody's back order or advance can push it lower.
 8. What I owe is exactly the cartons advanced to me less those repaid, leaving out recalled lots. No advance takes it past my usual demand, and I never repay more than I owe.
 9. No order takes my back order past my ceiling, or raises one that's already past it.
 10. How the stock is split into lots changes none of my totals for a delivery under the new division.
+11. Under a ceiling, no repayment takes my cartons within usual demand plus my repayment, in one delivery, past my ceiling.
 
 ## Other rules
 - A pharmacy is "still short of" usual demand that it ordered, in this round or any earlier one, and that isn't yet met or canceled.
@@ -22,7 +24,8 @@
 - An urgent request never goes beyond usual demand.
 - An advance is sent like an urgent request, but is owed. Canceling forgives none of it.
 - Stock that can't meet all that's awaited within usual demand is shared twice. First each pharmacy counts as also waiting for what it owes, in ties too, and repays what it can from that share. Then the repaid cartons are shared by what's really still awaited, from the rounding debts that the first sharing left. Borrowers take part in that, and repay nothing from it. The rules on rounding apply to each sharing.
-- Stock that can meet it all withholds nothing, and all that's owed counts as repaid from it, even if that's more than its cartons, or nobody is waiting.
+- Stock that can meet it all withholds nothing, and all that's owed counts as repaid from it, as far as a ceiling allows, even if that's more than its cartons, or nobody is waiting.
+- Under a ceiling, a repayment in one delivery counts only up to the pharmacy's ceiling, in cartons, less what that delivery sends it within usual demand. If that leaves nothing, nothing counts. The rest stays owed, even when the delivery meets all usual demand. This applies to the totals, before the lots are divided, and changes nobody's total of cartons or rounding debt in that delivery.
 - A delivery that leaves nothing above the reserve clears no advance, even if nobody is short.
 - A recall undoes the lot's advances and repayments. That can leave a pharmacy owing more than its usual demand, or with a credit. A credit is set against later advances, changes no share, and outlasts a good round.
 - Nothing is saved between runs. The file of events is the record.

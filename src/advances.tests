@@ -266,7 +266,8 @@ test "a pharmacy that borrows in every round is ahead of its equal by just what 
 }
 
 // Each round is an advance, and how far its delivery falls short of all that's awaited. Rounding
-// can give one of them a carton of the other's, which moves the lead by 2.
+// can give one of them a carton of the other's, which moves the lead by 2. If the equal's order is
+// filled below its ceiling, it misses the repaid cartons, which README.md gives as a limit.
 test "with any ceiling, in a shortage, what a borrower repays comes off its lead over its equal" (
   usual: Few,
   ceiling: LowCeiling?,
@@ -282,11 +283,38 @@ test "with any ceiling, in a shortage, what a borrower repays comes off its lead
     _ = real.apply(:advance(0, advance))
     (lead, borrowed) = (real.allocated[0] - real.allocated[1], real.demands[0].borrowed)
 
+    is_at_ceiling = ceiling is some(limit) and real.demands[1].due == limit * usual
     divided = max(real.demands.sum(demand => demand.due) - 1 - missing, 0)
     _ = real.apply(:deliver(at + 1, divided + usual - real.stock.held))
     given_up = lead - (real.allocated[0] - real.allocated[1])
-    expect borrowed - real.demands[0].borrowed <= max(given_up, 0) + 2
+    if is_at_ceiling or real.demands[1].due > 0 {
+      expect borrowed - real.demands[0].borrowed <= max(given_up, 0) + 2
+    }
+
+    if ceiling is none { expect lead - given_up <= real.demands[0].borrowed + 1 }
   }
+}
+
+test "repaid cartons go back to the borrower if its equal's order is filled" {
+  orders = "order Ash 10; order Birch 10"
+  events = "reserve 10; deliver A 10; {orders}; advance Ash 10; deliver B 19"
+  expect outcome(events) == Outcome { received: [10, 9], borrowed: [5, 0] }
+  expect outcome("{events}; {orders}; deliver C 20")
+    == Outcome { received: [19, 20], borrowed: [0, 0] }
+}
+
+// This is an open question in NOTES.md.
+test "if deliveries swing widely, a borrower can still keep what it's lent under a ceiling of 2" {
+  (ceiling, ash, birch) = each(("2", 975, 750), ("none", 863, 862))
+  var events = "ceiling {ceiling}; reserve 10; deliver S 10"
+  for round, delivered in [10, 0, 39, 20].repeat(25) {
+    advance = if round % 4 == 0 { 10 } else { 0 }
+    events.add(
+      "; order Ash 10; order Birch 10; advance Ash {advance}; deliver L{round} {delivered}"
+    )
+  }
+
+  expect outcome(events) == Outcome { received: [ash, birch], borrowed: [0, 0] }
 }
 
 test "what's owed is the advances less the repayments, and neither goes too far" (

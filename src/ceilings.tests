@@ -1,7 +1,7 @@
 // Tests the ceiling on back orders, on the real Python book.
 import ./allocation
 import ./distributor { Method }
-import ./generated { Few, LowCeiling, Step, distributor_for, events_for, pharmacy_count }
+import ./generated { Few, LowCeiling, Step, Who, distributor_for, events_for, pharmacy_count }
 import ./history
 import ./replay
 import ./statement
@@ -281,5 +281,31 @@ test "no order takes a back order past its ceiling, or raises one that's already
         expect account.on_order <= max(rounds * usual[who], before[who].on_order)
       }
     }
+  }
+}
+
+// One side lifts its ceiling just before the last delivery, which follows an advance.
+test "a ceiling cuts a repayment just to fit, and changes no carton or rounding debt in that delivery" (
+  usual: [Few; pharmacy_count],
+  steps: List<Step>,
+  ceiling: LowCeiling,
+  loan: (Who, Few),
+  orders: [Few; pharmacy_count],
+  delivered: Few,
+) {
+  var events =
+    events_for(steps + [Step.ceiling(ceiling), :borrow(loan.0, loan.1), :round(orders, delivered)])
+  delivery = events.pop() else panic("a round ends with a delivery")
+  var limited = distributor_for(:fair, usual), lifted = distributor_for(:fair, usual)
+  for event in events { _ = limited.apply(event) }
+  before = copy limited.demands
+  _ = limited.apply(delivery)
+  for event in events + [history.Event.ceiling(none), delivery] { _ = lifted.apply(event) }
+
+  expect (limited.allocated, limited.accounts()) == (lifted.allocated, lifted.accounts())
+  for who, was in before {
+    room = max(ceiling * usual[who] - (was.due - limited.demands[who].due), 0)
+    expect was.borrowed - limited.demands[who].borrowed
+      == min(was.borrowed - lifted.demands[who].borrowed, room)
   }
 }

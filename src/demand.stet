@@ -99,6 +99,12 @@ pub fn Demand.lendable(self, cartons: Cartons) -> Cartons {
   Int(min(max(room, 0), cartons))
 }
 
+// Cuts a delivery's repayment to the room that its cartons within usual demand leave under the
+// ceiling. Beyond that, the pharmacy would be repaying with cartons that it couldn't have had.
+pub fn Demand.limit_repayment(self, share: Share, ceiling: Rounds?) -> Share {
+  Share { ..share, lent: -@fitting(share.repaid(), waiting: share.due, ceiling) }
+}
+
 pub fn Demand.supply(edit self, share: Share) {
   require share.due <= @due and share.extra <= @on_order - @due
 

@@ -225,6 +225,7 @@ fn Distributor.deliver(edit self, cartons: Cartons) -> List<Shipment> {
   claim @stock.held <= @reserve or rules.is_nobody_waiting(@demands)
   claim if @method == :fair { rules.meets_usual_first(result, @demands) }
   claim rules.only_repays(old @demands, @demands)
+  claim rules.repay_within_ceiling(result, @demands, @ceiling)
 
   @stock.receive(cartons)
   shipments = match @method {
@@ -241,13 +242,13 @@ fn Distributor.distribute_as_before(edit self) -> List<Shipment> {
   claim @has_shipped(result, old self)
   claim @stock.held >= min(@reserve, old @stock.held)
   claim @stock.held <= @reserve or rules.is_nobody_waiting(@demands)
-  claim rules.only_repays(old @demands, @demands)
+  claim every pharmacy in 0..@demands.size { lent_to(pharmacy, result) == 0 }
 
   var shipments = List<Shipment>()
   while @stock.next_batch(@reserve) is some(batch) {
     invariant @has_shipped(shipments, old self)
     invariant @stock.held >= min(@reserve, old @stock.held)
-    invariant rules.only_repays(old @demands, @demands)
+    invariant every pharmacy in 0..@demands.size { lent_to(pharmacy, shipments) == 0 }
 
     shares = @divide_as_before(batch.cartons)
     spec unsent = @stock
@@ -269,9 +270,15 @@ fn Distributor.distribute_fairly(edit self) -> List<Shipment> {
   claim @stock.held <= @reserve or rules.is_nobody_waiting(@demands)
   claim rules.meets_usual_first(result, @demands)
   claim rules.only_repays(old @demands, @demands)
+  claim rules.repay_within_ceiling(result, @demands, @ceiling)
 
   if @stock.held <= @reserve { return [] }
-  @ship_totals(division.divide(@stock.held - @reserve, @needs()).shares)
+  shares = division.divide(@stock.held - @reserve, @needs()).shares
+  totals = List.filled_by(shares.size, pharmacy => {
+    @demands[pharmacy].limit_repayment(shares[pharmacy], @ceiling)
+  })
+
+  @ship_totals(totals)
 }
 
 fn Distributor.needs(self) -> List<Need> {
@@ -388,7 +395,7 @@ fn Distributor.ship_shares(edit self, lot: Size, shares: [Share]) -> List<Shipme
 
 // The old division enters its own shares in the book, so its fractions are read back from there.
 fn Distributor.divide_as_before(edit self, cartons: Cartons) -> List<Share> {
-  claim rules.divides(cartons, result, @demands) and rules.fit_loans(result, @demands)
+  claim rules.divides(cartons, result, @demands) and result.all(share => share.lent == 0)
 
   before = @accounts()
   rations = @book.ration(cartons)

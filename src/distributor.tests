@@ -53,7 +53,7 @@ test "whatever the back orders, everybody gets their part by usual demand, or al
 ) {
   var real = distributor_for(:fair, usual)
   for event in events_for(steps) {
-    due = real.demands.map(demand => Int(demand.due))
+    needs = real.needs()
     shipments = real.apply(event)
     if event is not :deliver(_, _) { continue }
 
@@ -61,10 +61,17 @@ test "whatever the back orders, everybody gets their part by usual demand, or al
     for who in 0..pharmacy_count {
       shares =
         shipments.filter(shipment => shipment.pharmacy == who).map(shipment => shipment.share)
-      before_rounding = shares.sum(share => share.due + share.repaid()) * book.millionths_per_carton
-        + shares.sum(share => share.fraction)
+      due = shares.sum(share => share.due)
+      var repaid = shares.sum(share => share.repaid())
+      if real.ceiling is some(rounds) and due + repaid >= rounds * usual[who] {
+        // The promise goes by the repayment before the ceiling limits it.
+        repaid = division.divide(divided, needs).shares[who].repaid()
+      }
+
+      fraction = shares.sum(share => share.fraction)
+      before_rounding = (due + repaid) * book.millionths_per_carton + fraction
       part = divided * book.millionths_per_carton * usual[who] / max(usual.sum(), 1)
-      expect before_rounding >= min(part, due[who] * book.millionths_per_carton)
+      expect before_rounding >= min(part, needs[who].due * book.millionths_per_carton)
     }
   }
 }

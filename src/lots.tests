@@ -79,7 +79,7 @@ test "the first lot that covers the remaining cartons takes all the repayments, 
     == ["3,repay,L1,Ash,1", "3,send,L1,Ash,1", "3,repay,L2,Ash,3", "3,send,L2,Ash,3", "3,held,,,9"]
 }
 
-// This is the open question in NOTES.md. A's debts are undone by B, or by C if Birch orders 11.
+// This is an open question in NOTES.md. A's debts are undone by B, or by C if Birch orders 11.
 test "a spare carton can decide which lot settles the rounding, and so who wins a tie after a recall" {
   (order, birch) = each((10, "Birch,10,10,10,10,0,0.50"), (11, "Birch,10,11,10,9,0,0.00"))
   opening = "pharmacy Ash 10; pharmacy Birch 10; deliver A 1; deliver B 19"

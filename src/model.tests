@@ -181,6 +181,13 @@ fn Model.divide_fairly(edit self) {
 
   to_repay = List.filled_by(@usual.size, pharmacy => max(@borrowed(pharmacy), 0))
   var left = @share_out(@held() - @reserve, @within, @beyond, to_repay)
+  if @ceiling is some(rounds) {
+    for pharmacy, usual in @usual {
+      edit repaid = left.repaid[pharmacy]
+      while repaid > 0 and left.within[pharmacy] + repaid > rounds * usual { repaid -= 1 }
+    }
+  }
+
   while @cartons.first_where(carton => carton.place == :warehouse)?.lot is some(lot) {
     if @free_in(lot) >= left.within.sum() + left.beyond.sum() { return @send_from(lot, left) }
 

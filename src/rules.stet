@@ -114,18 +114,16 @@ pub spec fn only_repays(was: [Demand], now: [Demand]) -> Bool {
 
 // True if each pharmacy repays nothing in these shipments, or else its repayment and its cartons
 // within usual demand fit under its ceiling together.
-pub spec fn repay_within_ceiling(shipments: [Shipment], demands: [Demand], ceiling: Rounds?) -> Bool {
+pub spec fn repay_within_ceiling(
+  shipments: [Shipment],
+  demands: [Demand],
+  ceiling: Rounds?,
+) -> Bool {
   rounds = ceiling else return true
   every pharmacy, demand in demands {
     repaid = -lent_to(pharmacy, shipments)
     repaid == 0 or due_to(pharmacy, shipments) + repaid <= rounds * demand.usual
   }
-}
-
-// True if the shares lend nothing, and take back no more than is owed.
-pub spec fn fit_loans(shares: [Share], demands: [Demand]) -> Bool {
-  shares.size == demands.size
-    and every pharmacy, share in shares { -max(demands[pharmacy].borrowed, 0) <= share.lent <= 0 }
 }
 
 pub spec fn is_nobody_waiting(demands: [Demand]) -> Bool {
