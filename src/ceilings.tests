@@ -196,10 +196,49 @@ test "a repayment counts only as far as the ceiling leaves room, even if nobody 
   ]
 }
 
-test "what a ceiling cuts can be ordered again as usual demand, once there's room" {
+test "what a ceiling cuts can't be ordered again as usual demand in that round" {
   events = "pharmacy Ash 10\norder Ash 10\nreserve 4\ndeliver L1 4\n"
   cut = each("ceiling 1\norder Ash 10", "order Ash 10\nceiling 1")
-  expect statement_rows("{events}{cut}\nurgent Ash 4\norder Ash 10") == ["Ash,10,4,10,10,0,0.00"]
+  expect statement_rows("{events}{cut}\nurgent Ash 4\norder Ash 10") == ["Ash,10,4,10,6,0,0.00"]
+}
+
+test "ordering twice in a round wins nothing from a pharmacy that's short" {
+  (again, on_order) = each(("", 0), ("order Ash 10", 4))
+  events = """
+    pharmacy Ash 10
+    pharmacy Birch 10
+    ceiling 1
+    reserve 4
+    order Ash 10
+    order Birch 10
+    deliver A 8
+    order Ash 10
+    order Birch 10
+    urgent Ash 4
+    {again}
+    deliver B 19
+    """
+  expect statement_rows(events) == ["Ash,10,12,{on_order},0,0,0.00", "Birch,10,11,1,1,0,0.00"]
+}
+
+test "a pharmacy's own cancellation gives usual demand back, but a ceiling line doesn't" {
+  events = """
+    pharmacy Ash 10
+    pharmacy Birch 10
+    reserve 8
+    order Ash 10
+    order Birch 10
+    deliver L1 8
+    order Ash 10
+    order Birch 10
+    ceiling 1
+    urgent Ash 4
+    order Ash 10
+    cancel Birch keep 7
+    urgent Birch 4
+    order Birch 10
+    """
+  expect statement_rows(events) == ["Ash,10,4,10,6,0,0.00", "Birch,10,4,10,6,0,0.00"]
 }
 
 test "the same ceiling again cuts what a recall put back above it" {
