@@ -1,6 +1,6 @@
 // Compares generated histories with copies of themselves in which any of the pharmacies inflate.
 import ./distributor { Distributor }
-import ./generated { Few, Step, Steps, distributor_for, events_for, pharmacy_count }
+import ./generated { Few, LowCeiling, Step, Steps, distributor_for, events_for, pharmacy_count }
 import ./history { Event, Pharmacy }
 import ./model { Model }
 import ./stock { Shipment }
@@ -59,6 +59,38 @@ test "in each shortage, even after a good round, inflated orders change nobody's
     } else {
       expect shipments == honest.apply(event)
       expect inflated.allocated == honest.allocated
+    }
+  }
+}
+
+// Padding is judged from the events alone. Once a pharmacy has written orders for its usual demand,
+// since the last delivery and its own last cancellation, it orders more after every event. The
+// history begins in a shortage, under a ceiling, with cartons in reserve.
+test "further orders at any point in a round change no share or advance while somebody is short" (
+  usual: [Few; pharmacy_count],
+  paddings: [Few; pharmacy_count],
+  ceiling: LowCeiling,
+  steps: Steps,
+) {
+  var opening: List<Step> = [:ceiling(ceiling), :reserve(12), :round(usual, 12)]
+  for who, cartons in usual { opening.push(:order(who, cartons)) }
+
+  var honest = distributor_for(:fair, usual), inflated = distributor_for(:fair, usual)
+  var written = [0; pharmacy_count]
+  for event in events_for(opening + steps) {
+    shipments = (honest.apply(event), inflated.apply(event))
+    if event is :deliver(_, _) and honest.demands.all(demand => demand.due == 0) { return }
+    expect shipments.0 == shipments.1
+
+    match event {
+      :order(who, cartons) => written[who] += cartons
+      :cancel(who, _) => written[who] = 0
+      :deliver(_, _) => written.fill(0)
+      else => {}
+    }
+
+    for who, more in paddings {
+      if written[who] >= usual[who] { _ = inflated.apply(:order(who, more)) }
     }
   }
 }

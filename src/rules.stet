@@ -63,14 +63,13 @@ pub spec fn keeps_back_order(
   }
 }
 
-// True if only a delivery renewed the allowance. The pharmacy's own orders and cancellations, and
-// a new ceiling, just move cartons between its allowance and what's due.
+// True if the pharmacy's orders used up its allowance as they were written, and only a delivery or
+// its own cancellation gave any back. A ceiling has no part in it.
 pub spec fn keeps_allowance(pharmacy: Int, was: Demand, now: Demand, event: Event) -> Bool {
   now.usual == was.usual and match event {
     :deliver(_, _) => now.allowance == was.usual
-    :order(who, _) if who == pharmacy => now.due + now.allowance == was.due + was.allowance
+    :order(who, cartons) if who == pharmacy => now.allowance == max(was.allowance - cartons, 0)
     :cancel(who, _) if who == pharmacy => may_order_again(was, now)
-    :ceiling(some(_)) => may_order_again(was, now)
     else => now.allowance == was.allowance
   }
 }
