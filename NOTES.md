@@ -7,7 +7,7 @@
 ## Rules that must always hold
 1. No carton is lost or invented. Those allocated and those held back add up exactly to those received.
 2. Nobody gets more than they still have on order.
-3. Ordering more than my usual demand changes nobody's share or advance while somebody is short of theirs.
+3. Ordering more than my usual demand in a round, in however many orders, changes nobody's share or advance while somebody is short of theirs.
 4. If my share is rounded down, I'm owed the fraction, and spare cartons go to whoever is owed most. So a small pharmacy gets its turn at the stock that's divided, even if it orders only once.
 5. Nothing is held back beyond the urgent reserve while somebody is waiting for it.
 6. A recalled carton is never sent out again, and whoever had one is waiting for it again.
@@ -32,7 +32,7 @@
 - The Python module is in charge of back orders, usual demand and fractions owed. The command stops if its back orders or usual demand disagree with the events.
 - Cartons ordered beyond usual demand never become usual demand by waiting, and an allowance that isn't used in its round is lost.
 - Under a ceiling, an order counts as usual demand just as far as it would if nothing were on order beyond usual demand. If it doesn't fit, it takes those cartons' place, on both sides of a replay.
-- What's cut and isn't counted uses none of the round's allowance, so it can be ordered again once there's room.
+- Orders use up the round's usual demand as they're written, even where the ceiling cuts them. What a `ceiling` line cuts gives none of it back. Whatever else fits is on order beyond usual demand.
 - Every `ceiling ROUNDS` line cuts each back order that's above it, even one that a recall put there, and even if ROUNDS hasn't changed.
 - Unmet usual demand builds up, but it only limits a share. A newcomer gets the same share as a pharmacy of its size that has waited longer.
 - A pharmacy whose exact share reaches what it's waiting for within usual demand gets just that, and its debt doesn't change.
@@ -42,7 +42,7 @@
 - A tie for a spare carton goes to the pharmacy that's waiting for fewer, and then to the one that was added first. A tie for usual demand ignores cartons ordered beyond it. Cartons beyond usual demand are rounded in the same way, going by what's awaited beyond it.
 - Fractions and debts are kept to a millionth of a carton, and the millionths that are left over go to whoever would win a tie. So they never upset a tie between pharmacies with the same debt and the same fraction. They can settle other ties, and near ties: of two pharmacies that are owed 1/6 + 1/2 and 1/3 + 1/3, the first may be a millionth ahead.
 - A debt only decides who is rounded up. It never lifts a share by more than one carton, and it outlasts a cancellation.
-- A cancellation drops cartons beyond usual demand first. Canceled usual demand can be ordered again, but only up to one round's usual demand.
+- A cancellation drops cartons beyond usual demand first. Usual demand that the pharmacy itself cancels can be ordered again, but only up to one round's usual demand.
 - The reserve is filled before anything is divided, even if that takes the whole delivery.
 - An urgent request is met as far as the held stock goes, first come, first served. The rest stays an ordinary back order.
 - The rules on shares, rounding and repaying apply to a pharmacy's totals for a delivery: cartons within usual demand, cartons beyond it, repayment and rounding debt.

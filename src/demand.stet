@@ -32,7 +32,8 @@ pub fn Demand.begin_round(edit self) { @allowance = @usual }
 
 // Returns the cartons that it adds to the back order. Usual demand that doesn't fit takes the place
 // of cartons that were ordered beyond usual demand. Otherwise an inflated order would crowd it out,
-// and so change everybody's share.
+// and so change everybody's share. The order uses up the allowance as it's written, even where it's
+// cut, or else repeating it would make more cartons due.
 pub fn Demand.order(edit self, cartons: Cartons, ceiling: Rounds?) -> Cartons {
   claim result == @on_order - old @on_order
 
@@ -42,12 +43,12 @@ pub fn Demand.order(edit self, cartons: Cartons, ceiling: Rounds?) -> Cartons {
   }
 
   // However an order is cut up, no more than the round's allowance becomes due.
-  claim @due + @allowance == old (@due + @allowance)
+  claim @due + @allowance <= old (@due + @allowance)
 
   added = @fitting(cartons, waiting: @on_order, ceiling)
-  counted = @fitting(min(cartons, @allowance), waiting: @due, ceiling)
+  counted = min(cartons, @allowance)
   @on_order += added
-  @due += counted
+  @due += @fitting(counted, waiting: @due, ceiling)
   @allowance -= counted
   added
 }
@@ -78,9 +79,15 @@ pub fn Demand.fitting(self, cartons: Cartons, waiting: Cartons, ceiling: Rounds?
   Int(min(max(room, 0), cartons))
 }
 
-// Cuts the back order down to `keeping` cartons, of which as many as possible stay due. A
-// cancellation says what to keep, and not how many to drop, since otherwise an inflated order could
-// soak it up. What's dropped from `due` may be ordered again, within this round's usual demand.
+// Cuts the back order down to `keeping` cartons, of which as many as possible stay due.
+pub fn Demand.cut_to(edit self, keeping: Cartons) {
+  @on_order = min(@on_order, keeping)
+  @due = min(@due, keeping)
+}
+
+// A pharmacy's own cancellation says what to keep, and not how many to drop, since otherwise an
+// inflated order could soak it up. What's dropped from `due` may be ordered again, within this
+// round's usual demand.
 pub fn Demand.cancel(edit self, keeping: Cartons) {
   claim @due == min(old @due, keeping)
 
@@ -88,8 +95,7 @@ pub fn Demand.cancel(edit self, keeping: Cartons) {
   claim @due + @allowance <= old (@due + @allowance)
 
   dropped = @due - min(@due, keeping)
-  @on_order = min(@on_order, keeping)
-  @due -= dropped
+  @cut_to(keeping)
   @allowance += min(dropped, @usual - @allowance)
 }
 

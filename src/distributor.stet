@@ -135,7 +135,8 @@ pub fn Distributor.apply(edit self, event: Event) -> List<Shipment> {
       []
     }
     :cancel(pharmacy, keeping) => {
-      @cancel(pharmacy, keeping)
+      @cut_in_book(pharmacy, keeping)
+      @demands[pharmacy].cancel(keeping)
       []
     }
     :reserve(cartons) => {
@@ -165,22 +166,23 @@ pub fn Distributor.accounts(self) -> List<book.Account> {
   accounts
 }
 
-fn Distributor.cancel(edit self, pharmacy: Size, keeping: Cartons) {
+fn Distributor.cut_in_book(edit self, pharmacy: Size, keeping: Cartons) {
   account = @book.account(@names[pharmacy])
   if account.on_order > keeping {
     @book.reduce_order(@names[pharmacy], account.on_order - keeping)
   }
-
-  @demands[pharmacy].cancel(keeping)
 }
 
-// Cancels whatever is on order above the new ceiling.
+// Drops whatever is on order above the new ceiling, and gives no allowance back for it.
 fn Distributor.set_ceiling(edit self, ceiling: Rounds?) {
   @ceiling = ceiling
   for pharmacy in 0..@demands.size {
     on_order = @demands[pharmacy].on_order
     keeping = @demands[pharmacy].fitting(on_order, waiting: 0, ceiling)
-    if keeping < on_order { @cancel(pharmacy, keeping) }
+    if keeping < on_order {
+      @cut_in_book(pharmacy, keeping)
+      @demands[pharmacy].cut_to(keeping)
+    }
   }
 }
 

@@ -75,7 +75,9 @@ pub fn Model.apply(edit self, event: Event) {
     :ceiling(ceiling) => {
       @ceiling = ceiling
       rounds = ceiling else return
-      for pharmacy in 0..@usual.size { @apply(:cancel(pharmacy, rounds * @usual[pharmacy])) }
+      for pharmacy in 0..@usual.size {
+        while @on_order(pharmacy) > rounds * @usual[pharmacy] { @drop_one(pharmacy) }
+      }
     }
     :urgent(pharmacy, cartons) => for _ in 0..cartons {
       if @held() > 0 and @within[pharmacy] > 0 { @send_oldest(:within_usual(pharmacy)) }
@@ -99,27 +101,26 @@ pub fn Model.apply(edit self, event: Event) {
 
 fn Model.order_one(edit self, pharmacy: Int) {
   is_usual = @counted_this_round[pharmacy] < @usual[pharmacy]
+  if is_usual { @counted_this_round[pharmacy] += 1 }
   if @ceiling is some(rounds) and @on_order(pharmacy) >= rounds * @usual[pharmacy] {
     // There's no room, unless it's only cartons beyond usual demand that keep out a usual one.
     if not is_usual or @within[pharmacy] >= rounds * @usual[pharmacy] { return }
     @beyond[pharmacy] -= 1
   }
 
-  if is_usual {
-    @counted_this_round[pharmacy] += 1
-    @within[pharmacy] += 1
-  } else {
-    @beyond[pharmacy] += 1
-  }
+  if is_usual { @within[pharmacy] += 1 } else { @beyond[pharmacy] += 1 }
 }
 
 fn Model.cancel_one(edit self, pharmacy: Int) {
-  if @beyond[pharmacy] > 0 {
-    @beyond[pharmacy] -= 1
-  } else {
-    @within[pharmacy] -= 1
-    if @counted_this_round[pharmacy] > 0 { @counted_this_round[pharmacy] -= 1 }
+  if @beyond[pharmacy] == 0 and @counted_this_round[pharmacy] > 0 {
+    @counted_this_round[pharmacy] -= 1
   }
+
+  @drop_one(pharmacy)
+}
+
+fn Model.drop_one(edit self, pharmacy: Int) {
+  if @beyond[pharmacy] > 0 { @beyond[pharmacy] -= 1 } else { @within[pharmacy] -= 1 }
 }
 
 fn Model.advance_one(edit self, pharmacy: Int) {
