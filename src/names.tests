@@ -1,4 +1,5 @@
 // Tests how allocate and statement print names that a spreadsheet would change.
+import csv
 import ./allocation
 import ./history
 import ./statement
@@ -42,4 +43,44 @@ test "allocate marks names that look like dates" {
 test "a statement marks names that look like dates" {
   printed = statement.to_csv(history.parse("pharmacy MAR12 10\npharmacy May 1\norder MAR12 6"))
   expect printed.ends_with("\n'MAR12,10,0,6,6,0,0.00\nMay,1,0,0,0,0,0.00\n")
+}
+
+const months = """
+  january february march april may june july august september october november december
+  jan feb mar apr jun jul aug sep sept oct nov dec
+  """
+const other_words = "l ma mark janu septe xmay marmar ma1r ma-y mär"
+
+type Edge = List<u8> where it.size <= 3
+
+fn edge_text(edge: Edge) -> Text { edge.map(pick => "{Char("019-/."[pick % 6])}").join("") }
+
+// Returns the lot and the pharmacy as they're read back from allocate, and the pharmacy from a
+// statement.
+fn printed_names(lot: Str, pharmacy: Str) -> List<Text> {
+  events = history.parse("pharmacy {pharmacy} 1\norder {pharmacy} 1\ndeliver {lot} 1")
+  sent = csv.rows(allocation.to_csv(events), ',')[1]
+  [sent[2], sent[3], csv.rows(statement.to_csv(events), ',')[1][0]]
+}
+
+test "a month with a digit gets one mark, in any case, in any column and beside any other name" (
+  before: Edge,
+  choice: u8,
+  capitals: [Bool; 9],
+  after: Edge,
+) {
+  is_month = each(true, false)
+  words = (if is_month { months } else { other_words }).words().list()
+  var name = edge_text(before)
+  for at, letter in words[Int(choice) % words.size].char_list() {
+    name.push_char(if capitals[at] { letter.upper_ascii() } else { letter })
+  }
+
+  name.add(edge_text(after))
+  is_date = is_month and name.bytes.any(byte => byte.is_digit())
+  is_formula = name.starts_with("-")
+  shown = if is_date or is_formula { "'{name}" } else { "{name}" }
+  (other, other_shown) = each(("Elm", "Elm"), ("007", "'007"), (`a,"b",may1`, `a,"b",may1`))
+  expect printed_names(name, other) == [shown, other_shown, other_shown]
+  expect printed_names(other, name) == [other_shown, shown, shown]
 }
