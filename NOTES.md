@@ -55,7 +55,6 @@
 - An urgent request or an advance that sends nothing has no row in `allocate`.
 - In `allocate`, a lot's `repay` rows come before its `send` rows, and one `send` row has both of a pharmacy's sharings. A recall has no row for a repayment.
 - A statement rounds the debt that's kept, in millionths, to two decimals, with halves away from zero. It never shows `-0.00`.
-- In `allocate` and `statement`, a name that a spreadsheet would run or change, such as `=a` or `007`, has a `'` put before it.
 - A `#` begins a comment even inside a word, so no name can have one, and `cancel Elm#2` cancels Elm.
 - A mistake on any line refuses the whole file. So do orders, or deliveries, that add up to more than 2^63 - 1 cartons. That counts orders as they're written, before a ceiling cuts them.
 - Lines end with LF or CR LF. Any other line break in the middle of one, such as a CR by itself, is a mistake, even in a comment.

@@ -1,14 +1,14 @@
 // Lists, as CSV, every movement of cartons and every repayment under the new division.
-import csv
 import ./distributor { Distributor }
 import ./history { Event, History }
+import ./spreadsheet { Sheet }
 import ./stock { Shipment }
 
 // Each delivery's rows end with one for all that's then held back. A recall's end with one for the
 // lot's cartons that never left the warehouse, if there are any.
 pub fn to_csv(history: History) -> Text {
-  var writer = csv.Writer.for_people(',', [:general, :words, :words, :words, :general], :lf)
-  writer.write_row(["round", "action", "lot", "pharmacy", "cartons"])
+  var sheet = Sheet([:general, :words, :words, :words, :general])
+  sheet.write_row(["round", "action", "lot", "pharmacy", "cartons"])
 
   var distributor = Distributor(:fair, history.pharmacies), round = 1
   for event in history.events {
@@ -17,7 +17,7 @@ pub fn to_csv(history: History) -> Text {
     for lot in shipments.chunks_by(shipment => shipment.lot) {
       for row in rows_for_lot(event, lot) {
         pharmacy = history.pharmacies[row.pharmacy].name
-        writer.write_row([
+        sheet.write_row([
           "{round}",
           row.action,
           history.lots[lot[0].lot],
@@ -28,16 +28,16 @@ pub fn to_csv(history: History) -> Text {
     }
 
     if event is :recall(lot) and written_off > 0 {
-      writer.write_row(["{round}", "write-off", history.lots[lot], "", "{written_off}"])
+      sheet.write_row(["{round}", "write-off", history.lots[lot], "", "{written_off}"])
     }
 
     if event is :deliver(_, _) {
-      writer.write_row(["{round}", "held", "", "", "{distributor.stock.held}"])
+      sheet.write_row(["{round}", "held", "", "", "{distributor.stock.held}"])
       round += 1
     }
   }
 
-  writer.take_text()
+  sheet.take_text()
 }
 
 data Row { action: Str, pharmacy: Size, cartons: Int }

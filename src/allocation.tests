@@ -1,3 +1,4 @@
+import csv
 import ./generated { Few, Steps, events_for, file_for, pharmacy_count }
 import ./model { Model }
 

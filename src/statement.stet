@@ -1,8 +1,8 @@
 // Lists, as CSV, where each pharmacy stands after the last event, under the new division.
-import csv
 import ./book { millionths_per_carton }
 import ./distributor { Distributor }
 import ./history { History }
+import ./spreadsheet { Sheet }
 
 pub fn to_csv(history: History) -> Text {
   var distributor = Distributor(:fair, history.pharmacies)
@@ -26,11 +26,11 @@ pub fn to_csv(history: History) -> Text {
   output
 }
 
-// The Writer is given only the name, since it would quote every cell beside a negative number.
+// The Sheet is given only the name, since it would quote every cell beside a negative number.
 fn name_cell(name: Str) -> Text {
-  var writer = csv.Writer.for_people(',', [:words], :lf)
-  writer.write_cell(name)
-  writer.take_text().trim_suffix("\n")
+  var sheet = Sheet([:words])
+  sheet.write_row([name])
+  sheet.take_text().trim_suffix("\n")
 }
 
 type Hundredths = Decimal(2)
