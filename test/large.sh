@@ -102,3 +102,32 @@ END
 "$PROGRAM" statement huge_ceiling > out
 grep -qx 'Ash,9223372036854775807,0,7,7,0,0.00' out
 grep -qx 'Birch,1,0,9223372036854775780,1,0,0.00' out
+
+# 20,000 held lots, named like dates, go out in one delivery. The totals are those of a single lot,
+# and the ceiling lets Big repay only 9,000 of the 18,000 that it borrowed.
+awk 'BEGIN {
+  print "pharmacy Big 90000\npharmacy Small 10000\nceiling 1\nreserve 200000"
+  for (lot = 0; lot < 20000; lot++) print "deliver JAN" lot, 6
+  print "order Big 18000\nadvance Big 18000\ndeliver A 0"
+  print "order Big 90000\norder Small 10000\nreserve 11000\ndeliver B 0"
+}' > many_lots
+"$PROGRAM" statement many_lots > out
+grep -qx 'Big,90000,99000,9000,9000,9000,0.00' out
+grep -qx 'Small,10000,10000,0,0,0,0.00' out
+"$PROGRAM" allocate many_lots > out
+test "$(grep ",send,'JAN" out | awk -F, '{ n += $5 } END { print n }')" = 91000
+
+# The largest numbers again, in two lots that go out together under the largest ceiling.
+cat > huge_lots <<END
+pharmacy Ash 9223372036854775807
+pharmacy Birch 9223372036854775807
+ceiling 9223372036854775807
+deliver A 4611686018427387903
+order Ash 4611686018427387903
+order Birch 4611686018427387904
+advance Ash 2305843009213693952
+deliver B 4611686018427387903
+END
+"$PROGRAM" statement huge_lots > out
+grep -qx 'Ash,9223372036854775807,4611686018427387903,0,0,0,0.00' out
+grep -qx 'Birch,9223372036854775807,4611686018427387903,1,1,0,0.00' out
