@@ -18,7 +18,7 @@ pub proof fn debts_stay_small(splits: [Split], count: Size, pharmacy: Size) {
 
   // What it's behind by is the debt of a group of one.
   nobody = range_list(0, count).map(_ => false)
-  prove group_total(nobody, debts) == 0 and nobody.count_of(true) == 0
+  prove group_total(nobody, debts) == 0 and nobody.count_of(true) == 0  // The group starts empty.
   change_member(nobody, pharmacy, true, debts)
   limit_always_holds(splits, nobody.with_item_at(pharmacy, true))
   prove 2 * debts[pharmacy] <= (count - 1) * millionths_per_carton  // This is half of the claim.
