@@ -11,7 +11,7 @@ fn statement_rows(events: Str) -> List<Text> {
 }
 
 fn allocation_rows(events: Str) -> List<Text> {
-  allocation.to_csv(history.parse(events)).lines()[1..].map(row => Text(row))
+  allocation.to_csv(history.parse(events.replace(";", "\n"))).lines()[1..].map(row => Text(row))
 }
 
 test "a reserve costs a small pharmacy nothing, even if its back order can't grow" {
@@ -79,13 +79,85 @@ test "the first lot that covers the remaining cartons takes all the repayments, 
     == ["3,repay,L1,Ash,1", "3,send,L1,Ash,1", "3,repay,L2,Ash,3", "3,send,L2,Ash,3", "3,held,,,9"]
 }
 
-// This is an open question in NOTES.md. A's debts are undone by B, or by C if Birch orders 11.
-test "a spare carton can decide which lot settles the rounding, and so who wins a tie after a recall" {
-  (order, birch) = each((10, "Birch,10,10,10,10,0,0.50"), (11, "Birch,10,11,10,9,0,0.00"))
+// Lot A leaves Birch owed half a carton, and B undoes that, whether or not C goes out too.
+test "a spare carton that's recalled wins no tie in the next shortage" {
+  order = each(10, 11)
   opening = "pharmacy Ash 10; pharmacy Birch 10; deliver A 1; deliver B 19"
   good_round = "order Ash 10; order Birch {order}; deliver C 1; recall C"
-  rows = statement_rows("{opening}; {good_round}; order Ash 10; order Birch 10; deliver D 1")
-  expect rows[1] == birch
+  expect statement_rows("{opening}; {good_round}; order Ash 10; order Birch 10; deliver D 1")
+    == ["Ash,10,11,9,9,0,-0.50", "Birch,10,10,{order},10,0,0.50"]
+}
+
+test "the lot that finishes usual demand carries the remaining rounding debts" {
+  opening = "pharmacy Ash 10; pharmacy Birch 10; deliver A 1; deliver B 19"
+  expect statement_rows("{opening}; order Ash 11; order Birch 10; deliver C 1; recall B")
+    == ["Ash,10,2,9,9,0,-0.50", "Birch,10,0,10,10,0,0.50"]
+}
+
+test "spare cartons can come from several lots, and recalling the last changes nobody else's tie" {
+  pharmacies = "pharmacy Ash 10; pharmacy Birch 10; pharmacy Elm 0"
+  held = "deliver A 1; deliver B 21; deliver C 2"
+  good_round = "order Ash 10; order Birch 10; order Elm 5; deliver D 1"
+  shortage = "order Ash 10; order Birch 10; deliver E 3"
+  expect allocation_rows("{pharmacies}; {held}; {good_round}; recall D; {shortage}") == [
+    "1,held,,,1",
+    "2,held,,,22",
+    "3,held,,,24",
+    "4,send,A,Ash,1",
+    "4,send,B,Ash,9",
+    "4,send,B,Birch,10",
+    "4,send,B,Elm,2",
+    "4,send,C,Elm,2",
+    "4,send,D,Elm,1",
+    "4,held,,,0",
+    "5,recall,D,Elm,1",
+    "5,send,E,Ash,2",
+    "5,send,E,Birch,1",
+    "5,held,,,0",
+  ]
+}
+
+test "with a ceiling and a reserve too, repayments and rounding debts stay with usual demand" {
+  pharmacies = "pharmacy Ash 10; pharmacy Birch 10; pharmacy Cedar 20"
+  held = "ceiling 2; reserve 2; deliver A 5; deliver B 38"
+  orders = "order Ash 16; order Birch 13; order Cedar 20"
+  events = "{pharmacies}; {held}; {orders}; advance Ash 4; deliver C 5"
+  expect statement_rows("{events}; recall B")
+    == ["Ash,10,6,10,6,4,0.25", "Birch,10,1,12,10,0,0.25", "Cedar,20,1,19,19,0,-0.50"]
+
+  shortage = "order Ash 10; order Birch 10; order Cedar 20; deliver D 3"
+  expect allocation_rows("{events}; recall C; {shortage}") == [
+    "1,held,,,5",
+    "2,held,,,43",
+    "3,advance,A,Ash,4",
+    "3,send,A,Cedar,1",
+    "3,repay,B,Ash,4",
+    "3,send,B,Ash,8",
+    "3,send,B,Birch,11",
+    "3,send,B,Cedar,19",
+    "3,send,C,Ash,2",
+    "3,send,C,Birch,1",
+    "3,held,,,2",
+    "4,recall,C,Ash,2",
+    "4,recall,C,Birch,1",
+    "4,write-off,C,,2",
+    "4,send,D,Cedar,1",
+    "4,held,,,2",
+  ]
+}
+
+test "if only spare cartons go out, the oldest lot takes all the repayments" {
+  opening = "pharmacy Ash 4; deliver A 5; deliver B 2"
+  expect allocation_rows("{opening}; order Ash 9; advance Ash 4; deliver C 6") == [
+    "1,held,,,5",
+    "2,held,,,7",
+    "3,advance,A,Ash,4",
+    "3,repay,A,Ash,4",
+    "3,send,A,Ash,1",
+    "3,send,B,Ash,2",
+    "3,send,C,Ash,2",
+    "3,held,,,4",
+  ]
 }
 
 // One side has the whole history's cartons from the start, in a single lot, and keeps those that
