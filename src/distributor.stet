@@ -315,6 +315,9 @@ fn Distributor.ship_totals(edit self, totals: [Share]) -> List<Shipment> {
     result.all(shipment => shipment.share.extra == 0)
   }
 
+  // A lot that only goes out because of orders beyond usual demand carries nothing else.
+  claim rules.settle_with_usual_demand(result, old @stock, totals.sum(total => total.due))
+
   var shipments = List<Shipment>(), left = copy totals
   loop {
     invariant @has_shipped(shipments, old self)

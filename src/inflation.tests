@@ -1,5 +1,6 @@
 // Compares generated histories with copies of themselves in which any of the pharmacies inflate.
 import ./distributor { Distributor }
+import ./division { Share }
 import ./generated { Few, LowCeiling, Step, Steps, distributor_for, events_for, pharmacy_count }
 import ./history { Event, Pharmacy }
 import ./model { Model }
@@ -95,16 +96,11 @@ test "further orders at any point in a round change no share or advance while so
   }
 }
 
-// Returns the lot, the pharmacy, the cartons and the debt of each share of usual demand.
-fn within_usual(shipments: [Shipment]) -> List<[Int; 4]> {
+// Leaves just the cartons within usual demand, the lending and the rounding debts.
+fn within_usual(shipments: [Shipment]) -> List<Shipment> {
   shipments
-    .filter(shipment => shipment.share.due > 0 or shipment.share.fraction != 0)
-    .map(shipment => [
-      Int(shipment.lot),
-      shipment.pharmacy,
-      shipment.share.due,
-      shipment.share.fraction,
-    ])
+    .map(shipment => Shipment { ..shipment, share: Share { ..shipment.share, extra: 0 } })
+    .filter(shipment => shipment.share != Share {})
 }
 
 // Renumbers an event's lot, for a history that has one more delivery before it.
@@ -141,6 +137,64 @@ test "inflating in a good round wins no debt or priority for a later shortage" (
     if model.is_anyone_short() and event is not :recall(_) {
       expect shipments.all(shipment => shipment.share.extra == 0)
     }
+  }
+}
+
+// A delivery that sends out several held lots together, after any history. Before it, everybody
+// orders their usual demand, and asks for an advance.
+data Release {
+  usual: [Few; pharmacy_count],
+  earlier: Steps,
+  lots: [Few; 8],
+  advances: [Few; pharmacy_count],
+  reserve: Few,
+}
+
+// Returns the distributor after the delivery, and the shipments. `beyond` is all that's on order
+// beyond usual demand, as far as a ceiling allows.
+fn Release.run(self, beyond: [Few; pharmacy_count]) -> (Distributor, List<Shipment>) {
+  var real = distributor_for(:fair, @usual)
+  _ = apply_all(edit real, events_for(@earlier) + [Event.reserve(Int.max_value())])
+  for cartons in @lots { _ = real.apply(:deliver(real.stock.lots.size, cartons)) }
+  for who, cartons in @usual {
+    _ = real.apply(:cancel(who, real.demands[who].due))
+    _ = apply_all(edit real, [:order(who, cartons + beyond[who]), :advance(who, @advances[who])])
+  }
+
+  release: List<Event> = [:reserve(@reserve), :deliver(real.stock.lots.size, 0)]
+  shipments = apply_all(edit real, release)
+  (real, shipments)
+}
+
+test "orders beyond usual demand move no usual carton, repayment or rounding debt to another lot" (
+  release: Release,
+  beyond: [Few; pharmacy_count],
+) {
+  expect within_usual(release.run(beyond).1) == release.run([0; pharmacy_count]).1
+}
+
+test "once its spare cartons are recalled, an inflated order has won nothing in the next shortage" (
+  release: Release,
+  beyond: [Few; pharmacy_count],
+  shortage: [Few; 4],
+) {
+  var honest = release.run([0; pharmacy_count]).0
+  var (inflated, shipments) = release.run(beyond)
+  var events = List<Event>()
+  for shipment in shipments {
+    if shipment.share.extra > 0 { _ = events.push_unique(:recall(shipment.lot)) }
+  }
+
+  for round, delivered in shortage {
+    for who, cartons in release.usual { events.push(:order(who, cartons)) }
+    events.push(:deliver(honest.stock.lots.size + round, delivered))
+  }
+
+  for event in events {
+    _ = (honest.apply(event), inflated.apply(event))
+    if event is not :deliver(_, _) { continue }
+    if honest.demands.all(demand => demand.due == 0) { return }
+    expect inflated.allocated == honest.allocated
   }
 }
 

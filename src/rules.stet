@@ -125,6 +125,19 @@ pub spec fn repay_within_ceiling(
   }
 }
 
+// True if the first lot that can finish the cartons within usual demand, even if there are none, is
+// the last to carry any of them, or any repayment or rounding debt. `was` is the stock before these
+// shipments.
+pub spec fn settle_with_usual_demand(shipments: [Shipment], was: Stock, due: Int) -> Bool {
+  every shipment in shipments {
+    if was.held_before(shipment.lot) >= max(due, 1) { is_only_extra(shipment.share) }
+  }
+}
+
+pub spec fn is_only_extra(share: Share) -> Bool {
+  share.due == 0 and share.lent == 0 and share.fraction == 0
+}
+
 pub spec fn is_nobody_waiting(demands: [Demand]) -> Bool {
   every demand in demands { demand.on_order == 0 }
 }

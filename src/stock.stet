@@ -66,6 +66,11 @@ pub fn Stock.recalled(self) -> Cartons { @lots.sum(lot => lot.recalled) }
 
 pub spec fn Stock.lot_sizes(self) -> [Int] { @lots.map(lot => Int(lot.received)) }
 
+// The cartons that are held in older lots than this one.
+pub spec fn Stock.held_before(self, lot: Size) -> Int {
+  @lots[..min(lot, @lots.size)].sum(older => older.held)
+}
+
 // What the lots' ledgers say that a pharmacy has.
 pub spec fn Stock.shipped_to(self, pharmacy: Int) -> Int {
   @lots.sum(lot => cartons_to(pharmacy, lot.shipments))
