@@ -2,7 +2,6 @@
 
 ## Open questions about the spec
 - **Should cartons that go straight back to the borrower count as repaid?** We follow the ticket, so they do, as far as the ceiling leaves room. But then a borrower can still keep what it's lent, even under `ceiling 2`. Ash and Birch each order their usual 10 in every round, with a full reserve of 10. Deliveries go 10, 0, 39 and 20, over and over, and Ash borrows 10 before each delivery of 10. After 100 rounds, all short, Ash has 975 and owes nothing, and Birch has 750. With no ceiling it's 863 and 862. The ceiling cuts Birch's longer back order, which is then filled, and misses the repaid cartons.
-- **May a spare carton decide which lot carries a delivery's rounding debts?** We follow the ticket, so it can, and a recall then lets it change a later tie. Ash and Birch each usually take 10, and lots A of 1 and B of 19 are held. Each orders 10, and C of 1 arrives. A leaves Birch owed half a carton, and B, the last lot needed, undoes that. If Birch orders 11, it's C that undoes it. So if C is recalled, Birch is owed the half again, and wins the next shortage's spare carton, which would have been Ash's. We take rule 3 not to cover that, since Birch inflated for a delivery that left nobody short. To rule it out, the lot that covers the last carton within usual demand would take the remaining debts.
 
 ## Rules that must always hold
 1. No carton is lost or invented. Those allocated and those held back add up exactly to those received.
@@ -16,6 +15,7 @@
 9. No order takes my back order past my ceiling, or raises one that's already past it.
 10. How the stock is split into lots changes none of my totals for a delivery under the new division.
 11. Under a ceiling, no repayment takes my cartons within usual demand plus my repayment, in one delivery, past my ceiling.
+12. Under the new division, what's on order beyond usual demand at a delivery never changes which lots carry anybody's cartons within usual demand, repayment or rounding debt in that delivery, or how much each carries.
 
 ## Other rules
 - A pharmacy is "still short of" usual demand that it ordered, in this round or any earlier one, and that isn't yet met or canceled.
@@ -46,7 +46,8 @@
 - The reserve is filled before anything is divided, even if that takes the whole delivery.
 - An urgent request is met as far as the held stock goes, first come, first served. The rest stays an ordinary back order.
 - The rules on shares, rounding and repaying apply to a pharmacy's totals for a delivery: cartons within usual demand, cartons beyond it, repayment and rounding debt.
-- The oldest lot goes out first. The new division divides each by the same rules, from the debts that the earlier lots left, as if each pharmacy were waiting for, and had to repay, only what's left of its totals. The first lot that can cover all the remaining cartons, even if there are none, takes all that's left, including repayments and rounding debts. The old division divides each lot by itself.
+- The oldest lot goes out first. The new division divides each by the same rules, from the debts that the earlier lots left, as if each pharmacy were waiting for, and had to repay, only what's left of its totals. The old division divides each lot by itself.
+- Under the new division, the first lot that can cover all of a delivery's remaining cartons within usual demand, even if there are none, takes them, with all the remaining repayments and rounding debts. The rest of that lot, and the later lots, supply the cartons beyond usual demand, in proportion to what's left of them. Those later lots carry none of that delivery's repayments or rounding debts.
 - A recall undoes just its lot's part of the totals, so it can leave rounding debts from a delivery that filled every order.
 - Stock that's held back is only divided at a delivery, which may be of 0 cartons.
 - A recall takes back every carton of the lot, even from a pharmacy that has since canceled.

@@ -316,7 +316,8 @@ fn Distributor.ship_totals(edit self, totals: [Share]) -> List<Shipment> {
   }
 
   // A lot that only goes out because of orders beyond usual demand carries nothing else.
-  claim rules.settle_with_usual_demand(result, old @stock, totals.sum(total => total.due))
+  spec due = totals.sum(total => total.due)
+  claim rules.settle_with_usual_demand(result, old @stock, due)
 
   var shipments = List<Shipment>(), left = copy totals
   loop {
@@ -331,6 +332,14 @@ fn Distributor.ship_totals(edit self, totals: [Share]) -> List<Shipment> {
       left.all(share => share.extra == 0) and shipments.all(shipment => shipment.share.extra == 0)
     }
 
+    invariant rules.settle_with_usual_demand(shipments, old @stock, due)
+    invariant @stock.is_left_of(old @stock)
+    invariant {
+      gone = old @stock.held - @stock.held
+      left.all(share => rules.is_only_extra(share))
+        or (gone < max(due, 1) and gone + left.sum(share => share.due) == due)
+    }
+
     batch = @stock.next_batch(@reserve) else panic("the totals fit the stock above the reserve")
     is_last = batch.cartons >= left.sum(share => share.cartons())
     parts = if is_last { copy left } else { @divide_lot(batch.cartons, left) }
@@ -342,19 +351,35 @@ fn Distributor.ship_totals(edit self, totals: [Share]) -> List<Shipment> {
     spec unsent = @stock
     sent = @ship_shares(batch.lot, parts)
     proof stock.records_join(old @stock, shipments, unsent, sent, @stock)
+    prove every pharmacy, part in parts { rules.leaves(pharmacy, part, sent, left: Share {}) }
+    prove (old @stock).held_before(batch.lot) <= old @stock.held - unsent.held
+    prove if left.all(share => rules.is_only_extra(share)) {
+      parts.all(part => rules.is_only_extra(part))
+    }
+
+    prove rules.settle_with_usual_demand(sent, old @stock, due)
     shipments.append(sent)
     if is_last { return shipments }
 
+    spec was_due = left.sum(share => share.due)
     left = List.filled_by(left.size, pharmacy => left[pharmacy].minus(parts[pharmacy]))
+    prove left.sum(share => share.due) == was_due - parts.sum(part => part.due)
   }
 }
 
 // Divides a lot as if each pharmacy were waiting for, and had to repay, only what's left of its
-// totals.
+// totals. A lot that can finish usual demand takes all the remaining repayments and rounding debts.
+// If any were left for a later lot, an inflated order could choose which recall undoes them.
 fn Distributor.divide_lot(self, cartons: Cartons, left: [Share]) -> List<Share> {
   claim result.size == left.size and rules.total(result) <= cartons
   claim every pharmacy, part in result {
     part.due <= left[pharmacy].due and part.extra <= left[pharmacy].extra
+  }
+
+  claim if cartons < left.sum(share => share.due) {
+    result.sum(part => part.due) == cartons
+  } else {
+    every pharmacy, part in result { part == Share { ..left[pharmacy], extra: part.extra } }
   }
 
   accounts = @accounts()
@@ -366,7 +391,9 @@ fn Distributor.divide_lot(self, cartons: Cartons, left: [Share]) -> List<Share> 
     borrowed: left[pharmacy].repaid(),
   })
 
-  division.divide(cartons, needs).shares
+  parts = division.divide(cartons, needs).shares
+  if cartons < left.sum(share => share.due) { return parts }
+  List.filled_by(left.size, pharmacy => Share { ..left[pharmacy], extra: parts[pharmacy].extra })
 }
 
 fn Distributor.ship_shares(edit self, lot: Size, shares: [Share]) -> List<Shipment> {
@@ -374,12 +401,13 @@ fn Distributor.ship_shares(edit self, lot: Size, shares: [Share]) -> List<Shipme
   proved require rules.fit_orders(shares, @demands) and rules.total(shares) <= @stock.lots[lot].held
   claim @has_shipped(result, old self)
   claim @stock.held == old @stock.held - rules.total(shares)
+  claim @stock.is_left_of(old @stock)
   claim every pharmacy, share in shares {
     rules.has_received(share, (old @demands)[pharmacy], @demands[pharmacy])
       and rules.fraction_to(pharmacy, result) == share.fraction
   }
 
-  claim every shipment in result { shares.has(shipment.share) }
+  claim every shipment in result { shipment.lot == lot and shares.has(shipment.share) }
 
   var shipments = List<Shipment>()
   for pharmacy, share in shares {

@@ -192,7 +192,8 @@ fn Model.divide_fairly(edit self) {
   while @cartons.first_where(carton => carton.place == :warehouse)?.lot is some(lot) {
     if @free_in(lot) >= left.within.sum() + left.beyond.sum() { return @send_from(lot, left) }
 
-    part = @share_out(@free_in(lot), left.within, left.beyond, left.repaid)
+    var part = @share_out(@free_in(lot), left.within, left.beyond, left.repaid)
+    if @free_in(lot) >= left.within.sum() { part = Amounts { ..left, beyond: part.beyond } }
     @send_from(lot, part)
     for pharmacy in 0..@usual.size {
       left.within[pharmacy] -= part.within[pharmacy]

@@ -71,6 +71,14 @@ pub spec fn Stock.held_before(self, lot: Size) -> Int {
   @lots[..min(lot, @lots.size)].sum(older => older.held)
 }
 
+// True if the older lots, up to any one, have lost no more since `earlier` than the whole stock
+// has.
+pub spec fn Stock.is_left_of(self, earlier: Stock) -> Bool {
+  every lot: Size {
+    earlier.held_before(lot) - @held_before(lot) <= earlier.held - @held
+  }
+}
+
 // What the lots' ledgers say that a pharmacy has.
 pub spec fn Stock.shipped_to(self, pharmacy: Int) -> Int {
   @lots.sum(lot => cartons_to(pharmacy, lot.shipments))
@@ -124,6 +132,8 @@ pub fn Stock.next_batch(self, keeping: Cartons) -> Batch? {
     0 < batch.cartons <= @lots[batch.lot].held and @held - batch.cartons >= keeping
   }
 
+  claim if result is some(batch) { @held_before(batch.lot) == 0 }
+
   if @held <= keeping { return none }
   Batch { lot: @oldest_held, cartons: min(@lots[@oldest_held].held, @held - keeping) }
 }
@@ -131,6 +141,7 @@ pub fn Stock.next_batch(self, keeping: Cartons) -> Batch? {
 pub fn Stock.ship(edit self, shipment: Shipment) {
   claim @held == old @held - shipment.share.due - shipment.share.extra
   claim @lot_sizes() == (old self).lot_sizes()
+  claim @is_left_of(old self)
 
   @lots[shipment.lot].ship(shipment)
   @held -= shipment.share.cartons()
