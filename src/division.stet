@@ -303,6 +303,11 @@ pub proof fn inflating_gains_nothing(stock: Cartons, honest: [Need], inflated: [
     if is_anyone_short(padded, inflated) { padded.shares == plain.shares }
   }
 
+  // Even if nobody is short, only the cartons beyond usual demand can change.
+  claim if divide(stock, inflated) returns padded and divide(stock, honest) returns plain {
+    every i, share in padded.shares { share == Share { ..plain.shares[i], extra: share.extra } }
+  }
+
   prove usual_wants(honest) == usual_wants(inflated)
   prove honest.sum(need => need.due) == inflated.sum(need => need.due)
 
