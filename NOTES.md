@@ -1,7 +1,7 @@
 # Notes
 
 ## Open questions about the spec
-- **Should cartons that go straight back to the borrower count as repaid?** We follow the ticket, so they do, as far as the ceiling leaves room. But then a borrower can still keep what it's lent, even under `ceiling 2`. Ash and Birch each order their usual 10 in every round, with a full reserve of 10. Deliveries go 10, 0, 39 and 20, over and over, and Ash borrows 10 before each delivery of 10. After 100 rounds, all short, Ash has 975 and owes nothing, and Birch has 750. With no ceiling it's 863 and 862. The ceiling cuts Birch's longer back order, which is then filled, and misses the repaid cartons.
+None.
 
 ## Rules that must always hold
 1. No carton is lost or invented. Those allocated and those held back add up exactly to those received.

@@ -303,9 +303,9 @@ test "repaid cartons go back to the borrower if its equal's order is filled" {
     == Outcome { received: [19, 20], borrowed: [0, 0] }
 }
 
-// This is an open question in NOTES.md.
+// README.md gives these figures, with the advice to raise or lift the ceiling.
 test "if deliveries swing widely, a borrower can still keep what it's lent under a ceiling of 2" {
-  (ceiling, ash, birch) = each(("2", 975, 750), ("none", 863, 862))
+  (ceiling, ash, birch) = each(("2", 975, 750), ("3", 862, 863), ("none", 863, 862))
   var events = "ceiling {ceiling}; reserve 10; deliver S 10"
   for round, delivered in [10, 0, 39, 20].repeat(25) {
     advance = if round % 4 == 0 { 10 } else { 0 }
