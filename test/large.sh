@@ -131,3 +131,17 @@ END
 "$PROGRAM" statement huge_lots > out
 grep -qx 'Ash,9223372036854775807,4611686018427387903,0,0,0,0.00' out
 grep -qx 'Birch,9223372036854775807,4611686018427387903,1,1,0,0.00' out
+
+# Lots A and B meet usual demand, and 20,000 more supply nearly the largest order beyond it.
+# Recalling all of those leaves no rounding debt, and nothing owed again.
+awk 'BEGIN {
+  print "pharmacy Ash 10\npharmacy Birch 10\ndeliver A 5\ndeliver B 15"
+  for (lot = 0; lot < 20000; lot++) print "deliver L" lot, "461168601842738"
+  print "order Ash 10\norder Birch 9223372036854760010\nadvance Ash 4\ndeliver C 0"
+  for (lot = 0; lot < 20000; lot++) print "recall L" lot
+}' > spare_lots
+"$PROGRAM" statement spare_lots > out
+grep -qx 'Ash,10,10,0,0,0,0.00' out
+grep -qx 'Birch,10,10,9223372036854760000,0,0,0.00' out
+"$PROGRAM" allocate spare_lots > out
+test "$(grep -c ',recall,L[0-9]*,Birch,461168601842738$' out)" = 20000
