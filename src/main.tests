@@ -45,11 +45,118 @@ test "a replay shows each pharmacy's share, and where the divisions diverged" wi
 }
 
 test "with no file, it replays the made-up shortage" with scenarios {
+  output = """
+    Pharmacy   Usual  Share  Old  Share  New  Share  Diverged
+    Central       40  48.8%  187  46.3%  196  48.5%   round 3
+    Harbor        24  29.3%  155  38.4%  118  29.2%   round 3
+    Station       12  14.6%   45  11.1%   59  14.6%   round 3
+    Village        3   3.7%   10   2.5%   16   4.0%   round 3
+    Hillside       2   2.4%    5   1.2%   10   2.5%   round 3
+    Island         1   1.2%    2   0.5%    5   1.2%   round 4
+
+    Allocated                404         404
+    Held back                  6           6
+    Recalled                  21          21
+    Received                 431         431
+
+    The old and new divisions diverged in round 3, with lot W03.
+    """
   with_events("", () => {
-    output = run_command("replay").stdout
-    expect output.contains("Harbor        24  29.3%  155  38.4%  118  29.2%   round 3\n")
-    expect output.contains("Island         1   1.2%    2   0.5%    5   1.2%   round 4\n")
-    expect output.ends_with("diverged in round 3, with lot W03.\n")
+    expect run_command("replay") == CommandResult { stdout: "{output}\n" }
+  })
+}
+
+test "--rounds shows the round in which a small pharmacy's turn comes" with scenarios {
+  events = """
+    pharmacy Big 9
+    pharmacy Small 1
+    order Big 9
+    order Small 1
+    deliver A 4
+    order Big 9
+    order Small 1
+    deliver B 4
+    order Big 9
+    order Small 1
+    deliver C 2
+    """
+  output = """
+    Cartons so far, old/new:
+    Round  Lot   Big  Small
+    1        A   4/4    0/0
+    2        B   8/7    0/1
+    3        C  10/9    0/1
+
+    Pharmacy   Usual  Share  Old   Share  New  Share  Diverged
+    Big            9  90.0%   10  100.0%    9  90.0%   round 2
+    Small          1  10.0%    0    0.0%    1  10.0%   round 2
+
+    Allocated                 10           10
+    Held back                  0            0
+    Recalled                   0            0
+    Received                  10           10
+
+    The old and new divisions diverged in round 2, with lot B.
+    """
+  with_events(events, () => {
+    expect run_command("replay in --rounds") == CommandResult { stdout: "{output}\n" }
+  })
+}
+
+test "if every order is filled, the divisions never diverge" with scenarios {
+  events = """
+    pharmacy Ash 6
+    pharmacy Birch 2
+    order Ash 6
+    order Birch 2
+    deliver A 10
+    """
+  output = """
+    Pharmacy   Usual  Share  Old  Share  New  Share  Diverged
+    Ash            6  75.0%    6  75.0%    6  75.0%     never
+    Birch          2  25.0%    2  25.0%    2  25.0%     never
+
+    Allocated                  8           8
+    Held back                  2           2
+    Recalled                   0           0
+    Received                  10          10
+
+    The old and new divisions never diverged.
+    """
+  with_events(events, () => {
+    expect run_command("replay in") == CommandResult { stdout: "{output}\n" }
+  })
+}
+
+test "events after the last delivery are one more round, which --rounds doesn't list"
+    with scenarios {
+  events = """
+    pharmacy Ash 2
+    pharmacy Birch 2
+    reserve 4
+    order Ash 2
+    deliver A 4
+    order Ash 2
+    advance Ash 4
+    """
+  output = """
+    Cartons so far, old/new:
+    Round  Lot  Ash  Birch
+    1        A  0/0    0/0
+
+    Pharmacy   Usual  Share  Old   Share  New   Share  Diverged
+    Ash            2  50.0%    4  100.0%    2  100.0%   round 2
+    Birch          2  50.0%    0    0.0%    0    0.0%     never
+
+    Allocated                  4            2
+    Held back                  0            2
+    Recalled                   0            0
+    Received                   4            4
+
+    The old and new divisions diverged in round 2, after the last delivery.
+    """
+  with_events(events, () => {
+    expect run_command("replay in --rounds") == CommandResult { stdout: "{output}\n" }
   })
 }
 
@@ -153,6 +260,23 @@ test "statement lists where each pharmacy stands" with scenarios {
     """
   with_events(inflated_order, () => {
     expect run_command("statement in") == CommandResult { stdout: "{rows}\n" }
+  })
+}
+
+test "a file may have CR LF and comments, even inside a word" with scenarios {
+  pharmacies = "# Week 1\r\npharmacy Ash 4\r\npharmacy Elm 4  # by the station\r\n\r\n"
+  with_events("{pharmacies}order Ash 4\r\norder Elm 4\r\ncancel Elm#2\r\ndeliver A 6", () => {
+    expect run_command("allocate in")
+      == CommandResult { stdout: "round,action,lot,pharmacy,cartons\n1,send,A,Ash,4\n1,held,,,2\n" }
+  })
+}
+
+test "a CR by itself is a mistake, even in a comment" with scenarios {
+  with_events("pharmacy Ash 4\norder Ash 4 # note\rdeliver A 4\n", () => {
+    expect run_command("allocate in") == CommandResult {
+      exit_code: 1,
+      stderr: "fair-shares: line 2: a line has to end with LF or CR LF\n",
+    }
   })
 }
 

@@ -4,6 +4,39 @@ import ./allocation
 import ./history
 import ./statement
 
+test "allocate quotes the whole row of a name that a spreadsheet would run or read as a number" {
+  events = """
+    pharmacy =a 2
+    pharmacy Smith,Jones 2
+    order =a 2
+    order Smith,Jones 2
+    deliver 007 3
+    """
+  rows = """
+    round,action,lot,pharmacy,cartons
+    "1","send","'007","'=a","2"
+    "1","send","'007","Smith,Jones","1"
+    1,held,,,0
+    """
+  expect allocation.to_csv(history.parse(events)) == "{rows}\n"
+}
+
+test "a comma or a quote in a name quotes just its cell, and a date's mark adds no quotes" {
+  (lot, pharmacy, row) = each(
+    ("A", "Smith,Jones", `1,send,A,"Smith,Jones",1`),
+    (`a"b`, "MAR12", `1,send,"a""b",'MAR12,1`),
+    ("JAN08", "a;b", `"1","send","'JAN08","a;b","1"`),
+    (".JAN08", "-MAR12", `"1","send","'.JAN08","'-MAR12","1"`),
+  )
+  events = history.parse("pharmacy {pharmacy} 1\norder {pharmacy} 1\ndeliver {lot} 1")
+  expect allocation.to_csv(events).lines()[1] == row
+}
+
+test "a quoted row has quotes around its empty cell too" {
+  expect allocation.to_csv(history.parse("deliver 007 1\nrecall 007")).lines()[2]
+    == `"2","write-off","'007","","1"`
+}
+
 test "allocate marks names that look like dates" {
   events = """
     pharmacy MAR12 9
