@@ -1,0 +1,133 @@
+// A delivery under the new division.
+part of distributor
+
+// Sends out the stock above the reserve by the new division, which shares it as if it were one lot.
+fn Distributor.distribute_fairly(edit self) -> List<Shipment> {
+  claim @has_shipped(result, old self)
+  claim @stock.held >= min(@reserve, old @stock.held)
+  claim @stock.held <= @reserve or rules.is_nobody_waiting(@demands)
+  claim rules.meets_usual_first(result, @demands)
+  claim rules.only_repays(old @demands, @demands)
+  claim rules.repay_within_ceiling(result, @demands, @ceiling)
+
+  if @stock.held <= @reserve { return [] }
+  shares = division.divide(@stock.held - @reserve, @needs()).shares
+  totals = List.filled_by(shares.size, pharmacy => {
+    @demands[pharmacy].limit_repayment(shares[pharmacy], @ceiling)
+  })
+
+  @ship_totals(totals)
+}
+
+fn Distributor.needs(self) -> List<Need> {
+  claim result.size == @demands.size
+  claim every pharmacy, need in result {
+    need.on_order == @demands[pharmacy].on_order
+      and need.due == @demands[pharmacy].due
+      and need.borrowed == max(@demands[pharmacy].borrowed, 0)
+  }
+
+  accounts = @accounts()
+  List.filled_by(accounts.size, pharmacy => Need {
+    usual: accounts[pharmacy].usual,
+    on_order: accounts[pharmacy].on_order,
+    due: @demands[pharmacy].due,
+    owed: accounts[pharmacy].owed,
+    borrowed: max(@demands[pharmacy].borrowed, 0),  // A credit changes no share.
+  })
+}
+
+// Sends each pharmacy its totals for a delivery, a lot at a time, so that every carton, repayment
+// and rounding debt can be traced to one lot.
+fn Distributor.ship_totals(edit self, totals: [Share]) -> List<Shipment> {
+  proved require @stock.held > @reserve and rules.total(totals) <= @stock.held - @reserve
+  proved require rules.fit_orders(totals, @demands)
+  claim @has_shipped(result, old self)
+  claim @stock.held == old @stock.held - rules.total(totals)
+
+  // However the stock is split into lots, their parts add up to each pharmacy's totals.
+  claim every pharmacy, total in totals { rules.leaves(pharmacy, total, result, left: Share {}) }
+  claim if totals.all(total => total.extra == 0) {
+    result.all(shipment => shipment.share.extra == 0)
+  }
+
+  // A lot that only goes out because of orders beyond usual demand carries nothing else.
+  spec due = totals.sum(total => total.due)
+  claim rules.settle_with_usual_demand(result, old @stock, due)
+
+  var shipments = List<Shipment>(), left = copy totals
+  loop {
+    invariant @has_shipped(shipments, old self)
+    invariant @stock.held > @reserve and rules.fit_orders(left, @demands)
+    invariant @stock.held - rules.total(left) == old @stock.held - rules.total(totals)
+    invariant every pharmacy, total in totals {
+      rules.leaves(pharmacy, total, shipments, left[pharmacy])
+    }
+
+    invariant if totals.all(total => total.extra == 0) {
+      left.all(share => share.extra == 0) and shipments.all(shipment => shipment.share.extra == 0)
+    }
+
+    invariant rules.settle_with_usual_demand(shipments, old @stock, due)
+    invariant @stock.is_left_of(old @stock)
+    invariant {
+      gone = old @stock.held - @stock.held
+      left.all(share => rules.is_only_extra(share))
+        or (gone < max(due, 1) and gone + left.sum(share => share.due) == due)
+    }
+
+    batch = @stock.next_batch(@reserve) else panic("the totals fit the stock above the reserve")
+    is_last = batch.cartons >= left.sum(share => share.cartons())
+    parts = if is_last { copy left } else { @divide_lot(batch.cartons, left) }
+    for pharmacy, part in parts {
+      @book.reduce_order(@names[pharmacy], part.cartons())
+      @book.add_fraction(@names[pharmacy], part.fraction)
+    }
+
+    spec unsent = @stock
+    sent = @ship_shares(batch.lot, parts)
+    proof stock.records_join(old @stock, shipments, unsent, sent, @stock)
+    prove every pharmacy, part in parts { rules.leaves(pharmacy, part, sent, left: Share {}) }
+    prove (old @stock).held_before(batch.lot) <= old @stock.held - unsent.held
+    prove if left.all(share => rules.is_only_extra(share)) {
+      parts.all(part => rules.is_only_extra(part))
+    }
+
+    prove rules.settle_with_usual_demand(sent, old @stock, due)
+    shipments.append(sent)
+    if is_last { return shipments }
+
+    spec was_due = left.sum(share => share.due)
+    left = List.filled_by(left.size, pharmacy => left[pharmacy].minus(parts[pharmacy]))
+    prove left.sum(share => share.due) == was_due - parts.sum(part => part.due)
+  }
+}
+
+// Divides a lot as if each pharmacy were waiting for, and had to repay, only what's left of its
+// totals. A lot that can finish usual demand takes all the remaining repayments and rounding debts.
+// If any were left for a later lot, an inflated order could choose which recall undoes them.
+fn Distributor.divide_lot(self, cartons: Cartons, left: [Share]) -> List<Share> {
+  claim result.size == left.size and rules.total(result) <= cartons
+  claim every pharmacy, part in result {
+    part.due <= left[pharmacy].due and part.extra <= left[pharmacy].extra
+  }
+
+  claim if cartons < left.sum(share => share.due) {
+    result.sum(part => part.due) == cartons
+  } else {
+    every pharmacy, part in result { part == Share { ..left[pharmacy], extra: part.extra } }
+  }
+
+  accounts = @accounts()
+  needs = List.filled_by(left.size, pharmacy => Need {
+    usual: accounts[pharmacy].usual,
+    on_order: left[pharmacy].cartons(),
+    due: left[pharmacy].due,
+    owed: accounts[pharmacy].owed,
+    borrowed: left[pharmacy].repaid(),
+  })
+
+  parts = division.divide(cartons, needs).shares
+  if cartons < left.sum(share => share.due) { return parts }
+  List.filled_by(left.size, pharmacy => Share { ..left[pharmacy], extra: parts[pharmacy].extra })
+}

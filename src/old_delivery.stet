@@ -1,0 +1,70 @@
+// A delivery under the old division, which runs in Python.
+part of distributor
+
+// Sends out the stock above the reserve by the old division, which divides each lot by itself.
+fn Distributor.distribute_as_before(edit self) -> List<Shipment> {
+  claim @has_shipped(result, old self)
+  claim @stock.held >= min(@reserve, old @stock.held)
+  claim @stock.held <= @reserve or rules.is_nobody_waiting(@demands)
+  claim every pharmacy in 0..@demands.size { lent_to(pharmacy, result) == 0 }
+
+  var shipments = List<Shipment>()
+  while @stock.next_batch(@reserve) is some(batch) {
+    invariant @has_shipped(shipments, old self)
+    invariant @stock.held >= min(@reserve, old @stock.held)
+    invariant every pharmacy in 0..@demands.size { lent_to(pharmacy, shipments) == 0 }
+
+    shares = @divide_as_before(batch.cartons)
+    spec unsent = @stock
+    sent = @ship_shares(batch.lot, shares)
+    proof stock.records_join(old @stock, shipments, unsent, sent, @stock)
+    shipments.append(sent)
+
+    is_everyone_served = shares.sum(share => share.cartons()) < batch.cartons
+    if is_everyone_served { break }
+  }
+
+  shipments
+}
+
+// The old division enters its own shares in the book, so its fractions are read back from there.
+fn Distributor.divide_as_before(edit self, cartons: Cartons) -> List<Share> {
+  claim rules.divides(cartons, result, @demands) and result.all(share => share.lent == 0)
+
+  before = @accounts()
+  rations = @book.ration(cartons)
+  if not is_valid_ration(rations, cartons, @demands) { panic("the old division broke a rule") }
+
+  after = @book.accounts()
+  var shares = List<Share>()
+  for pharmacy, ration in rations {
+    invariant shares.size == pharmacy and rules.total(shares) == rations[..pharmacy].sum()
+    invariant every i, share in shares {
+      rules.fits_order(share, @demands[i])
+        and share.due + share.extra == rations[i]
+        and share.lent == 0
+    }
+
+    due = min(ration, @demands[pharmacy].due)
+    shares.push(Share {
+      due,
+      extra: ration - due,
+      fraction: after[pharmacy].owed - before[pharmacy].owed,
+    })
+  }
+
+  shares
+}
+
+// True if nobody gets more than they have on order, and the cartons all go out unless every order
+// is filled.
+fn is_valid_ration(rations: [Cartons], cartons: Cartons, demands: [Demand]) -> Bool {
+  given = rations.sum()
+  rations.size == demands.size and given <= cartons and every pharmacy, demand in demands {
+    if given < cartons {
+      rations[pharmacy] == demand.on_order
+    } else {
+      rations[pharmacy] <= demand.on_order
+    }
+  }
+}

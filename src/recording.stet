@@ -1,0 +1,65 @@
+// Records shipments in the stock, the demands and the totals, for urgent requests and both
+// divisions.
+part of distributor
+
+fn Distributor.ship(edit self, shipment: Shipment) {
+  proved require @demands.get(shipment.pharmacy) is some(demand)
+    and rules.fits_order(shipment.share, demand)
+  proved require @stock.lots.get(shipment.lot) is some(lot) and cartons_in([shipment]) <= lot.held
+
+  @stock.ship(shipment)
+  @demands[shipment.pharmacy].supply(shipment.share)
+  @allocated[shipment.pharmacy] += shipment.share.cartons()
+}
+
+fn Distributor.ship_shares(edit self, lot: Size, shares: [Share]) -> List<Shipment> {
+  proved require lot < @stock.lots.size and @stock.lots[lot].recalled == 0
+  proved require rules.fit_orders(shares, @demands) and rules.total(shares) <= @stock.lots[lot].held
+  claim @has_shipped(result, old self)
+  claim @stock.held == old @stock.held - rules.total(shares)
+  claim @stock.is_left_of(old @stock)
+  claim every pharmacy, share in shares {
+    rules.has_received(share, (old @demands)[pharmacy], @demands[pharmacy])
+      and rules.fraction_to(pharmacy, result) == share.fraction
+  }
+
+  claim every shipment in result { shipment.lot == lot and shares.has(shipment.share) }
+
+  var shipments = List<Shipment>()
+  for pharmacy, share in shares {
+    invariant @has_shipped(shipments, old self)
+    invariant @stock.lots[lot].held >= rules.total(shares[pharmacy..])
+    invariant every i in 0..shares.size {
+      rules.fraction_to(i, shipments) == if i < pharmacy { shares[i].fraction } else { 0 }
+    }
+
+    if share == Share {} { continue }
+    shipment = Shipment { lot, pharmacy, share }
+    @ship(shipment)
+    shipments.push(shipment)
+  }
+
+  shipments
+}
+
+// True if these shipments are all that has happened since `earlier`.
+spec fn Distributor.has_shipped(self, shipments: [Shipment], earlier: Distributor) -> Bool {
+  @has_supplied(shipments, earlier)
+    and @has_allowances_of(earlier)
+    and @stock.has_recorded(shipments, earlier.stock)
+    and @stock.lot_sizes() == earlier.stock.lot_sizes()
+}
+
+// True if these shipments lead from the totals and back orders in `earlier` to the present ones.
+spec fn Distributor.has_supplied(self, shipments: [Shipment], earlier: Distributor) -> Bool {
+  @names.size == earlier.names.size and every pharmacy in 0..@names.size {
+    @allocated[pharmacy] == earlier.allocated[pharmacy] + cartons_to(pharmacy, shipments)
+      and is_supplied(pharmacy, earlier.demands[pharmacy], @demands[pharmacy], shipments)
+  }
+}
+
+spec fn Distributor.has_allowances_of(self, earlier: Distributor) -> Bool {
+  @demands.size == earlier.demands.size and every pharmacy, demand in @demands {
+    demand.allowance == earlier.demands[pharmacy].allowance
+  }
+}
