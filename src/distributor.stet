@@ -1,7 +1,11 @@
-// Applies events to the Python order book and to the warehouse, with either division.
+// Applies events to the back orders and to the warehouse, with either division.
+//
+// An event's shipments are first recorded in the Distributor's own fields (recording.stet). Then
+// `apply` has the bookkeeper enter them all in the Python book.
 part new_delivery, old_delivery, recording
 
-import ./book { Book, Cartons }
+import ./book { Account, Cartons }
+import ./bookkeeper { Bookkeeper }
 import ./demand { Demand }
 import ./division { Need, Share }
 import ./history { Event, Pharmacy, Rounds }
@@ -12,15 +16,14 @@ pub type Method = legacy | fair
 
 pub type Distributor {
   method: Method,
-  book: Book,
-  names: List<Text>,
+  bookkeeper: Bookkeeper,
   pub readonly demands: List<Demand>,
   reserve: Cartons = 0,  // How many cartons deliveries leave for urgent requests.
   ceiling: Rounds? = none,
   pub readonly stock: Stock,
   pub readonly allocated: List<Cartons>,  // Each pharmacy's cartons so far, less those recalled.
 }
-  claim @demands.size == @names.size and @allocated.size == @names.size
+  claim @allocated.size == @demands.size
 
   // No event loses or invents a carton, or credits one to the wrong pharmacy.
   claim @stock.accounts_for(@allocated)
@@ -38,12 +41,9 @@ pub fn Distributor.new(method: Method, pharmacies: [Pharmacy]) -> Distributor {
       and demand.borrowed == 0
   }
 
-  var book = Book.open()
-  for pharmacy in pharmacies { book.add_pharmacy(pharmacy.name, pharmacy.usual) }
   Distributor {
     method,
-    book,
-    names: pharmacies.map(pharmacy => pharmacy.name),
+    bookkeeper: Bookkeeper(pharmacies),
     demands: pharmacies.map(pharmacy => Demand.new(pharmacy.usual)),
     stock: Stock.new(),
     allocated: List.filled(pharmacies.size, 0),
@@ -130,14 +130,14 @@ pub fn Distributor.apply(edit self, event: Event) -> List<Shipment> {
   claim @ceiling == if event is :ceiling(rounds) { rounds } else { old @ceiling }
   claim @method == old @method
 
-  match event {
+  shipments: List<Shipment> = match event {
     :order(pharmacy, cartons) => {
       added = @demands[pharmacy].order(cartons, @ceiling)
-      @book.order(@names[pharmacy], added)
+      @bookkeeper.add_order(pharmacy, added)
       []
     }
     :cancel(pharmacy, keeping) => {
-      @cut_in_book(pharmacy, keeping)
+      @bookkeeper.cut_order(pharmacy, keeping)
       @demands[pharmacy].cancel(keeping)
       []
     }
@@ -157,21 +157,18 @@ pub fn Distributor.apply(edit self, event: Event) -> List<Shipment> {
     :deliver(_, cartons) => @deliver(cartons)
     :recall(lot) => @recall(lot)
   }
+
+  @enter_in_book(event, shipments)
+  shipments
 }
 
-// Panics if the Python book has drifted from the events.
-pub fn Distributor.accounts(self) -> List<book.Account> {
-  accounts = @book.accounts()
-  is_right = accounts.size == @demands.size
-    and every pharmacy, demand in @demands { demand.agrees_with(accounts[pharmacy]) }
-  if not is_right { panic("the Python book disagrees with the events") }
-  accounts
-}
+pub fn Distributor.accounts(self) -> List<Account> { @bookkeeper.checked_accounts(@demands) }
 
-fn Distributor.cut_in_book(edit self, pharmacy: Size, keeping: Cartons) {
-  account = @book.account(@names[pharmacy])
-  if account.on_order > keeping {
-    @book.reduce_order(@names[pharmacy], account.on_order - keeping)
+fn Distributor.enter_in_book(edit self, event: Event, shipments: [Shipment]) {
+  match event {
+    :recall(_) => @bookkeeper.undo(shipments)
+    :deliver(_, _) if @method == :legacy => {}  // The old division has entered its own.
+    else => @bookkeeper.enter(shipments)
   }
 }
 
@@ -182,7 +179,7 @@ fn Distributor.set_ceiling(edit self, ceiling: Rounds?) {
     on_order = @demands[pharmacy].on_order
     keeping = @demands[pharmacy].fitting(on_order, waiting: 0, ceiling)
     if keeping < on_order {
-      @cut_in_book(pharmacy, keeping)
+      @bookkeeper.cut_order(pharmacy, keeping)
       @demands[pharmacy].cut_to(keeping)
     }
   }
@@ -211,8 +208,7 @@ fn Distributor.send_urgently(
     sent = min(wanted, batch.cartons)
     share = Share { due: sent, lent: if is_loan { sent } else { 0 } }
     shipment = Shipment { lot: batch.lot, pharmacy, share }
-    @book.reduce_order(@names[pharmacy], sent)
-    @ship(shipment)
+    @record(shipment)
     shipments.push(shipment)
     wanted -= sent
   }
@@ -241,8 +237,7 @@ fn Distributor.deliver(edit self, cartons: Cartons) -> List<Shipment> {
   shipments
 }
 
-// Puts the lot's cartons back on order and undoes its lending. It also undoes its rounding, so that
-// a pharmacy whose turn came with a bad lot is owed that turn again.
+// Puts the lot's cartons back on order, and undoes its advances and repayments.
 fn Distributor.recall(edit self, lot: Size) -> List<Shipment> {
   claim (old self).has_supplied(result, self) and @has_allowances_of(old self)
   claim rules.is_whole_recall(lot, old @stock, @stock, result)
@@ -250,7 +245,7 @@ fn Distributor.recall(edit self, lot: Size) -> List<Shipment> {
 
   shipments = @stock.recall(lot)
   for at, shipment in shipments {
-    invariant @allocated.size == @names.size and @demands.size == @names.size
+    invariant @allocated.size == @demands.size and @demands.size == (old @demands).size
     invariant @allocated.sum() == (old @allocated).sum() - cartons_in(shipments[..at])
     invariant every pharmacy, total in @allocated {
       total == (old @allocated)[pharmacy] - cartons_to(pharmacy, shipments[..at])
@@ -261,9 +256,6 @@ fn Distributor.recall(edit self, lot: Size) -> List<Shipment> {
         and @demands[pharmacy].allowance == was.allowance
     }
 
-    name = @names[shipment.pharmacy]
-    @book.order(name, shipment.share.cartons())
-    @book.add_fraction(name, -shipment.share.fraction)
     @demands[shipment.pharmacy].take_back(shipment.share)
     @allocated[shipment.pharmacy] -= shipment.share.cartons()
   }

@@ -9,6 +9,18 @@ pub data Need { usual: Cartons, on_order: Cartons, due: Cartons, owed: Int, borr
     and (usual > 0 or (due == 0 and borrowed == 0))
     and borrowed <= Int.max_value() - due  // Both were ordered, and the orders' total fits.
 
+// The need partway through a delivery, when only `left` of the pharmacy's `total` is still to go
+// out. The lots that have gone have already changed its rounding debt.
+pub fn Need.remaining(self, total: Share, left: Share) -> Need {
+  Need {
+    usual: @usual,
+    on_order: left.cartons(),
+    due: left.due,
+    owed: @owed + total.fraction - left.fraction,
+    borrowed: left.repaid(),
+  }
+}
+
 // `fraction` is what the rounding adds to the pharmacy's debt, in millionths. `lent` is what the
 // share adds to the cartons that the pharmacy has borrowed, so it's negative for a repayment.
 pub data Share { due: Cartons = 0, extra: Cartons = 0, fraction: Int = 0, lent: Int = 0 }
@@ -116,14 +128,7 @@ pub fn divide(stock: Cartons, needs: [Need]) -> Division {
 
   usual = meet_usual_demand(stock, needs)
   left = stock - usual.sum(share => share.due)
-
-  // These cartons neither pay nor earn a debt. If they did, an inflated order in a good round could
-  // win a spare carton in a short one.
-  extra = rounding.split(left, needs.map(need => {
-    beyond = need.on_order - need.due
-    Want { cartons: beyond, weight: beyond, owed: 0 }
-  }))
-
+  extra = share_beyond_usual(left, needs.map(need => need.on_order - need.due))
   shares = List.filled_by(needs.size, i => Share { ..usual[i], extra: extra[i].cartons })
   prove every i, share in shares {
     share.due == usual[i].due
@@ -133,6 +138,12 @@ pub fn divide(stock: Cartons, needs: [Need]) -> Division {
 
   prove shares.sum(share => share.fraction) == usual.sum(share => share.fraction)
   Division { shares, held_back: left - extra.sum(portion => portion.cartons) }
+}
+
+// Shares spare cartons in proportion to the orders beyond usual demand. They neither pay nor earn a
+// debt. If they did, an inflated order in a good round could win a carton in a short one.
+pub fn share_beyond_usual(spare: Cartons, orders: [Cartons]) -> List<Portion> {
+  rounding.split(spare, orders.map(cartons => Want { cartons, weight: cartons, owed: 0 }))
 }
 
 fn meet_usual_demand(stock: Cartons, needs: [Need]) -> List<Share> {

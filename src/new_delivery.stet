@@ -11,12 +11,13 @@ fn Distributor.distribute_fairly(edit self) -> List<Shipment> {
   claim rules.repay_within_ceiling(result, @demands, @ceiling)
 
   if @stock.held <= @reserve { return [] }
-  shares = division.divide(@stock.held - @reserve, @needs()).shares
+  needs = @needs()
+  shares = division.divide(@stock.held - @reserve, needs).shares
   totals = List.filled_by(shares.size, pharmacy => {
     @demands[pharmacy].limit_repayment(shares[pharmacy], @ceiling)
   })
 
-  @ship_totals(totals)
+  @spread_over_lots(totals, needs)
 }
 
 fn Distributor.needs(self) -> List<Need> {
@@ -39,7 +40,7 @@ fn Distributor.needs(self) -> List<Need> {
 
 // Sends each pharmacy its totals for a delivery, a lot at a time, so that every carton, repayment
 // and rounding debt can be traced to one lot.
-fn Distributor.ship_totals(edit self, totals: [Share]) -> List<Shipment> {
+fn Distributor.spread_over_lots(edit self, totals: [Share], needs: [Need]) -> List<Shipment> {
   proved require @stock.held > @reserve and rules.total(totals) <= @stock.held - @reserve
   proved require rules.fit_orders(totals, @demands)
   claim @has_shipped(result, old self)
@@ -78,14 +79,10 @@ fn Distributor.ship_totals(edit self, totals: [Share]) -> List<Shipment> {
 
     batch = @stock.next_batch(@reserve) else panic("the totals fit the stock above the reserve")
     is_last = batch.cartons >= left.sum(share => share.cartons())
-    parts = if is_last { copy left } else { @divide_lot(batch.cartons, left) }
-    for pharmacy, part in parts {
-      @book.reduce_order(@names[pharmacy], part.cartons())
-      @book.add_fraction(@names[pharmacy], part.fraction)
-    }
+    parts = if is_last { copy left } else { divide_lot(batch.cartons, left, totals, needs) }
 
     spec unsent = @stock
-    sent = @ship_shares(batch.lot, parts)
+    sent = @record_lot(batch.lot, parts)
     proof stock.records_join(old @stock, shipments, unsent, sent, @stock)
     prove every pharmacy, part in parts { rules.leaves(pharmacy, part, sent, left: Share {}) }
     prove (old @stock).held_before(batch.lot) <= old @stock.held - unsent.held
@@ -106,7 +103,7 @@ fn Distributor.ship_totals(edit self, totals: [Share]) -> List<Shipment> {
 // Divides a lot as if each pharmacy were waiting for, and had to repay, only what's left of its
 // totals. A lot that can finish usual demand takes all the remaining repayments and rounding debts.
 // If any were left for a later lot, an inflated order could choose which recall undoes them.
-fn Distributor.divide_lot(self, cartons: Cartons, left: [Share]) -> List<Share> {
+fn divide_lot(cartons: Cartons, left: [Share], totals: [Share], needs: [Need]) -> List<Share> {
   claim result.size == left.size and rules.total(result) <= cartons
   claim every pharmacy, part in result {
     part.due <= left[pharmacy].due and part.extra <= left[pharmacy].extra
@@ -118,16 +115,12 @@ fn Distributor.divide_lot(self, cartons: Cartons, left: [Share]) -> List<Share> 
     every pharmacy, part in result { part == Share { ..left[pharmacy], extra: part.extra } }
   }
 
-  accounts = @accounts()
-  needs = List.filled_by(left.size, pharmacy => Need {
-    usual: accounts[pharmacy].usual,
-    on_order: left[pharmacy].cartons(),
-    due: left[pharmacy].due,
-    owed: accounts[pharmacy].owed,
-    borrowed: left[pharmacy].repaid(),
-  })
+  within_usual = left.sum(share => share.due)
+  if cartons < within_usual {
+    remaining = List.filled_by(left.size, i => needs[i].remaining(totals[i], left[i]))
+    return division.divide(cartons, remaining).shares
+  }
 
-  parts = division.divide(cartons, needs).shares
-  if cartons < left.sum(share => share.due) { return parts }
-  List.filled_by(left.size, pharmacy => Share { ..left[pharmacy], extra: parts[pharmacy].extra })
+  extra = division.share_beyond_usual(cartons - within_usual, left.map(share => share.extra))
+  List.filled_by(left.size, i => Share { ..left[i], extra: extra[i].cartons })
 }

@@ -16,7 +16,7 @@ fn Distributor.distribute_as_before(edit self) -> List<Shipment> {
 
     shares = @divide_as_before(batch.cartons)
     spec unsent = @stock
-    sent = @ship_shares(batch.lot, shares)
+    sent = @record_lot(batch.lot, shares)
     proof stock.records_join(old @stock, shipments, unsent, sent, @stock)
     shipments.append(sent)
 
@@ -32,10 +32,10 @@ fn Distributor.divide_as_before(edit self, cartons: Cartons) -> List<Share> {
   claim rules.divides(cartons, result, @demands) and result.all(share => share.lent == 0)
 
   before = @accounts()
-  rations = @book.ration(cartons)
+  rations = @bookkeeper.ration(cartons)
   if not is_valid_ration(rations, cartons, @demands) { panic("the old division broke a rule") }
 
-  after = @book.accounts()
+  after = @bookkeeper.accounts()
   var shares = List<Share>()
   for pharmacy, ration in rations {
     invariant shares.size == pharmacy and rules.total(shares) == rations[..pharmacy].sum()

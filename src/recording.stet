@@ -1,8 +1,7 @@
-// Records shipments in the stock, the demands and the totals, for urgent requests and both
-// divisions.
+// Records shipments in the stock, the demands and the totals. Nothing here touches the Python book.
 part of distributor
 
-fn Distributor.ship(edit self, shipment: Shipment) {
+fn Distributor.record(edit self, shipment: Shipment) {
   proved require @demands.get(shipment.pharmacy) is some(demand)
     and rules.fits_order(shipment.share, demand)
   proved require @stock.lots.get(shipment.lot) is some(lot) and cartons_in([shipment]) <= lot.held
@@ -12,7 +11,8 @@ fn Distributor.ship(edit self, shipment: Shipment) {
   @allocated[shipment.pharmacy] += shipment.share.cartons()
 }
 
-fn Distributor.ship_shares(edit self, lot: Size, shares: [Share]) -> List<Shipment> {
+// Records a shipment for each pharmacy that has any share of the lot.
+fn Distributor.record_lot(edit self, lot: Size, shares: [Share]) -> List<Shipment> {
   proved require lot < @stock.lots.size and @stock.lots[lot].recalled == 0
   proved require rules.fit_orders(shares, @demands) and rules.total(shares) <= @stock.lots[lot].held
   claim @has_shipped(result, old self)
@@ -35,7 +35,7 @@ fn Distributor.ship_shares(edit self, lot: Size, shares: [Share]) -> List<Shipme
 
     if share == Share {} { continue }
     shipment = Shipment { lot, pharmacy, share }
-    @ship(shipment)
+    @record(shipment)
     shipments.push(shipment)
   }
 
@@ -52,7 +52,7 @@ spec fn Distributor.has_shipped(self, shipments: [Shipment], earlier: Distributo
 
 // True if these shipments lead from the totals and back orders in `earlier` to the present ones.
 spec fn Distributor.has_supplied(self, shipments: [Shipment], earlier: Distributor) -> Bool {
-  @names.size == earlier.names.size and every pharmacy in 0..@names.size {
+  @demands.size == earlier.demands.size and every pharmacy in 0..@demands.size {
     @allocated[pharmacy] == earlier.allocated[pharmacy] + cartons_to(pharmacy, shipments)
       and is_supplied(pharmacy, earlier.demands[pharmacy], @demands[pharmacy], shipments)
   }
