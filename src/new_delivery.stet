@@ -58,45 +58,26 @@ fn Distributor.spread_over_lots(edit self, totals: [Share], needs: [Need]) -> Li
 
   var shipments = List<Shipment>(), left = copy totals
   loop {
+    // What's left is the totals less what has gone out, and still fits the orders and the stock.
     invariant @has_shipped(shipments, old self)
     invariant @stock.held > @reserve and rules.fit_orders(left, @demands)
     invariant @stock.held - rules.total(left) == old @stock.held - rules.total(totals)
-    invariant every pharmacy, total in totals {
-      rules.leaves(pharmacy, total, shipments, left[pharmacy])
-    }
+    invariant are_parts_of(totals, shipments, left)
 
-    invariant if totals.all(total => total.extra == 0) {
-      left.all(share => share.extra == 0) and shipments.all(shipment => shipment.share.extra == 0)
-    }
-
-    invariant rules.settle_with_usual_demand(shipments, old @stock, due)
+    // No lot is passed over, so the cartons that have gone say which lot finishes usual demand.
     invariant @stock.is_left_of(old @stock)
-    invariant {
-      gone = old @stock.held - @stock.held
-      left.all(share => rules.is_only_extra(share))
-        or (gone < max(due, 1) and gone + left.sum(share => share.due) == due)
-    }
+    invariant is_usual_demand_first(old @stock.held - @stock.held, left, due)
+    invariant rules.settle_with_usual_demand(shipments, old @stock, due)
 
+    spec earlier = @stock
     batch = @stock.next_batch(@reserve) else panic("the totals fit the stock above the reserve")
     is_last = batch.cartons >= left.sum(share => share.cartons())
     parts = if is_last { copy left } else { divide_lot(batch.cartons, left, totals, needs) }
-
-    spec unsent = @stock
     sent = @record_lot(batch.lot, parts)
-    proof stock.records_join(old @stock, shipments, unsent, sent, @stock)
-    prove every pharmacy, part in parts { rules.leaves(pharmacy, part, sent, left: Share {}) }
-    prove (old @stock).held_before(batch.lot) <= old @stock.held - unsent.held
-    prove if left.all(share => rules.is_only_extra(share)) {
-      parts.all(part => rules.is_only_extra(part))
-    }
-
-    prove rules.settle_with_usual_demand(sent, old @stock, due)
+    proof stock.records_join(old @stock, shipments, earlier, sent, @stock)
     shipments.append(sent)
     if is_last { return shipments }
-
-    spec was_due = left.sum(share => share.due)
-    left = List.filled_by(left.size, pharmacy => left[pharmacy].minus(parts[pharmacy]))
-    prove left.sum(share => share.due) == was_due - parts.sum(part => part.due)
+    left = subtract(left, parts)
   }
 }
 
@@ -115,6 +96,10 @@ fn divide_lot(cartons: Cartons, left: [Share], totals: [Share], needs: [Need]) -
     every pharmacy, part in result { part == Share { ..left[pharmacy], extra: part.extra } }
   }
 
+  claim if left.all(share => rules.is_only_extra(share)) {
+    result.all(part => rules.is_only_extra(part))
+  }
+
   within_usual = left.sum(share => share.due)
   if cartons < within_usual {
     remaining = List.filled_by(left.size, i => needs[i].remaining(totals[i], left[i]))
@@ -123,4 +108,32 @@ fn divide_lot(cartons: Cartons, left: [Share], totals: [Share], needs: [Need]) -
 
   extra = division.share_beyond_usual(cartons - within_usual, left.map(share => share.extra))
   List.filled_by(left.size, i => Share { ..left[i], extra: extra[i].cartons })
+}
+
+fn subtract(shares: [Share], parts: [Share]) -> List<Share> {
+  proved require parts.size == shares.size
+  claim result.sum(left => left.due) == shares.sum(share => share.due) - parts.sum(part => part.due)
+
+  List.filled_by(shares.size, pharmacy => shares[pharmacy].minus(parts[pharmacy]))
+}
+
+// True if the shipments and what's `left` add up to the totals, and have no cartons beyond usual
+// demand unless the totals do.
+spec fn are_parts_of(totals: [Share], shipments: [Shipment], left: [Share]) -> Bool {
+  left.size == totals.size
+    and (every pharmacy, total in totals {
+      rules.leaves(pharmacy, total, shipments, left[pharmacy])
+    })
+    and if totals.all(total => total.extra == 0) {
+      left.all(share => share.extra == 0) and shipments.all(shipment => shipment.share.extra == 0)
+    } else {
+      true
+    }
+}
+
+// True if only cartons beyond usual demand are left, or else all that have `gone` were among the
+// `within_usual` that the delivery sends, and no lot has finished those yet.
+spec fn is_usual_demand_first(gone: Int, left: [Share], within_usual: Int) -> Bool {
+  left.all(share => rules.is_only_extra(share))
+    or (gone < max(within_usual, 1) and gone + left.sum(share => share.due) == within_usual)
 }

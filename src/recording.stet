@@ -20,7 +20,7 @@ fn Distributor.record_lot(edit self, lot: Size, shares: [Share]) -> List<Shipmen
   claim @stock.is_left_of(old @stock)
   claim every pharmacy, share in shares {
     rules.has_received(share, (old @demands)[pharmacy], @demands[pharmacy])
-      and rules.fraction_to(pharmacy, result) == share.fraction
+      and rules.leaves(pharmacy, share, result, left: Share {})
   }
 
   claim every shipment in result { shipment.lot == lot and shares.has(shipment.share) }
