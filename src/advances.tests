@@ -1,24 +1,16 @@
 // Tests lending from the reserve, on the real Python book.
-import ./allocation
-import ./distributor { Distributor, Method }
-import ./generated { Few, LowCeiling, Step, distributor_for, events_for, pharmacy_count }
+import ./distributor { Method }
+import ./generated { Few, LowCeiling, Step, events_for, pharmacy_count }
+import ./helpers { allocation_rows, distributor_after, distributor_for }
 import ./history
 import ./stock { Shipment }
 
-fn rows_for(events: Str) -> List<Text> {
-  allocation.to_csv(history.parse(events)).lines()[1..].map(row => Text(row))
-}
+data Lending { received: List<Int>, borrowed: List<Int> }
 
-data Outcome { received: List<Int>, borrowed: List<Int> }
-
-// The pharmacies are Ash and Birch, who have the same usual demand. Events are separated by
-// semicolons.
-fn outcome(events: Str, method: Method = :fair, usual: Int = 10) -> Outcome {
-  pharmacies = "pharmacy Ash {usual}\npharmacy Birch {usual}\n"
-  parsed = history.parse(pharmacies + events.replace(";", "\n"))
-  var real = Distributor(method, parsed.pharmacies)
-  for event in parsed.events { _ = real.apply(event) }
-  Outcome { received: real.allocated, borrowed: real.demands.map(demand => demand.borrowed) }
+// The pharmacies are Ash and Birch, who have the same usual demand.
+fn lending(events: Str, method: Method = :fair, usual: Int = 10) -> Lending {
+  real = distributor_after("pharmacy Ash {usual}; pharmacy Birch {usual}; {events}", method)
+  Lending { received: real.allocated, borrowed: real.demands.map(demand => demand.borrowed) }
 }
 
 test "an advance has a row for each lot, and is cut to what may be owed" {
@@ -40,7 +32,7 @@ test "an advance has a row for each lot, and is cut to what may be owed" {
     advance Birch 9
     deliver L3 0
     """
-  expect rows_for(events) == [
+  expect allocation_rows(events) == [
     "1,held,,,3",
     "2,held,,,12",
     "3,advance,L1,Ash,3",
@@ -54,23 +46,23 @@ test "an advance has a row for each lot, and is cut to what may be owed" {
 }
 
 test "an advance gets nothing that wasn't ordered, is beyond usual demand, or isn't held" {
-  expect outcome("deliver A 20; advance Ash 5") == Outcome { received: [0, 0], borrowed: [0, 0] }
-  expect outcome("deliver A 20; order Ash 50; urgent Ash 7; advance Ash 9")
-    == Outcome { received: [10, 0], borrowed: [3, 0] }
-  expect outcome("deliver A 2; order Ash 10; advance Ash 9")
-    == Outcome { received: [2, 0], borrowed: [2, 0] }
+  expect lending("deliver A 20; advance Ash 5") == Lending { received: [0, 0], borrowed: [0, 0] }
+  expect lending("deliver A 20; order Ash 50; urgent Ash 7; advance Ash 9")
+    == Lending { received: [10, 0], borrowed: [3, 0] }
+  expect lending("deliver A 2; order Ash 10; advance Ash 9")
+    == Lending { received: [2, 0], borrowed: [2, 0] }
 }
 
 test "the old division treats an advance as urgent, so it's neither cut nor owed" {
   events = "reserve 20; order Ash 10; deliver A 20; order Ash 10; advance Ash 15"
-  expect outcome(events) == Outcome { received: [10, 0], borrowed: [10, 0] }
-  expect outcome(events, :legacy) == Outcome { received: [15, 0], borrowed: [0, 0] }
+  expect lending(events) == Lending { received: [10, 0], borrowed: [10, 0] }
+  expect lending(events, :legacy) == Lending { received: [15, 0], borrowed: [0, 0] }
 }
 
 test "canceling forgives nothing, but what's advanced from a recalled lot is no longer owed" {
   events = "deliver A 3; deliver B 4; order Ash 10; advance Ash 5; cancel Ash"
-  expect outcome(events) == Outcome { received: [5, 0], borrowed: [5, 0] }
-  expect outcome("{events}; recall A") == Outcome { received: [2, 0], borrowed: [2, 0] }
+  expect lending(events) == Lending { received: [5, 0], borrowed: [5, 0] }
+  expect lending("{events}; recall A") == Lending { received: [2, 0], borrowed: [2, 0] }
 }
 
 test "an advance is repaid from the next share, and the repaid cartons are shared again" {
@@ -86,7 +78,7 @@ test "an advance is repaid from the next share, and the repaid cartons are share
     order Birch 10
     deliver L2 16
     """
-  expect rows_for(events) == [
+  expect allocation_rows(events) == [
     "1,send,L1,Ash,2",
     "1,send,L1,Birch,2",
     "1,held,,,4",
@@ -114,7 +106,7 @@ test "a pharmacy repays as far as its share goes, even after it cancels" {
     cancel Ash
     deliver L3 12
     """
-  expect rows_for(events) == [
+  expect allocation_rows(events) == [
     "1,held,,,6",
     "2,advance,L1,Ash,6",
     "2,repay,L2,Ash,4",
@@ -143,7 +135,7 @@ test "a lot that meets all usual demand withholds nothing, and clears what's owe
     order Birch 10
     deliver L3 8
     """
-  expect rows_for(events) == [
+  expect allocation_rows(events) == [
     "1,held,,,5",
     "2,advance,L1,Ash,5",
     "2,repay,L2,Ash,5",
@@ -174,7 +166,7 @@ test "what was repaid from a recalled lot is owed again" {
     reserve 0
     deliver L3 12
     """
-  expect rows_for(events) == [
+  expect allocation_rows(events) == [
     "1,send,L1,Ash,2",
     "1,send,L1,Birch,2",
     "1,held,,,4",
@@ -196,34 +188,34 @@ test "what was repaid from a recalled lot is owed again" {
 test "a recall can leave a pharmacy owing more than usual demand, and then it's lent nothing" {
   borrow = "order Ash 10; advance Ash 10"
   events = "deliver A 10; {borrow}; deliver B 1; reserve 40; deliver C 30; {borrow}; recall B"
-  expect outcome("{events}; deliver D 0; {borrow}")
-    == Outcome { received: [19, 0], borrowed: [19, 0] }
+  expect lending("{events}; deliver D 0; {borrow}")
+    == Lending { received: [19, 0], borrowed: [19, 0] }
 }
 
 test "a credit changes no share, outlasts a good round, and is set against later advances" {
   events = "deliver A 4; order Ash 4; advance Ash 4; deliver B 2; recall A; order Ash 10"
-  expect outcome("{events}; order Birch 10; deliver C 18")
-    == Outcome { received: [10, 10], borrowed: [-4, 0] }
-  expect outcome("{events}; deliver C 50") == Outcome { received: [14, 0], borrowed: [-4, 0] }
-  expect outcome("{events}; reserve 50; deliver C 40; order Ash 10; advance Ash 20")
-    == Outcome { received: [14, 0], borrowed: [10, 0] }
+  expect lending("{events}; order Birch 10; deliver C 18")
+    == Lending { received: [10, 10], borrowed: [-4, 0] }
+  expect lending("{events}; deliver C 50") == Lending { received: [14, 0], borrowed: [-4, 0] }
+  expect lending("{events}; reserve 50; deliver C 40; order Ash 10; advance Ash 20")
+    == Lending { received: [14, 0], borrowed: [10, 0] }
 }
 
 test "a credit and usual demand may add up to more than the largest number of cartons" {
   events = "deliver A 4; order Ash 4; advance Ash 4; deliver B 9; recall A; advance Ash 3"
-  expect outcome(events, usual: Int.max_value()) == Outcome { received: [3, 0], borrowed: [-1, 0] }
+  expect lending(events, usual: Int.max_value()) == Lending { received: [3, 0], borrowed: [-1, 0] }
 }
 
 test "what's owed counts in a tie" {
   // Ash is waiting for fewer, 3 against 4, until the 2 that it owes are counted.
   events = "deliver A 2; order Ash 5; order Birch 4; advance Ash 2; deliver B 1"
-  expect outcome(events) == Outcome { received: [2, 1], borrowed: [2, 0] }
+  expect lending(events) == Lending { received: [2, 1], borrowed: [2, 0] }
 }
 
 test "a delivery that only refills the reserve clears nothing, even if nobody is short" {
   events = "reserve 4; deliver A 4; order Ash 4; advance Ash 4"
-  expect outcome("{events}; deliver B {each(0, 4)}").borrowed == [4, 0]
-  expect outcome("{events}; deliver B 5").borrowed == [0, 0]
+  expect lending("{events}; deliver B {each(0, 4)}").borrowed == [4, 0]
+  expect lending("{events}; deliver B 5").borrowed == [0, 0]
 }
 
 test "when two lots go out together, each begins with its own repayments" {
@@ -237,7 +229,7 @@ test "when two lots go out together, each begins with its own repayments" {
     advance Ash 1
     deliver L2 10
     """
-  expect rows_for(events)[3..] == [
+  expect allocation_rows(events)[3..] == [
     "2,repay,L1,Ash,1",
     "2,repay,L1,Birch,2",
     "2,send,L1,Ash,2",
@@ -257,11 +249,11 @@ test "a pharmacy that borrows in every round is ahead of its equal by just what 
     events.add("; order Ash 10; order Birch 10; {request} Ash 4; deliver L{round} 8")
   }
 
-  expect outcome(events)
+  expect lending(events)
     == if request == "urgent" {
-      Outcome { received: [132, 44], borrowed: [0, 0] }
+      Lending { received: [132, 44], borrowed: [0, 0] }
     } else {
-      Outcome { received: [92, 84], borrowed: [8, 0] }
+      Lending { received: [92, 84], borrowed: [8, 0] }
     }
 }
 
@@ -298,9 +290,9 @@ test "with any ceiling, in a shortage, what a borrower repays comes off its lead
 test "repaid cartons go back to the borrower if its equal's order is filled" {
   orders = "order Ash 10; order Birch 10"
   events = "reserve 10; deliver A 10; {orders}; advance Ash 10; deliver B 19"
-  expect outcome(events) == Outcome { received: [10, 9], borrowed: [5, 0] }
-  expect outcome("{events}; {orders}; deliver C 20")
-    == Outcome { received: [19, 20], borrowed: [0, 0] }
+  expect lending(events) == Lending { received: [10, 9], borrowed: [5, 0] }
+  expect lending("{events}; {orders}; deliver C 20")
+    == Lending { received: [19, 20], borrowed: [0, 0] }
 }
 
 // README.md gives these figures, with the advice to raise or lift the ceiling.
@@ -314,7 +306,7 @@ test "if deliveries swing widely, a borrower can still keep what it's lent under
     )
   }
 
-  expect outcome(events) == Outcome { received: [ash, birch], borrowed: [0, 0] }
+  expect lending(events) == Lending { received: [ash, birch], borrowed: [0, 0] }
 }
 
 test "what's owed is the advances less the repayments, and neither goes too far" (

@@ -1,10 +1,7 @@
 import csv
 import ./generated { Few, Steps, events_for, file_for, pharmacy_count }
+import ./helpers { allocation_rows }
 import ./model { Model }
-
-fn rows_for(events: Str) -> List<Text> {
-  csv.rows(to_csv(history.parse(events)), ',').map(row => row.join(" "))
-}
 
 test "each movement has a row, and a share of only a fraction has none" {
   events = """
@@ -18,27 +15,25 @@ test "each movement has a row, and a share of only a fraction has none" {
     deliver B 4
     recall A
     """
-  expect rows_for(events) == [
-    "round action lot pharmacy cartons",
-    "1 send A Big 3",
-    "1 held   2",
-    "2 urgent A Small 1",
-    "2 send A Big 1",
-    "2 send B Big 2",
-    "2 held   2",
-    "3 recall A Big 3",
-    "3 recall A Small 1",
-    "3 recall A Big 1",
+  expect allocation_rows(events) == [
+    "1,send,A,Big,3",
+    "1,held,,,2",
+    "2,urgent,A,Small,1",
+    "2,send,A,Big,1",
+    "2,send,B,Big,2",
+    "2,held,,,2",
+    "3,recall,A,Big,3",
+    "3,recall,A,Small,1",
+    "3,recall,A,Big,1",
   ]
 }
 
 test "a recall lists the lot's cartons that were still held back" {
-  expect rows_for("pharmacy Elm 5\nreserve 6\norder Elm 5\ndeliver A 10\nrecall A") == [
-    "round action lot pharmacy cartons",
-    "1 send A Elm 4",
-    "1 held   6",
-    "2 recall A Elm 4",
-    "2 write-off A  6",
+  expect allocation_rows("pharmacy Elm 5\nreserve 6\norder Elm 5\ndeliver A 10\nrecall A") == [
+    "1,send,A,Elm,4",
+    "1,held,,,6",
+    "2,recall,A,Elm,4",
+    "2,write-off,A,,6",
   ]
 }
 
@@ -53,8 +48,8 @@ test "a tie goes to the pharmacy that was added first, within usual demand or be
     order Cedar 5
     deliver L1 4
     """
-  expect rows_for(events)[1..]
-    == ["1 send L1 Ash 2", "1 send L1 Birch 1", "1 send L1 Cedar 1", "1 held   0"]
+  expect allocation_rows(events)
+    == ["1,send,L1,Ash,2", "1,send,L1,Birch,1", "1,send,L1,Cedar,1", "1,held,,,0"]
 }
 
 test "a pharmacy that usually takes 1 and orders once gets its carton in round 6" {
@@ -62,11 +57,11 @@ test "a pharmacy that usually takes 1 and orders once gets its carton in round 6
   var expected = List<Text>()
   for round in 1..=6 { events.add("order Big 100\ndeliver L{round} 10\n") }
   for round in 1..=5 {
-    expected.append(["{round} send L{round} Big 10", "{round} held   0"])
+    expected.append(["{round},send,L{round},Big,10", "{round},held,,,0"])
   }
 
-  expected.append(["6 send L6 Big 9", "6 send L6 Small 1", "6 held   0"])
-  expect rows_for(events)[1..] == expected
+  expected.append(["6,send,L6,Big,9", "6,send,L6,Small,1", "6,held,,,0"])
+  expect allocation_rows(events) == expected
 }
 
 test "a newcomer and a pharmacy that tops its order up get the same share as the rest" {
@@ -85,17 +80,17 @@ test "a newcomer and a pharmacy that tops its order up get the same share as the
     order Birch 10
     deliver L3 12
     """
-  expect rows_for(events)[1..] == [
-    "1 send L1 Ash 5",
-    "1 send L1 Birch 5",
-    "1 held   0",
-    "2 send L2 Ash 5",
-    "2 send L2 Birch 5",
-    "2 held   0",
-    "3 send L3 Ash 4",
-    "3 send L3 Birch 4",
-    "3 send L3 Cedar 4",
-    "3 held   0",
+  expect allocation_rows(events) == [
+    "1,send,L1,Ash,5",
+    "1,send,L1,Birch,5",
+    "1,held,,,0",
+    "2,send,L2,Ash,5",
+    "2,send,L2,Birch,5",
+    "2,held,,,0",
+    "3,send,L3,Ash,4",
+    "3,send,L3,Birch,4",
+    "3,send,L3,Cedar,4",
+    "3,held,,,0",
   ]
 }
 
@@ -112,12 +107,12 @@ test "a share stops at what's awaited within usual demand, and the rest is share
     order Elm 60
     deliver L1 20
     """
-  expect rows_for(events)[1..] == [
-    "1 send L1 Ash 1",
-    "1 send L1 Birch 4",
-    "1 send L1 Cedar 10",
-    "1 send L1 Elm 5",
-    "1 held   0",
+  expect allocation_rows(events) == [
+    "1,send,L1,Ash,1",
+    "1,send,L1,Birch,4",
+    "1,send,L1,Cedar,10",
+    "1,send,L1,Elm,5",
+    "1,held,,,0",
   ]
 }
 
@@ -131,13 +126,13 @@ test "an order that's larger than usual demand earns no larger share in the next
     order Ash 90
     deliver L2 10
     """
-  expect rows_for(events)[1..] == [
-    "1 send L1 Ash 1",
-    "1 send L1 Birch 1",
-    "1 held   0",
-    "2 send L2 Ash 5",
-    "2 send L2 Birch 5",
-    "2 held   0",
+  expect allocation_rows(events) == [
+    "1,send,L1,Ash,1",
+    "1,send,L1,Birch,1",
+    "1,held,,,0",
+    "2,send,L2,Ash,5",
+    "2,send,L2,Birch,5",
+    "2,held,,,0",
   ]
 }
 
@@ -157,20 +152,20 @@ test "shares by usual demand work with a reserve, an urgent request and a recall
     order Small 3
     deliver L3 0
     """
-  expect rows_for(events)[1..] == [
-    "1 send L1 Big 3",
-    "1 send L1 Small 2",
-    "1 held   2",
-    "2 urgent L1 Big 1",
-    "2 recall L1 Big 3",
-    "2 recall L1 Small 2",
-    "2 recall L1 Big 1",
-    "2 write-off L1  1",
-    "2 send L2 Big 3",
-    "2 send L2 Small 2",
-    "2 held   2",
-    "3 send L2 Big 2",
-    "3 held   0",
+  expect allocation_rows(events) == [
+    "1,send,L1,Big,3",
+    "1,send,L1,Small,2",
+    "1,held,,,2",
+    "2,urgent,L1,Big,1",
+    "2,recall,L1,Big,3",
+    "2,recall,L1,Small,2",
+    "2,recall,L1,Big,1",
+    "2,write-off,L1,,1",
+    "2,send,L2,Big,3",
+    "2,send,L2,Small,2",
+    "2,held,,,2",
+    "3,send,L2,Big,2",
+    "3,held,,,0",
   ]
 }
 
@@ -184,11 +179,11 @@ test "usual demands may add up to more than the largest number of cartons" {
     order Cedar 10
     deliver L1 10
     """
-  expect rows_for(events)[1..] == [
-    "1 send L1 Ash 4",
-    "1 send L1 Birch 4",
-    "1 send L1 Cedar 2",
-    "1 held   0",
+  expect allocation_rows(events) == [
+    "1,send,L1,Ash,4",
+    "1,send,L1,Birch,4",
+    "1,send,L1,Cedar,2",
+    "1,held,,,0",
   ]
 }
 
@@ -203,18 +198,19 @@ test "cartons beyond usual demand still go by the orders, and aren't charged to 
     order Birch 5
     deliver L2 6
     """
-  expect rows_for(events)[1..] == [
-    "1 send L1 Ash 12",
-    "1 send L1 Birch 11",
-    "1 held   0",
-    "2 send L2 Ash 4",
-    "2 send L2 Birch 2",
-    "2 held   0",
+  expect allocation_rows(events) == [
+    "1,send,L1,Ash,12",
+    "1,send,L1,Birch,11",
+    "1,held,,,0",
+    "2,send,L2,Ash,4",
+    "2,send,L2,Birch,2",
+    "2,held,,,0",
   ]
 }
 
 test "a name can't become a spreadsheet's formula or another column" {
-  expect rows_for("pharmacy =a,b 1\norder =a,b 1\ndeliver A 1")[1] == "1 send A '=a,b 1"
+  expect allocation_rows("pharmacy =a,b 1\norder =a,b 1\ndeliver A 1")[0]
+    == `"1","send","A","'=a,b","1"`
 }
 
 test "the rows are the cartons that moved in the model" (
@@ -222,8 +218,8 @@ test "the rows are the cartons that moved in the model" (
   steps: Steps,
 ) {
   events = events_for(steps)
-  var model = Model(usual.map(cartons => Int(cartons))), round = 1
-  var expected: List<Text> = ["round action lot pharmacy cartons"]
+  var model = Model(usual), round = 1
+  var expected = List<Text>()
   var sent = List<Text>()  // The last three columns of each row that sent something.
   for event in events {
     was = copy model
@@ -237,34 +233,34 @@ test "the rows are the cartons that moved in the model" (
     for lot in 0..round {
       for who in 0..pharmacy_count {
         repaid = model.repaid_from(lot, who) - was.repaid_from(lot, who)
-        if repaid > 0 { expected.push("{round} repay L{lot} P{who} {repaid}") }
+        if repaid > 0 { expected.push("{round},repay,L{lot},P{who},{repaid}") }
       }
 
       for who in 0..pharmacy_count {
         gained = model.allocated_from(lot, who) - was.allocated_from(lot, who)
         if gained <= 0 { continue }
-        movement = "L{lot} P{who} {gained}"
-        expected.push("{round} {verb} {movement}")
+        movement = "L{lot},P{who},{gained}"
+        expected.push("{round},{verb},{movement}")
         sent.push(movement)
       }
     }
 
     if event is :recall(lot) {
       for movement in sent {
-        if movement.starts_with("L{lot} ") { expected.push("{round} recall {movement}") }
+        if movement.starts_with("L{lot},") { expected.push("{round},recall,{movement}") }
       }
 
       written_off = was.held() - model.held()
-      if written_off > 0 { expected.push("{round} write-off L{lot}  {written_off}") }
+      if written_off > 0 { expected.push("{round},write-off,L{lot},,{written_off}") }
     }
 
     if event is :deliver(_, _) {
-      expected.push("{round} held   {model.held()}")
+      expected.push("{round},held,,,{model.held()}")
       round += 1
     }
   }
 
-  expect rows_for(file_for(usual, events)) == expected
+  expect allocation_rows(file_for(usual, events)) == expected
 }
 
 // Keeps the warehouse's count of each lot from the deliveries and the printed rows alone.

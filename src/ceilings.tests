@@ -1,19 +1,9 @@
 // Tests the ceiling on back orders, on the real Python book.
-import ./allocation
 import ./distributor { Method }
-import ./generated { Few, LowCeiling, Step, Who, distributor_for, events_for, pharmacy_count }
+import ./generated { Few, LowCeiling, Step, Who, events_for, pharmacy_count }
+import ./helpers { allocation_rows, distributor_for, statement_rows }
 import ./history
 import ./replay
-import ./statement
-
-fn allocation_rows(events: Str) -> List<Text> {
-  allocation.to_csv(history.parse(events)).lines()[1..].map(row => Text(row))
-}
-
-// The columns are pharmacy, usual, sent, on_order, short, advance and fraction.
-fn statement_rows(events: Str) -> List<Text> {
-  statement.to_csv(history.parse(events)).lines()[1..].map(row => Text(row))
-}
 
 test "orders are cut to fit, even for a later pharmacy or one with no usual demand" {
   events = """

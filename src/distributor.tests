@@ -1,25 +1,6 @@
 // These tests run on the real Python book.
-import ./generated { Few, Step, distributor_for, events_for, pharmacy_count }
-
-data Outcome { received: List<Int>, on_order: List<Int>, held: Int }
-
-// The pharmacies are Big, whose usual demand is 9, and Small, whose is 1. Events are separated by
-// semicolons.
-fn after(events: Str, method: Method) -> Distributor {
-  parsed = history.parse("pharmacy Big 9\npharmacy Small 1\n" + events.replace(";", "\n"))
-  var distributor = Distributor(method, parsed.pharmacies)
-  for event in parsed.events { _ = distributor.apply(event) }
-  distributor
-}
-
-fn outcome(events: Str, method: Method = :fair) -> Outcome {
-  distributor = after(events, method)
-  Outcome {
-    received: distributor.allocated,
-    on_order: distributor.accounts().map(account => account.on_order),
-    held: distributor.stock.held,
-  }
-}
+import ./generated { Few, Step, events_for, pharmacy_count }
+import ./helpers { Outcome, big_and_small, distributor_after, distributor_for, outcome }
 
 test "what's left of a delivery is held, and goes out with the next" {
   method = each(Method.all)
@@ -130,10 +111,10 @@ test "a recall leaves other lots alone, even if they went out together" {
 
 test "a recall undoes the lot's rounding debts" {
   method = each(Method.all)
-  events = "order Big 9; order Small 1; deliver A 3"
-  expect after("{events}; deliver B 3; recall B", method).accounts()
-    == after(events, method).accounts()
-  expect after(events, method).accounts()[1].owed == 300_000
+  events = "{big_and_small}; order Big 9; order Small 1; deliver A 3"
+  expect distributor_after("{events}; deliver B 3; recall B", method).accounts()
+    == distributor_after(events, method).accounts()
+  expect distributor_after(events, method).accounts()[1].owed == 300_000
 }
 
 test "recalled cartons that were beyond usual demand still are" {
@@ -142,7 +123,7 @@ test "recalled cartons that were beyond usual demand still are" {
 }
 
 test "an account that has drifted from the events is noticed" {
-  distributor = after("order Big 12; deliver A 2", each(Method.all))
+  distributor = distributor_after("{big_and_small}; order Big 12; deliver A 2", each(Method.all))
   big = distributor.demands[0]
   expect big.agrees_with(book.Account { usual: 9, on_order: 10, owed: 0 })
   expect not big.agrees_with(book.Account { usual: 9, on_order: each(9, 11), owed: 0 })
@@ -150,7 +131,7 @@ test "an account that has drifted from the events is noticed" {
 }
 
 test "the old division may not invent cartons, oversupply, hoard or leave a pharmacy out" {
-  distributor = after("order Big 9; order Small 1", :legacy)
+  distributor = distributor_after("{big_and_small}; order Big 9; order Small 1", :legacy)
   demands = distributor.demands
   expect is_valid_ration([5, 0], 5, demands)
   expect is_valid_ration([9, 1], 12, demands)

@@ -1,21 +1,21 @@
 // Each pair is what a pharmacy has on order, and its usual demand, all of which is due.
-fn outcome(stock: Cartons, orders: [(Cartons, Cartons)]) -> (List<Int>, Int) {
+fn sent_and_held(stock: Cartons, orders: [(Cartons, Cartons)]) -> (List<Int>, Int) {
   division =
     divide(stock, orders.map(((on_order, due)) => Need { usual: due, on_order, due, owed: 0 }))
   (division.shares.map(share => share.cartons()), division.held_back)
 }
 
-expect outcome(7, []) == ([], 7)
-expect outcome(0, [(5, 5)]) == ([0], 0)
+expect sent_and_held(7, []) == ([], 7)
+expect sent_and_held(0, [(5, 5)]) == ([0], 0)
 
 test "a short delivery is shared by usual demand, whatever was ordered beyond it" {
-  expect outcome(10, [(each(10, 11, 400), 10), (10, 10)]) == ([5, 5], 0)
-  expect outcome(20, [(400, 10), (10, 10)]) == ([10, 10], 0)
+  expect sent_and_held(10, [(each(10, 11, 400), 10), (10, 10)]) == ([5, 5], 0)
+  expect sent_and_held(20, [(400, 10), (10, 10)]) == ([10, 10], 0)
 }
 
 test "once usual demand is met, the rest goes to larger orders, and then is held back" {
-  expect outcome(24, [(16, 10), (12, 10)]) == ([13, 11], 0)
-  expect outcome(30, [(16, 10), (12, 10)]) == ([16, 12], 2)
+  expect sent_and_held(24, [(16, 10), (12, 10)]) == ([13, 11], 0)
+  expect sent_and_held(30, [(16, 10), (12, 10)]) == ([16, 12], 2)
 }
 
 test "cartons beyond usual demand neither pay nor earn a debt" {

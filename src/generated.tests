@@ -1,6 +1,5 @@
 // Turns generated steps into histories, for the tests that run them on the real Python book.
-import ./distributor { Distributor, Method }
-import ./history { Event, Pharmacy }
+import ./history { Event }
 
 pub const pharmacy_count = 3
 
@@ -54,13 +53,6 @@ pub fn events_for(steps: [Step]) -> List<Event> {
   }
 
   events
-}
-
-pub fn distributor_for(method: Method, usual: [Few]) -> Distributor {
-  Distributor(method, List.filled_by(usual.size, who => Pharmacy {
-    name: "{who}",
-    usual: usual[who],
-  }))
 }
 
 // Writes a file of events, whose pharmacies are P0, P1 and so on, and whose lots are L0, L1 and so

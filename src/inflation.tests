@@ -1,8 +1,9 @@
 // Compares generated histories with copies of themselves in which any of the pharmacies inflate.
 import ./distributor { Distributor }
 import ./division { Share }
-import ./generated { Few, LowCeiling, Step, Steps, distributor_for, events_for, pharmacy_count }
-import ./history { Event, Pharmacy }
+import ./generated { Few, LowCeiling, Step, Steps, events_for, pharmacy_count }
+import ./helpers { apply_all, distributor_for }
+import ./history { Event }
 import ./model { Model }
 import ./stock { Shipment }
 
@@ -23,12 +24,6 @@ fn inflate(event: Event, paddings: [Padding], edit model: Model) -> List<Event> 
   }
 }
 
-fn apply_all(edit distributor: Distributor, events: [Event]) -> List<Shipment> {
-  var shipments = List<Shipment>()
-  for event in events { shipments.append(distributor.apply(event)) }
-  shipments
-}
-
 // Generated deliveries are small, so this puts a large one in the middle of a history.
 fn around_a_good_round(earlier: [Step], plenty: u8, later: [Step]) -> List<Event> {
   var events = events_for(earlier + [Step.deliver(0)] + later)
@@ -46,7 +41,7 @@ test "in each shortage, even after a good round, inflated orders change nobody's
   later: Steps,
 ) {
   var honest = distributor_for(:fair, usual), inflated = distributor_for(:fair, usual)
-  var model = Model(usual.map(cartons => Int(cartons))), so_far = List<Event>()
+  var model = Model(usual), so_far = List<Event>()
   for event in around_a_good_round(earlier, plenty, later) {
     padded = inflate(event, paddings, edit model)
     so_far.extend(padded)
@@ -125,9 +120,7 @@ test "inflating in a good round wins no debt or priority for a later shortage" (
   events = around_a_good_round(earlier, plenty, later)
   delivered = events.sum(event => if event is :deliver(_, cartons) { cartons } else { 0 })
   everyone = usual.map(cartons => Int(cartons)) + [delivered]
-  pharmacies =
-    List.filled_by(everyone.size, who => Pharmacy { name: "{who}", usual: everyone[who] })
-  var honest = Distributor(:fair, pharmacies), inflated = Distributor(:fair, pharmacies)
+  var honest = distributor_for(:fair, everyone), inflated = distributor_for(:fair, everyone)
   var model = Model(everyone)
   opening: List<Event> = [:order(pharmacy_count, 2 * delivered), :deliver(0, delivered)]
   for event in opening + events.map(after_another_lot) {

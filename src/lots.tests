@@ -1,18 +1,6 @@
 // Tests deliveries whose stock is in several lots, on the real Python book.
-import ./allocation
-import ./generated { Few, Step, distributor_for, events_for, pharmacy_count }
-import ./history
-import ./statement
-
-// The columns are pharmacy, usual, sent, on_order, short, advance and fraction. Events are
-// separated by semicolons.
-fn statement_rows(events: Str) -> List<Text> {
-  statement.to_csv(history.parse(events.replace(";", "\n"))).lines()[1..].map(row => Text(row))
-}
-
-fn allocation_rows(events: Str) -> List<Text> {
-  allocation.to_csv(history.parse(events.replace(";", "\n"))).lines()[1..].map(row => Text(row))
-}
+import ./generated { Few, Step, events_for, pharmacy_count }
+import ./helpers { allocation_rows, distributor_for, statement_rows }
 
 test "a reserve costs a small pharmacy nothing, even if its back order can't grow" {
   (ceiling, cancel) = each(("ceiling 1", ""), ("", "cancel Small"))

@@ -5,7 +5,7 @@ import ./model { Model }
 
 // Returns the model after each delivery, and then after the last event.
 fn model_rounds(method: Method, usual: [Few], events: [Event]) -> List<Model> {
-  var model = Model(usual.map(cartons => Int(cartons)), method), rounds = List<Model>()
+  var model = Model(usual, method), rounds = List<Model>()
   for event in events {
     model.apply(event)
     if event is :deliver(_, _) { rounds.push(model) }

@@ -1,10 +1,7 @@
 import ./allocation
 import ./generated { Few, Steps, events_for, file_for, pharmacy_count }
+import ./helpers { statement_rows }
 import ./model { Model }
-
-fn rows_for(events: Str) -> List<Text> {
-  to_csv(history.parse(events)).lines()[1..].map(row => Text(row))
-}
 
 test "a statement shows what's sent, awaited and owed, and a credit" {
   events = """
@@ -23,7 +20,7 @@ test "a statement shows what's sent, awaited and owed, and a credit" {
     advance Birch 3
     recall L1
     """
-  expect rows_for(events) == [
+  expect statement_rows(events) == [
     "Ash,10,3,7,7,-4,-0.13",
     "Birch,10,10,15,0,3,-0.13",
     "Cedar,12,8,4,4,0,0.25",
@@ -49,7 +46,7 @@ test "a name is written as in allocate, and the numbers beside it stay plain" {
     deliver B 1
     recall A
     """
-  expect rows_for(events) == ["{cell},9223372036854775807,0,4,4,-4,0.00"]
+  expect statement_rows(events) == ["{cell},9223372036854775807,0,4,4,-4,0.00"]
   expect allocation.to_csv(history.parse(events)).contains(",{cell},")
 }
 
@@ -58,9 +55,9 @@ test "each row is where the pharmacy stands in the model" (
   steps: Steps,
 ) {
   events = events_for(steps)
-  var model = Model(usual.map(cartons => Int(cartons)))
+  var model = Model(usual)
   for event in events { model.apply(event) }
-  expect rows_for(file_for(usual, events)) == List.filled_by(pharmacy_count, who => {
+  expect statement_rows(file_for(usual, events)) == List.filled_by(pharmacy_count, who => {
     cartons = "{model.allocated(who)},{model.on_order(who)},{model.short(who)}"
     "P{who},{usual[who]},{cartons},{model.borrowed(who)},{in_cartons(model.owed(who))}"
   })

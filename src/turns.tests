@@ -1,9 +1,8 @@
 // Tests that a small pharmacy's turn comes in a real shortage, where back orders grow and the
 // reserve cuts each delivery into two lots.
 import ./book { millionths_per_carton }
-import ./distributor { Distributor }
-import ./generated { Few, LowCeiling, Step, distributor_for, events_for, pharmacy_count }
-import ./history { Pharmacy }
+import ./generated { Few, LowCeiling, Step, events_for, pharmacy_count }
+import ./helpers { distributor_for }
 
 // Everyone orders their usual demand in each round. Returns the totals after each delivery.
 fn steady_shortage(
@@ -12,8 +11,7 @@ fn steady_shortage(
   deliveries: [Int],
   ceiling: LowCeiling? = none,
 ) -> List<List<Int>> {
-  pharmacies = List.filled_by(usual.size, who => Pharmacy { name: "{who}", usual: usual[who] })
-  var real = Distributor(:fair, pharmacies), rounds = List<List<Int>>()
+  var real = distributor_for(:fair, usual), rounds = List<List<Int>>()
   _ = real.apply(:reserve(reserve))
   _ = real.apply(:ceiling(ceiling))
   for lot, delivered in deliveries {
@@ -91,10 +89,9 @@ test "a pharmacy whose turns were all recalled gets them again, one after anothe
 }
 
 test "a small pharmacy's turn comes just as soon if it orders only once" {
-  pharmacies = [Pharmacy { name: "Big", usual: 100 }, Pharmacy { name: "Small", usual: 1 }]
   keeps_ordering = each(false, true)
   (delivered, turn) = each((10, 6), (5, 11))
-  var real = Distributor(:fair, pharmacies), rounds = 0
+  var real = distributor_for(:fair, [100, 1]), rounds = 0
   while real.allocated[1] == 0 and rounds < 100 {
     _ = real.apply(:order(0, 100))
     if keeps_ordering or rounds == 0 { _ = real.apply(:order(1, 1)) }
@@ -106,8 +103,7 @@ test "a small pharmacy's turn comes just as soon if it orders only once" {
 }
 
 test "a pharmacy that only tops its order up gets as much as those that order in full" {
-  pharmacies = ["Ash", "Birch", "Cedar"].map(name => Pharmacy { name, usual: 20 })
-  var real = Distributor(:fair, pharmacies)
+  var real = distributor_for(:fair, [20, 20, 20])
   for lot in 0..31 {
     _ = real.apply(:order(0, 20 - real.accounts()[0].on_order))
     _ = real.apply(:order(1, 20))

@@ -1,13 +1,14 @@
 // Runs generated histories on the real Python book.
 import ./distributor { Method }
-import ./generated { Few, Step, distributor_for, events_for, pharmacy_count }
+import ./generated { Few, Step, events_for, pharmacy_count }
+import ./helpers { distributor_for }
 import ./model { Model }
 
 test "each division agrees with the model" (usual: [Few; pharmacy_count], steps: List<Step>) {
   set_time_limit(5m)  // The model looks at every carton for each lot, in each round.
   method = each(Method.all)
   var real = distributor_for(method, usual)
-  var model = Model(usual.map(cartons => Int(cartons)), method)
+  var model = Model(usual, method)
   for event in events_for(steps) {
     _ = real.apply(event)
     model.apply(event)
@@ -72,7 +73,7 @@ test "inflated orders change nobody's share, until a delivery leaves nobody shor
   padding: u16,
 ) {
   var honest = distributor_for(:fair, usual), inflated = distributor_for(:fair, usual)
-  var model = Model(usual.map(cartons => Int(cartons)))
+  var model = Model(usual)
   for event in events_for(steps) {
     model.apply(event)
     _ = honest.apply(event)
