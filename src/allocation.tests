@@ -116,26 +116,6 @@ test "a share stops at what's awaited within usual demand, and the rest is share
   ]
 }
 
-test "an order that's larger than usual demand earns no larger share in the next round" {
-  events = """
-    pharmacy Ash 10
-    pharmacy Birch 10
-    order Ash 10
-    order Birch 10
-    deliver L1 2
-    order Ash 90
-    deliver L2 10
-    """
-  expect allocation_rows(events) == [
-    "1,send,L1,Ash,1",
-    "1,send,L1,Birch,1",
-    "1,held,,,0",
-    "2,send,L2,Ash,5",
-    "2,send,L2,Birch,5",
-    "2,held,,,0",
-  ]
-}
-
 test "shares by usual demand work with a reserve, an urgent request and a recall" {
   events = """
     pharmacy Big 7

@@ -192,25 +192,6 @@ test "what a ceiling cuts can't be ordered again as usual demand in that round" 
   expect statement_rows("{events}{cut}\nurgent Ash 4\norder Ash 10") == ["Ash,10,4,10,6,0,0.00"]
 }
 
-test "ordering twice in a round wins nothing from a pharmacy that's short" {
-  (again, on_order) = each(("", 0), ("order Ash 10", 4))
-  events = """
-    pharmacy Ash 10
-    pharmacy Birch 10
-    ceiling 1
-    reserve 4
-    order Ash 10
-    order Birch 10
-    deliver A 8
-    order Ash 10
-    order Birch 10
-    urgent Ash 4
-    {again}
-    deliver B 19
-    """
-  expect statement_rows(events) == ["Ash,10,12,{on_order},0,0,0.00", "Birch,10,11,1,1,0,0.00"]
-}
-
 test "a pharmacy's own cancellation gives usual demand back, but a ceiling line doesn't" {
   events = """
     pharmacy Ash 10
@@ -251,47 +232,6 @@ test "each side of a replay cuts an order by its own back orders" {
     """
   comparison = replay.compare(history.parse(events))
   expect (comparison.legacy.allocated, comparison.fair.allocated) == ([28, 10], [26, 10])
-}
-
-test "an inflated order that fills the ceiling wins no tie" {
-  (order, on_order) = each((10, 19), (11, 20), (20, 20), (100, 20))
-  events = """
-    pharmacy Birch 10
-    pharmacy Ash 10
-    ceiling 2
-    order Birch 10
-    order Ash {order}
-    deliver L1 2
-    order Birch 10
-    order Ash 10
-    deliver L2 1
-    """
-  expect statement_rows(events) == ["Birch,10,2,18,18,0,-0.50", "Ash,10,1,{on_order},19,0,0.50"]
-}
-
-test "an inflated order that fills the ceiling crowds out no share or advance" {
-  (order, on_order) = each((10, 0), (20, 4))
-  events = """
-    pharmacy Ash 10
-    pharmacy Birch 10
-    ceiling 2
-    reserve 6
-    order Ash {order}
-    order Birch 10
-    deliver L1 14
-    order Ash 10
-    order Birch 10
-    deliver L2 20
-    advance Ash 6
-    """
-  expect statement_rows(events) == ["Ash,10,20,{on_order},0,6,0.00", "Birch,10,14,6,6,0,0.00"]
-}
-
-test "past the ceiling after a recall, usual demand replaces padding but adds no carton" {
-  events = "pharmacy Ash 10\nceiling 2\norder Ash 20\ndeliver L1 6\norder Ash 6\nrecall L1"
-  expect statement_rows(events) == ["Ash,10,0,26,16,0,0.00"]
-  expect statement_rows("{events}\norder Ash 3") == ["Ash,10,0,26,19,0,0.00"]
-  expect statement_rows("{events}\ndeliver L2 0\norder Ash 10") == ["Ash,10,0,26,20,0,0.00"]
 }
 
 test "no order takes a back order past its ceiling, or raises one that's already past it" (

@@ -18,11 +18,6 @@ test "a small pharmacy gets its turn, which the old division never gave it" {
   expect outcome("{events}; deliver E 1", :legacy).received == [5, 0]
 }
 
-test "an inflated order gains nothing, even in pieces or by waiting" {
-  order = each("order Small 1", "order Small 90", "order Small 1; order Small 1")
-  expect outcome("order Big 9; {order}; deliver A 5; order Big 9; deliver B 13").received == [17, 1]
-}
-
 test "usual demand from earlier rounds is met before anything beyond usual demand" {
   expect outcome("order Big 9; deliver A 0; order Big 9; order Small 50; deliver B 20").received
     == [18, 2]

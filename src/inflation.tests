@@ -1,11 +1,163 @@
-// Compares generated histories with copies of themselves in which any of the pharmacies inflate.
+// Tests that inflating an order wins nothing while somebody is short. Examples come first. Then
+// generated histories are compared with copies of themselves in which pharmacies inflate.
 import ./distributor { Distributor }
 import ./division { Share }
 import ./generated { Few, LowCeiling, Step, Steps, events_for, pharmacy_count }
-import ./helpers { apply_all, distributor_for }
+import ./helpers { allocation_rows, apply_all, distributor_for, outcome, statement_rows }
 import ./history { Event }
 import ./model { Model }
 import ./stock { Shipment }
+
+test "an inflated order gains nothing, even in pieces or by waiting" {
+  order = each("order Small 1", "order Small 90", "order Small 1; order Small 1")
+  expect outcome("order Big 9; {order}; deliver A 5; order Big 9; deliver B 13").received == [17, 1]
+}
+
+test "an order that's larger than usual demand earns no larger share in the next round" {
+  events = """
+    pharmacy Ash 10
+    pharmacy Birch 10
+    order Ash 10
+    order Birch 10
+    deliver L1 2
+    order Ash 90
+    deliver L2 10
+    """
+  expect allocation_rows(events) == [
+    "1,send,L1,Ash,1",
+    "1,send,L1,Birch,1",
+    "1,held,,,0",
+    "2,send,L2,Ash,5",
+    "2,send,L2,Birch,5",
+    "2,held,,,0",
+  ]
+}
+
+test "an order between two parts of a delivery earns no larger share" {
+  var whole = distributor_for(:fair, [10, 10]), parts = distributor_for(:fair, [10, 10])
+  orders: List<Event> = [:order(0, 10), :order(1, 10)]
+  _ = apply_all(edit whole, orders + [Event.order(0, 90), :deliver(0, 12)])
+  _ = apply_all(edit parts, orders + [Event.deliver(0, 2), :order(0, 90), :deliver(1, 10)])
+  expect whole.allocated == [6, 6]
+  expect parts.allocated == [6, 6]
+}
+
+test "an order between two parts of a delivery counts as another round's usual demand" {
+  var whole = distributor_for(:fair, [10, 10]), parts = distributor_for(:fair, [10, 10])
+  orders: List<Event> = [:order(0, 10), :order(1, 20)]
+  _ = apply_all(edit whole, orders + [Event.order(0, 10), :deliver(0, 30)])
+  _ = apply_all(edit parts, orders + [Event.deliver(0, 2), :order(0, 10), :deliver(1, 28)])
+  expect whole.allocated == [15, 15]
+  expect parts.allocated == [20, 10]
+}
+
+test "ordering twice in a round wins nothing from a pharmacy that's short" {
+  (again, on_order) = each(("", 0), ("order Ash 10", 4))
+  events = """
+    pharmacy Ash 10
+    pharmacy Birch 10
+    ceiling 1
+    reserve 4
+    order Ash 10
+    order Birch 10
+    deliver A 8
+    order Ash 10
+    order Birch 10
+    urgent Ash 4
+    {again}
+    deliver B 19
+    """
+  expect statement_rows(events) == ["Ash,10,12,{on_order},0,0,0.00", "Birch,10,11,1,1,0,0.00"]
+}
+
+test "an inflated order that fills the ceiling wins no tie" {
+  (order, on_order) = each((10, 19), (11, 20), (20, 20), (100, 20))
+  events = """
+    pharmacy Birch 10
+    pharmacy Ash 10
+    ceiling 2
+    order Birch 10
+    order Ash {order}
+    deliver L1 2
+    order Birch 10
+    order Ash 10
+    deliver L2 1
+    """
+  expect statement_rows(events) == ["Birch,10,2,18,18,0,-0.50", "Ash,10,1,{on_order},19,0,0.50"]
+}
+
+test "an inflated order that fills the ceiling crowds out no share or advance" {
+  (order, on_order) = each((10, 0), (20, 4))
+  events = """
+    pharmacy Ash 10
+    pharmacy Birch 10
+    ceiling 2
+    reserve 6
+    order Ash {order}
+    order Birch 10
+    deliver L1 14
+    order Ash 10
+    order Birch 10
+    deliver L2 20
+    advance Ash 6
+    """
+  expect statement_rows(events) == ["Ash,10,20,{on_order},0,6,0.00", "Birch,10,14,6,6,0,0.00"]
+}
+
+test "past the ceiling after a recall, usual demand replaces padding but adds no carton" {
+  events = "pharmacy Ash 10\nceiling 2\norder Ash 20\ndeliver L1 6\norder Ash 6\nrecall L1"
+  expect statement_rows(events) == ["Ash,10,0,26,16,0,0.00"]
+  expect statement_rows("{events}\norder Ash 3") == ["Ash,10,0,26,19,0,0.00"]
+  expect statement_rows("{events}\ndeliver L2 0\norder Ash 10") == ["Ash,10,0,26,20,0,0.00"]
+}
+
+test "spare cartons that go to a large order in a good round are gone when a shortage comes" {
+  order = each(10, 100)
+  var real = distributor_for(:fair, [10, 10])
+  _ = apply_all(edit real, [:order(0, order), :order(1, 10), :deliver(0, 40)])
+  _ = apply_all(edit real, [:order(0, 10), :order(1, 10), :deliver(1, 0)])
+  expect real.allocated == if order == 10 { [20, 20] } else { [30, 10] }
+}
+
+test "spare cartons aren't counted against a large order when another lot is recalled" {
+  order = each(10, 100)
+  var real = distributor_for(:fair, [10, 10])
+  _ = apply_all(edit real, [:order(0, order), :order(1, 10), :deliver(0, 20), :deliver(1, 20)])
+  _ = apply_all(edit real, [:recall(0), :deliver(2, 10)])
+  expect real.allocated == if order == 10 { [10, 10] } else { [25, 5] }
+}
+
+// Lot A leaves Birch owed half a carton, and B undoes that, whether or not C goes out too.
+test "a spare carton that's recalled wins no tie in the next shortage" {
+  order = each(10, 11)
+  opening = "pharmacy Ash 10; pharmacy Birch 10; deliver A 1; deliver B 19"
+  good_round = "order Ash 10; order Birch {order}; deliver C 1; recall C"
+  expect statement_rows("{opening}; {good_round}; order Ash 10; order Birch 10; deliver D 1")
+    == ["Ash,10,11,9,9,0,-0.50", "Birch,10,10,{order},10,0,0.50"]
+}
+
+// The first pharmacy adds to every order that has reached its usual demand.
+test "inflated orders change nobody's share, until a delivery leaves nobody short" (
+  usual: [Few; pharmacy_count],
+  steps: List<Step>,
+  padding: u16,
+) {
+  var honest = distributor_for(:fair, usual), inflated = distributor_for(:fair, usual)
+  var model = Model(usual)
+  for event in events_for(steps) {
+    model.apply(event)
+    _ = honest.apply(event)
+    _ = inflated.apply(
+      if event is :order(0, cartons) and cartons >= usual[0] {
+        :order(0, cartons + padding)
+      } else {
+        event
+      }
+    )
+    if event is :deliver(_, _) and not model.is_anyone_short() { return }
+    expect inflated.allocated == honest.allocated
+  }
+}
 
 // How a pharmacy inflates, once its orders in a round add up to its usual demand.
 type Padding = honest | larger_order(u8) | second_order(u8)
@@ -189,38 +341,4 @@ test "once its spare cartons are recalled, an inflated order has won nothing in 
     if honest.demands.all(demand => demand.due == 0) { return }
     expect inflated.allocated == honest.allocated
   }
-}
-
-test "spare cartons that go to a large order in a good round are gone when a shortage comes" {
-  order = each(10, 100)
-  var real = distributor_for(:fair, [10, 10])
-  _ = apply_all(edit real, [:order(0, order), :order(1, 10), :deliver(0, 40)])
-  _ = apply_all(edit real, [:order(0, 10), :order(1, 10), :deliver(1, 0)])
-  expect real.allocated == if order == 10 { [20, 20] } else { [30, 10] }
-}
-
-test "spare cartons aren't counted against a large order when another lot is recalled" {
-  order = each(10, 100)
-  var real = distributor_for(:fair, [10, 10])
-  _ = apply_all(edit real, [:order(0, order), :order(1, 10), :deliver(0, 20), :deliver(1, 20)])
-  _ = apply_all(edit real, [:recall(0), :deliver(2, 10)])
-  expect real.allocated == if order == 10 { [10, 10] } else { [25, 5] }
-}
-
-test "an order between two parts of a delivery earns no larger share" {
-  var whole = distributor_for(:fair, [10, 10]), parts = distributor_for(:fair, [10, 10])
-  orders: List<Event> = [:order(0, 10), :order(1, 10)]
-  _ = apply_all(edit whole, orders + [Event.order(0, 90), :deliver(0, 12)])
-  _ = apply_all(edit parts, orders + [Event.deliver(0, 2), :order(0, 90), :deliver(1, 10)])
-  expect whole.allocated == [6, 6]
-  expect parts.allocated == [6, 6]
-}
-
-test "an order between two parts of a delivery counts as another round's usual demand" {
-  var whole = distributor_for(:fair, [10, 10]), parts = distributor_for(:fair, [10, 10])
-  orders: List<Event> = [:order(0, 10), :order(1, 20)]
-  _ = apply_all(edit whole, orders + [Event.order(0, 10), :deliver(0, 30)])
-  _ = apply_all(edit parts, orders + [Event.deliver(0, 2), :order(0, 10), :deliver(1, 28)])
-  expect whole.allocated == [15, 15]
-  expect parts.allocated == [20, 10]
 }

@@ -67,15 +67,6 @@ test "the first lot that covers the remaining cartons takes all the repayments, 
     == ["3,repay,L1,Ash,1", "3,send,L1,Ash,1", "3,repay,L2,Ash,3", "3,send,L2,Ash,3", "3,held,,,9"]
 }
 
-// Lot A leaves Birch owed half a carton, and B undoes that, whether or not C goes out too.
-test "a spare carton that's recalled wins no tie in the next shortage" {
-  order = each(10, 11)
-  opening = "pharmacy Ash 10; pharmacy Birch 10; deliver A 1; deliver B 19"
-  good_round = "order Ash 10; order Birch {order}; deliver C 1; recall C"
-  expect statement_rows("{opening}; {good_round}; order Ash 10; order Birch 10; deliver D 1")
-    == ["Ash,10,11,9,9,0,-0.50", "Birch,10,10,{order},10,0,0.50"]
-}
-
 test "the lot that finishes usual demand carries the remaining rounding debts" {
   opening = "pharmacy Ash 10; pharmacy Birch 10; deliver A 1; deliver B 19"
   expect statement_rows("{opening}; order Ash 11; order Birch 10; deliver C 1; recall B")

@@ -65,26 +65,3 @@ test "neither division loses a carton, oversupplies, hoards or sends a recalled 
     if event is :deliver(_, _) { expect real.stock.held <= reserve or waiting.sum() == 0 }
   }
 }
-
-// The first pharmacy adds to every order that has reached its usual demand.
-test "inflated orders change nobody's share, until a delivery leaves nobody short" (
-  usual: [Few; pharmacy_count],
-  steps: List<Step>,
-  padding: u16,
-) {
-  var honest = distributor_for(:fair, usual), inflated = distributor_for(:fair, usual)
-  var model = Model(usual)
-  for event in events_for(steps) {
-    model.apply(event)
-    _ = honest.apply(event)
-    _ = inflated.apply(
-      if event is :order(0, cartons) and cartons >= usual[0] {
-        :order(0, cartons + padding)
-      } else {
-        event
-      }
-    )
-    if event is :deliver(_, _) and not model.is_anyone_short() { return }
-    expect inflated.allocated == honest.allocated
-  }
-}
