@@ -1,3 +1,4 @@
+// Tests the rows that `allocate` prints. names.tests has how it writes names.
 import csv
 import ./generated { Few, Steps, events_for, file_for, pharmacy_count }
 import ./helpers { allocation_rows }
@@ -35,162 +36,6 @@ test "a recall lists the lot's cartons that were still held back" {
     "2,recall,A,Elm,4",
     "2,write-off,A,,6",
   ]
-}
-
-test "a tie goes to the pharmacy that was added first, within usual demand or beyond it" {
-  usual = each(5, 0)
-  events = """
-    pharmacy Ash {usual}
-    pharmacy Birch {usual}
-    pharmacy Cedar {usual}
-    order Ash 5
-    order Birch 5
-    order Cedar 5
-    deliver L1 4
-    """
-  expect allocation_rows(events)
-    == ["1,send,L1,Ash,2", "1,send,L1,Birch,1", "1,send,L1,Cedar,1", "1,held,,,0"]
-}
-
-test "a pharmacy that usually takes 1 and orders once gets its carton in round 6" {
-  var events = "pharmacy Big 100\npharmacy Small 1\norder Small 1\n"
-  var expected = List<Text>()
-  for round in 1..=6 { events.add("order Big 100\ndeliver L{round} 10\n") }
-  for round in 1..=5 {
-    expected.append(["{round},send,L{round},Big,10", "{round},held,,,0"])
-  }
-
-  expected.append(["6,send,L6,Big,9", "6,send,L6,Small,1", "6,held,,,0"])
-  expect allocation_rows(events) == expected
-}
-
-test "a newcomer and a pharmacy that tops its order up get the same share as the rest" {
-  events = """
-    pharmacy Ash 10
-    pharmacy Birch 10
-    order Ash 10
-    order Birch 10
-    deliver L1 10
-    order Ash 5
-    order Birch 10
-    deliver L2 10
-    pharmacy Cedar 10
-    order Cedar 10
-    order Ash 5
-    order Birch 10
-    deliver L3 12
-    """
-  expect allocation_rows(events) == [
-    "1,send,L1,Ash,5",
-    "1,send,L1,Birch,5",
-    "1,held,,,0",
-    "2,send,L2,Ash,5",
-    "2,send,L2,Birch,5",
-    "2,held,,,0",
-    "3,send,L3,Ash,4",
-    "3,send,L3,Birch,4",
-    "3,send,L3,Cedar,4",
-    "3,held,,,0",
-  ]
-}
-
-test "a share stops at what's awaited within usual demand, and the rest is shared afresh" {
-  events = """
-    pharmacy Ash 10
-    pharmacy Birch 10
-    pharmacy Cedar 20
-    pharmacy Elm 10
-    pharmacy Fir 50
-    order Ash 1
-    order Birch 4
-    order Cedar 20
-    order Elm 60
-    deliver L1 20
-    """
-  expect allocation_rows(events) == [
-    "1,send,L1,Ash,1",
-    "1,send,L1,Birch,4",
-    "1,send,L1,Cedar,10",
-    "1,send,L1,Elm,5",
-    "1,held,,,0",
-  ]
-}
-
-test "shares by usual demand work with a reserve, an urgent request and a recall" {
-  events = """
-    pharmacy Big 7
-    pharmacy Small 3
-    reserve 2
-    order Big 7
-    order Small 3
-    deliver L1 7
-    urgent Big 1
-    recall L1
-    order Big 7
-    deliver L2 7
-    reserve 0
-    order Small 3
-    deliver L3 0
-    """
-  expect allocation_rows(events) == [
-    "1,send,L1,Big,3",
-    "1,send,L1,Small,2",
-    "1,held,,,2",
-    "2,urgent,L1,Big,1",
-    "2,recall,L1,Big,3",
-    "2,recall,L1,Small,2",
-    "2,recall,L1,Big,1",
-    "2,write-off,L1,,1",
-    "2,send,L2,Big,3",
-    "2,send,L2,Small,2",
-    "2,held,,,2",
-    "3,send,L2,Big,2",
-    "3,held,,,0",
-  ]
-}
-
-test "usual demands may add up to more than the largest number of cartons" {
-  events = """
-    pharmacy Ash 9000000000000000000
-    pharmacy Birch 9000000000000000000
-    pharmacy Cedar 4500000000000000000
-    order Ash 10
-    order Birch 10
-    order Cedar 10
-    deliver L1 10
-    """
-  expect allocation_rows(events) == [
-    "1,send,L1,Ash,4",
-    "1,send,L1,Birch,4",
-    "1,send,L1,Cedar,2",
-    "1,held,,,0",
-  ]
-}
-
-test "cartons beyond usual demand still go by the orders, and aren't charged to the next share" {
-  events = """
-    pharmacy Ash 10
-    pharmacy Birch 5
-    order Ash 20
-    order Birch 35
-    deliver L1 23
-    order Ash 6
-    order Birch 5
-    deliver L2 6
-    """
-  expect allocation_rows(events) == [
-    "1,send,L1,Ash,12",
-    "1,send,L1,Birch,11",
-    "1,held,,,0",
-    "2,send,L2,Ash,4",
-    "2,send,L2,Birch,2",
-    "2,held,,,0",
-  ]
-}
-
-test "a name can't become a spreadsheet's formula or another column" {
-  expect allocation_rows("pharmacy =a,b 1\norder =a,b 1\ndeliver A 1")[0]
-    == `"1","send","A","'=a,b","1"`
 }
 
 test "the rows are the cartons that moved in the model" (

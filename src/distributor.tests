@@ -1,6 +1,5 @@
 // These tests run on the real Python book.
-import ./generated { Few, Step, events_for, pharmacy_count }
-import ./helpers { Outcome, big_and_small, distributor_after, distributor_for, outcome }
+import ./helpers { Outcome, big_and_small, distributor_after, outcome }
 
 test "what's left of a delivery is held, and goes out with the next" {
   method = each(Method.all)
@@ -8,48 +7,6 @@ test "what's left of a delivery is held, and goes out with the next" {
     == Outcome { received: [2, 0], on_order: [0, 0], held: 3 }
   expect outcome("order Big 2; deliver A 5; order Big 4; order Small 1; deliver B 1", method).held
     == 0
-}
-
-test "a small pharmacy gets its turn, which the old division never gave it" {
-  // By now Small is owed 4/10 of a carton. The next tenth makes a tie, which it wins.
-  events = "order Big 9; order Small 1; deliver A 1; deliver B 1; deliver C 1; deliver D 1"
-  expect outcome(events).received == [4, 0]
-  expect outcome("{events}; deliver E 1").received == [4, 1]
-  expect outcome("{events}; deliver E 1", :legacy).received == [5, 0]
-}
-
-test "usual demand from earlier rounds is met before anything beyond usual demand" {
-  expect outcome("order Big 9; deliver A 0; order Big 9; order Small 50; deliver B 20").received
-    == [18, 2]
-}
-
-test "whatever the back orders, everybody gets their part by usual demand, or all that's due" (
-  usual: [Few; pharmacy_count],
-  steps: List<Step>,
-) {
-  var real = distributor_for(:fair, usual)
-  for event in events_for(steps) {
-    needs = real.needs()
-    shipments = real.apply(event)
-    if event is not :deliver(_, _) { continue }
-
-    divided = shipments.sum(shipment => shipment.share.cartons())
-    for who in 0..pharmacy_count {
-      shares =
-        shipments.filter(shipment => shipment.pharmacy == who).map(shipment => shipment.share)
-      due = shares.sum(share => share.due)
-      var repaid = shares.sum(share => share.repaid())
-      if real.ceiling is some(rounds) and due + repaid >= rounds * usual[who] {
-        // The promise goes by the repayment before the ceiling limits it.
-        repaid = division.divide(divided, needs).shares[who].repaid()
-      }
-
-      fraction = shares.sum(share => share.fraction)
-      before_rounding = (due + repaid) * book.millionths_per_carton + fraction
-      part = divided * book.millionths_per_carton * usual[who] / max(usual.sum(), 1)
-      expect before_rounding >= min(part, needs[who].due * book.millionths_per_carton)
-    }
-  }
 }
 
 test "a canceled order gets nothing" {

@@ -1,6 +1,7 @@
 // Tests how allocate and statement print names that a spreadsheet would change.
 import csv
 import ./allocation
+import ./helpers { allocation_rows, statement_rows }
 import ./history
 import ./statement
 
@@ -28,13 +29,31 @@ test "a comma or a quote in a name quotes just its cell, and a date's mark adds 
     ("JAN08", "a;b", `"1","send","'JAN08","a;b","1"`),
     (".JAN08", "-MAR12", `"1","send","'.JAN08","'-MAR12","1"`),
   )
-  events = history.parse("pharmacy {pharmacy} 1\norder {pharmacy} 1\ndeliver {lot} 1")
-  expect allocation.to_csv(events).lines()[1] == row
+  events = "pharmacy {pharmacy} 1; order {pharmacy} 1; deliver {lot} 1"
+  expect allocation_rows(events)[0] == row
 }
 
 test "a quoted row has quotes around its empty cell too" {
-  expect allocation.to_csv(history.parse("deliver 007 1\nrecall 007")).lines()[2]
-    == `"2","write-off","'007","","1"`
+  expect allocation_rows("deliver 007 1; recall 007")[1] == `"2","write-off","'007","","1"`
+}
+
+test "a name can't become a spreadsheet's formula or another column" {
+  expect allocation_rows("pharmacy =a,b 1\norder =a,b 1\ndeliver A 1")[0]
+    == `"1","send","A","'=a,b","1"`
+}
+
+test "a name is written as in allocate, and the numbers beside it stay plain" {
+  (name, cell) = each(("007", `"'007"`), ("=a", `"'=a"`), ("a,b", `"a,b"`))
+  events = """
+    pharmacy {name} 9223372036854775807
+    deliver A 4
+    order {name} 4
+    advance {name} 4
+    deliver B 1
+    recall A
+    """
+  expect statement_rows(events) == ["{cell},9223372036854775807,0,4,4,-4,0.00"]
+  expect allocation.to_csv(history.parse(events)).contains(",{cell},")
 }
 
 test "allocate marks names that look like dates" {

@@ -20,7 +20,7 @@ fn Distributor.distribute_fairly(edit self) -> List<Shipment> {
   @spread_over_lots(totals, needs)
 }
 
-fn Distributor.needs(self) -> List<Need> {
+pub fn Distributor.needs(self) -> List<Need> {
   claim result.size == @demands.size
   claim every pharmacy, need in result {
     need.on_order == @demands[pharmacy].on_order

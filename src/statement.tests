@@ -1,4 +1,4 @@
-import ./allocation
+// Tests the rows that `statement` prints. names.tests has how it writes names.
 import ./generated { Few, Steps, events_for, file_for, pharmacy_count }
 import ./helpers { statement_rows }
 import ./model { Model }
@@ -34,20 +34,6 @@ test "a fraction's halves are rounded away from zero, and there's no negative ze
   expect "{in_cartons(millionths)}" == text
   expect "{in_cartons(-millionths)}" == "-{text}"
   expect "{in_cartons(each(-4_999, -1, 0, 4_999))}" == "0.00"
-}
-
-test "a name is written as in allocate, and the numbers beside it stay plain" {
-  (name, cell) = each(("007", `"'007"`), ("=a", `"'=a"`), ("a,b", `"a,b"`))
-  events = """
-    pharmacy {name} 9223372036854775807
-    deliver A 4
-    order {name} 4
-    advance {name} 4
-    deliver B 1
-    recall A
-    """
-  expect statement_rows(events) == ["{cell},9223372036854775807,0,4,4,-4,0.00"]
-  expect allocation.to_csv(history.parse(events)).contains(",{cell},")
 }
 
 test "each row is where the pharmacy stands in the model" (

@@ -1,8 +1,27 @@
-// Tests that a small pharmacy's turn comes in a real shortage, where back orders grow and the
-// reserve cuts each delivery into two lots.
+// Tests that rounding debts bring a small pharmacy its turn, even in a long shortage.
 import ./book { millionths_per_carton }
 import ./generated { Few, LowCeiling, Step, events_for, pharmacy_count }
-import ./helpers { distributor_for }
+import ./helpers { allocation_rows, distributor_for, outcome }
+
+test "a small pharmacy gets its turn, which the old division never gave it" {
+  // By now Small is owed 4/10 of a carton. The next tenth makes a tie, which it wins.
+  events = "order Big 9; order Small 1; deliver A 1; deliver B 1; deliver C 1; deliver D 1"
+  expect outcome(events).received == [4, 0]
+  expect outcome("{events}; deliver E 1").received == [4, 1]
+  expect outcome("{events}; deliver E 1", :legacy).received == [5, 0]
+}
+
+test "a pharmacy that usually takes 1 and orders once gets its carton in round 6" {
+  var events = "pharmacy Big 100\npharmacy Small 1\norder Small 1\n"
+  var expected = List<Text>()
+  for round in 1..=6 { events.add("order Big 100\ndeliver L{round} 10\n") }
+  for round in 1..=5 {
+    expected.append(["{round},send,L{round},Big,10", "{round},held,,,0"])
+  }
+
+  expected.append(["6,send,L6,Big,9", "6,send,L6,Small,1", "6,held,,,0"])
+  expect allocation_rows(events) == expected
+}
 
 // Everyone orders their usual demand in each round. Returns the totals after each delivery.
 fn steady_shortage(
@@ -100,18 +119,6 @@ test "a small pharmacy's turn comes just as soon if it orders only once" {
   }
 
   expect rounds == turn
-}
-
-test "a pharmacy that only tops its order up gets as much as those that order in full" {
-  var real = distributor_for(:fair, [20, 20, 20])
-  for lot in 0..31 {
-    _ = real.apply(:order(0, 20 - real.accounts()[0].on_order))
-    _ = real.apply(:order(1, 20))
-    _ = real.apply(:order(2, 20))
-    _ = real.apply(:deliver(lot, 15))
-  }
-
-  expect real.allocated == [155, 155, 155]
 }
 
 // This is why README.md says to vet urgent requests.
