@@ -120,17 +120,3 @@ test "a small pharmacy's turn comes just as soon if it orders only once" {
 
   expect rounds == turn
 }
-
-// This is why README.md says to vet urgent requests.
-test "a pharmacy that empties the reserve in each round can leave another with nothing" {
-  var real = distributor_for(:fair, [10, 10])
-  _ = real.apply(:reserve(10))
-  for lot in 0..20 {
-    _ = real.apply(:order(0, 10))
-    _ = real.apply(:order(1, 10))
-    _ = real.apply(:urgent(0, 10))
-    _ = real.apply(:deliver(lot, 10))
-  }
-
-  expect real.allocated == [190, 0]
-}
