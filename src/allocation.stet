@@ -52,7 +52,7 @@ fn rows_for_lot(event: Event, shipments: [Shipment]) -> List<Row> {
   }
 
   for Shipment { pharmacy, share, .. } in shipments {
-    if share.cartons() == 0 { continue }  // This share was only a fraction or a repayment.
+    if share.cartons() == 0 { continue }  // It has only a rounding debt or a repayment.
     rows.push(Row { action: action(event), pharmacy, cartons: share.cartons() })
   }
 

@@ -20,12 +20,16 @@ class Book:
     def reduce_order(self, name, cartons):
         self.book.reduce_order(name, cartons)
 
-    def add_fraction(self, name, millionths):
+    def add_rounding_debt(self, name, millionths):
         self.book.add_fraction(name, millionths)
 
     def account(self, name):
         book = self.book
-        return Account(usual=book.usual_demand[name], on_order=book.back_orders[name], owed=book.fractions_owed[name])
+        return Account(
+            usual=book.usual_demand[name],
+            on_order=book.back_orders[name],
+            rounding_debt=book.fractions_owed[name],
+        )
 
     def accounts(self):
         return [self.account(name) for name in self.book.pharmacies()]

@@ -12,7 +12,10 @@ pub const millionths_per_carton = 1_000_000
 pub data Account {
   usual: Cartons,
   on_order: Cartons,
-  owed: Int,  // In millionths. It's negative if rounding has favored the pharmacy.
+
+  // The millionths of a carton that rounding has kept from the pharmacy. It's negative if rounding
+  // has favored it. A statement prints this as `fraction`, and the book calls it `fractions_owed`.
+  rounding_debt: Int,
 }
 
 pub foreign type Book
@@ -23,10 +26,11 @@ pub port BackOrders {
   Book.add_pharmacy(edit self, name: Str, usual: Cartons)
   Book.order(edit self, name: Str, cartons: Cartons)
   Book.reduce_order(edit self, name: Str, cartons: Cartons)  // It panics if fewer are on order.
-  Book.add_fraction(edit self, name: Str, millionths: Int)
+  Book.add_rounding_debt(edit self, name: Str, millionths: Int)
   Book.account(self, name: Str) readonly -> Account
   Book.accounts(self) readonly -> List<Account>
 
-  // The old division. It enters its own shares and fractions in the book, and returns the shares.
+  // The old division. It enters its own cartons and rounding debts in the book, and returns the
+  // cartons.
   Book.ration(edit self, cartons: Cartons) -> List<Cartons>
 }

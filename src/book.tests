@@ -14,8 +14,10 @@ fn book_of(orders: [(Cartons, Cartons)]) -> Book {
 test "a large enough delivery fills every order" {
   var book = book_of([(10, 12), (2, 1)])
   expect book.ration(20) == [12, 1]
-  expect book.accounts()
-    == [Account { usual: 10, on_order: 0, owed: 0 }, Account { usual: 2, on_order: 0, owed: 0 }]
+  expect book.accounts() == [
+    Account { usual: 10, on_order: 0, rounding_debt: 0 },
+    Account { usual: 2, on_order: 0, rounding_debt: 0 },
+  ]
 }
 
 test "the old division rewards an inflated order, up to four times usual demand" {
@@ -27,7 +29,7 @@ test "the old division rewards an inflated order, up to four times usual demand"
 test "the old division records a small pharmacy's fractions, but doesn't pay them" {
   var book = book_of([(1, 4), (9, 100)])
   for _ in 0..4 { expect book.ration(5) == [0, 5] }
-  expect book.accounts().map(account => account.owed) == [2_000_000, -2_000_000]
+  expect book.accounts().map(account => account.rounding_debt) == [2_000_000, -2_000_000]
 }
 
 test "the old division gives out all that it can, and no more than is on order" (

@@ -38,7 +38,7 @@ pub fn Bookkeeper.cut_order(edit self, pharmacy: Size, keeping: Cartons) {
 pub fn Bookkeeper.enter(edit self, shipments: [Shipment]) {
   for Shipment { pharmacy, share, .. } in shipments {
     @book.reduce_order(@names[pharmacy], share.cartons())
-    if share.fraction != 0 { @book.add_fraction(@names[pharmacy], share.fraction) }
+    if share.debt_change != 0 { @book.add_rounding_debt(@names[pharmacy], share.debt_change) }
   }
 }
 
@@ -47,7 +47,9 @@ pub fn Bookkeeper.enter(edit self, shipments: [Shipment]) {
 pub fn Bookkeeper.undo(edit self, shipments: [Shipment]) {
   for Shipment { pharmacy, share, .. } in shipments {
     @book.order(@names[pharmacy], share.cartons())
-    if share.fraction != 0 { @book.add_fraction(@names[pharmacy], -share.fraction) }
+    if share.debt_change != 0 {
+      @book.add_rounding_debt(@names[pharmacy], -share.debt_change)
+    }
   }
 }
 

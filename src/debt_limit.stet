@@ -1,5 +1,5 @@
 // Proves that rounding debts can't build up, however the wants and the stock change from one split
-// to the next. It's the usual argument for a fair car pool, which limits what each group is owed.
+// to the next. It's the usual argument for a fair car pool, which limits each group's debt.
 part of rounding
 
 pub data Split { stock: Cartons, wants: List<Want>, portions: List<Portion> }
@@ -23,7 +23,7 @@ pub proof fn debts_stay_small(splits: [Split], count: Size, pharmacy: Size) {
   limit_always_holds(splits, nobody.with_item_at(pharmacy, true))
   prove 2 * debts[pharmacy] <= (count - 1) * millionths_per_carton  // This is half of the claim.
 
-  // What it's ahead by, all the others are owed.
+  // What it's ahead by is the debt of all the others.
   everyone = range_list(0, count).map(_ => true)
   prove everyone.count_of(true) == count
   debts_cancel_out(splits, everyone)
@@ -33,13 +33,13 @@ pub proof fn debts_stay_small(splits: [Split], count: Size, pharmacy: Size) {
 }
 
 pub spec fn debt_after(splits: [Split], pharmacy: Int) -> Int {
-  splits.sum(step => step.portions.get(pharmacy)?.fraction else 0)
+  splits.sum(step => step.portions.get(pharmacy)?.debt_change else 0)
 }
 
 pub spec fn are_consecutive(splits: [Split], count: Int) -> Bool {
   every at, step in splits {
     step.wants.size == count
-      and every i, want in step.wants { want.owed == debt_after(splits[..at], i) }
+      and every i, want in step.wants { want.rounding_debt == debt_after(splits[..at], i) }
   }
 }
 
@@ -52,15 +52,15 @@ spec fn group_total(group: [Bool], amounts: [Int]) -> Int {
   range_list(0, group.size).sum(i => if group[i] { amounts.get(i) else 0 } else { 0 })
 }
 
-// A group is owed at most half a carton for each pair of a member and an outsider.
+// A group's debt is at most half a carton for each pair of a member and an outsider.
 spec fn is_within_limit(group: [Bool], debts: [Int]) -> Bool {
   members = group.count_of(true)
   2 * group_total(group, debts) <= members * (group.size - members) * millionths_per_carton
 }
 
 spec fn is_fair(step: Split) -> Bool {
-  step.portions.sum(portion => portion.fraction) == 0
-    and favors_most_owed(step.portions, step.wants)
+  step.portions.sum(portion => portion.debt_change) == 0
+    and favors_largest_debts(step.portions, step.wants)
 }
 
 proof fn limit_always_holds(splits: [Split], group: [Bool]) {
@@ -71,13 +71,13 @@ proof fn limit_always_holds(splits: [Split], group: [Bool]) {
   step = splits.last() else return
   earlier = splits[..splits.size - 1]
   debts = debts_after(splits, group.size)
-  fractions = step.portions.map(portion => portion.fraction)
+  changes = step.portions.map(portion => portion.debt_change)
   everyone = range_list(0, group.size)
-  if everyone.first_where(i => group[i] and fractions[i] > 0) is some(down)
-      and everyone.first_where(i => not group[i] and fractions[i] < 0) is some(up) {
-    // A member was rounded down and an outsider up, so the member is now owed at most a carton more
-    // than the outsider. Average the limits of the group without the one and the group with the
-    // other.
+  if everyone.first_where(i => group[i] and changes[i] > 0) is some(down)
+      and everyone.first_where(i => not group[i] and changes[i] < 0) is some(up) {
+    // A member was rounded down and an outsider up, so the member's debt is now at most a carton
+    // more than the outsider's. Average the limits of the group without the one and the group with
+    // the other.
     change_member(group, down, false, debts)
     change_member(group, up, true, debts)
     prove debts[down] <= debts[up] + millionths_per_carton
@@ -85,8 +85,8 @@ proof fn limit_always_holds(splits: [Split], group: [Bool]) {
     limit_always_holds(splits, group.with_item_at(up, true))
   } else {
     // Otherwise the last split added nothing to the group's debt.
-    gains_nothing(group, fractions)
-    totals_add(group, debts_after(earlier, group.size), fractions, debts)
+    gains_nothing(group, changes)
+    totals_add(group, debts_after(earlier, group.size), changes, debts)
     limit_always_holds(earlier, group)
   }
 }
@@ -98,12 +98,12 @@ proof fn debts_cancel_out(splits: [Split], everyone: [Bool]) {
 
   step = splits.last() else return
   earlier = splits[..splits.size - 1]
-  fractions = step.portions.map(portion => portion.fraction)
-  prove group_total(everyone, fractions) == fractions.sum()
+  changes = step.portions.map(portion => portion.debt_change)
+  prove group_total(everyone, changes) == changes.sum()
   totals_add(
     everyone,
     debts_after(earlier, everyone.size),
-    fractions,
+    changes,
     debts_after(splits, everyone.size),
   )
   debts_cancel_out(earlier, everyone)
@@ -112,8 +112,8 @@ proof fn debts_cancel_out(splits: [Split], everyone: [Bool]) {
 // Counts the members whom the last split rounded down, and the outsiders whom it rounded up.
 spec fn misplaced(group: [Bool], splits: [Split]) -> Int {
   range_list(0, group.size).count(i => {
-    fraction = splits.last()?.portions.get(i)?.fraction else 0
-    if group[i] { fraction > 0 } else { fraction < 0 }
+    change = splits.last()?.portions.get(i)?.debt_change else 0
+    if group[i] { change > 0 } else { change < 0 }
   })
 }
 
@@ -123,11 +123,11 @@ proof fn change_member(group: [Bool], at: Int, is_member: Bool, amounts: [Int]) 
     == group_total(group, amounts) + if is_member { amounts[at] } else { -amounts[at] }
 }
 
-proof fn gains_nothing(group: [Bool], fractions: [Int]) {
-  require fractions.size == group.size and fractions.sum() == 0
-  require (every i, is_member in group { not is_member or fractions[i] <= 0 })
-    or (every i, is_member in group { is_member or fractions[i] >= 0 })
-  claim group_total(group, fractions) <= 0
+proof fn gains_nothing(group: [Bool], changes: [Int]) {
+  require changes.size == group.size and changes.sum() == 0
+  require (every i, is_member in group { not is_member or changes[i] <= 0 })
+    or (every i, is_member in group { is_member or changes[i] >= 0 })
+  claim group_total(group, changes) <= 0
 }
 
 proof fn totals_add(group: [Bool], a: [Int], b: [Int], both: [Int]) {

@@ -4,9 +4,9 @@ import ./helpers { big_and_small, distributor_after }
 test "an account that has drifted from the events is noticed" {
   distributor = distributor_after("{big_and_small}; order Big 12; deliver A 2", each(Method.all))
   big = distributor.demands[0]
-  expect big.agrees_with(book.Account { usual: 9, on_order: 10, owed: 0 })
-  expect not big.agrees_with(book.Account { usual: 9, on_order: each(9, 11), owed: 0 })
-  expect not big.agrees_with(book.Account { usual: 8, on_order: 10, owed: 0 })
+  expect big.agrees_with(book.Account { usual: 9, on_order: 10, rounding_debt: 0 })
+  expect not big.agrees_with(book.Account { usual: 9, on_order: each(9, 11), rounding_debt: 0 })
+  expect not big.agrees_with(book.Account { usual: 8, on_order: 10, rounding_debt: 0 })
 }
 
 test "the old division may not invent cartons, oversupply, hoard or leave a pharmacy out" {

@@ -2,9 +2,15 @@
 import ./book { Cartons, millionths_per_carton }
 import ./rounding { Portion, Want }
 
-// `due` is the part of the back order that was within usual demand when it was placed. `owed` is
-// the rounding debt to the pharmacy, and `borrowed` is the cartons that it has to repay.
-pub data Need { usual: Cartons, on_order: Cartons, due: Cartons, owed: Int, borrowed: Cartons = 0 }
+// `due` is the part of the back order that was within usual demand when it was placed.
+// `borrowed` is the cartons that it has to repay.
+pub data Need {
+  usual: Cartons,
+  on_order: Cartons,
+  due: Cartons,
+  rounding_debt: Int,
+  borrowed: Cartons = 0,
+}
   where due <= on_order
     and (usual > 0 or (due == 0 and borrowed == 0))
     and borrowed <= Int.max_value() - due  // Both were ordered, and the orders' total fits.
@@ -16,14 +22,14 @@ pub fn Need.remaining(self, total: Share, left: Share) -> Need {
     usual: @usual,
     on_order: left.cartons(),
     due: left.due,
-    owed: @owed + total.fraction - left.fraction,
+    rounding_debt: @rounding_debt + total.debt_change - left.debt_change,
     borrowed: left.repaid(),
   }
 }
 
-// `fraction` is what the rounding adds to the pharmacy's debt, in millionths. `lent` is what the
+// `debt_change` is what the rounding adds to the pharmacy's debt, in millionths. `lent` is what the
 // share adds to the cartons that the pharmacy has borrowed, so it's negative for a repayment.
-pub data Share { due: Cartons = 0, extra: Cartons = 0, fraction: Int = 0, lent: Int = 0 }
+pub data Share { due: Cartons = 0, extra: Cartons = 0, debt_change: Int = 0, lent: Int = 0 }
 
 pub fn Share.cartons(self) -> Cartons { @due + @extra }
 
@@ -33,7 +39,7 @@ pub fn Share.minus(self, part: Share) -> Share {
   Share {
     due: @due - part.due,
     extra: @extra - part.extra,
-    fraction: @fraction - part.fraction,
+    debt_change: @debt_change - part.debt_change,
     lent: @lent - part.lent,
   }
 }
@@ -65,14 +71,15 @@ pub fn divide(stock: Cartons, needs: [Need]) -> Division {
   }
 
   // In a shortage with no advances, everybody's share is their usual demand at one rate, up to what
-  // they're due, and the rounding is owed. At that rate, the exact shares add up to the stock.
+  // they're due, and the rounding goes to their debt. At that rate, the exact shares add up to the
+  // stock.
   spec has_no_advances = every need in needs { need.borrowed == 0 }
   claim if has_no_advances
       and stock < needs.sum(need => need.due)
       and rounding.common_rate(stock, usual_wants(needs)) returns rate {
     needs.sum(need => rounding.scaled_share(rate, need.due, need.usual)) == stock * rate.weight
       and every i, share in result.shares {
-        portion = Portion { cartons: share.due, fraction: share.fraction }
+        portion = Portion { cartons: share.due, debt_change: share.debt_change }
         rounding.is_share_at(rate, portion, needs[i].due, needs[i].usual)
       }
   }
@@ -88,19 +95,19 @@ pub fn divide(stock: Cartons, needs: [Need]) -> Division {
   // Stock that meets all usual demand withholds nothing, and clears every advance.
   claim if stock >= needs.sum(need => need.due) {
     every i, share in result.shares {
-      share.due == needs[i].due and share.fraction == 0 and share.lent == -needs[i].borrowed
+      share.due == needs[i].due and share.debt_change == 0 and share.lent == -needs[i].borrowed
     }
   }
 
-  claim result.shares.sum(share => share.fraction) == 0
+  claim result.shares.sum(share => share.debt_change) == 0
 
-  // Nobody who's rounded down is left owed over a carton more than somebody who's rounded up. With
+  // Nobody who's rounded down is left with over a carton more debt than one who's rounded up. With
   // advances there are two roundings, and `split` claims this and the next rule of each.
   claim every up, favored in result.shares {
     every down, passed_over in result.shares {
-      if has_no_advances and favored.fraction < 0 < passed_over.fraction {
-        needs[down].owed + passed_over.fraction
-          <= needs[up].owed + favored.fraction + millionths_per_carton
+      if has_no_advances and favored.debt_change < 0 < passed_over.debt_change {
+        needs[down].rounding_debt + passed_over.debt_change
+          <= needs[up].rounding_debt + favored.debt_change + millionths_per_carton
       }
     }
   }
@@ -120,7 +127,7 @@ pub fn divide(stock: Cartons, needs: [Need]) -> Division {
   claim if has_no_advances and rounding.split(stock, usual_wants(needs)) returns portions {
     every i in 0..needs.size {
       result.shares[i].due == portions[i].cartons
-        and result.shares[i].fraction == portions[i].fraction
+        and result.shares[i].debt_change == portions[i].debt_change
     }
   }
 
@@ -132,24 +139,24 @@ pub fn divide(stock: Cartons, needs: [Need]) -> Division {
   shares = List.filled_by(needs.size, i => Share { ..usual[i], extra: extra[i].cartons })
   prove every i, share in shares {
     share.due == usual[i].due
-      and share.fraction == usual[i].fraction
+      and share.debt_change == usual[i].debt_change
       and share.lent == usual[i].lent
   }
 
-  prove shares.sum(share => share.fraction) == usual.sum(share => share.fraction)
+  prove shares.sum(share => share.debt_change) == usual.sum(share => share.debt_change)
   Division { shares, held_back: left - extra.sum(portion => portion.cartons) }
 }
 
 // Shares spare cartons in proportion to the orders beyond usual demand. They neither pay nor earn a
 // debt. If they did, an inflated order in a good round could win a carton in a short one.
 pub fn share_beyond_usual(spare: Cartons, orders: [Cartons]) -> List<Portion> {
-  rounding.split(spare, orders.map(cartons => Want { cartons, weight: cartons, owed: 0 }))
+  rounding.split(spare, orders.map(cartons => Want { cartons, weight: cartons, rounding_debt: 0 }))
 }
 
 fn meet_usual_demand(stock: Cartons, needs: [Need]) -> List<Share> {
   claim fit_needs(result, needs)
   claim result.sum(share => share.due) == min(stock, needs.sum(need => need.due))
-  claim result.sum(share => share.fraction) == 0
+  claim result.sum(share => share.debt_change) == 0
   claim have_their_parts(result, stock, needs)
   claim if needs.all(need => need.borrowed == 0)
       and rounding.split(stock, usual_wants(needs)) returns portions {
@@ -174,14 +181,14 @@ fn withhold_repayments(stock: Cartons, needs: [Need]) -> List<Share> {
   proved require stock < needs.sum(need => need.due)
   claim fit_needs(result, needs)
   claim result.sum(share => share.due) + result.sum(share => share.repaid()) == stock
-  claim result.sum(share => share.fraction) == 0
+  claim result.sum(share => share.debt_change) == 0
   claim have_their_parts(result, stock, needs)
   claim repay_from(rounding.split(stock, usual_wants(needs)), result, needs)
 
   // What's kept and repaid is usual demand at one rate, up to what's due and borrowed.
   claim if rounding.common_rate(stock, usual_wants(needs)) returns rate {
     every i, share in result {
-      portion = Portion { cartons: share.due - share.lent, fraction: share.fraction }
+      portion = Portion { cartons: share.due - share.lent, debt_change: share.debt_change }
       rounding.is_share_at(rate, portion, needs[i].due + needs[i].borrowed, needs[i].usual)
     }
   }
@@ -189,8 +196,8 @@ fn withhold_repayments(stock: Cartons, needs: [Need]) -> List<Share> {
   portions = rounding.split(stock, usual_wants(needs))
   spec total_usual = needs.sum(need => need.usual)
   prove every i, portion in portions {
-    (portion.cartons == needs[i].due + needs[i].borrowed and portion.fraction == 0)
-      or (portion.cartons * millionths_per_carton + portion.fraction + 1) * total_usual
+    (portion.cartons == needs[i].due + needs[i].borrowed and portion.debt_change == 0)
+      or (portion.cartons * millionths_per_carton + portion.debt_change + 1) * total_usual
         > stock * millionths_per_carton * needs[i].usual
   } by {
     wants = usual_wants(needs)
@@ -206,7 +213,7 @@ fn withhold_repayments(stock: Cartons, needs: [Need]) -> List<Share> {
 
   List.filled_by(needs.size, i => {
     repaid = min(needs[i].borrowed, portions[i].cartons)
-    Share { due: portions[i].cartons - repaid, fraction: portions[i].fraction, lent: -repaid }
+    Share { due: portions[i].cartons - repaid, debt_change: portions[i].debt_change, lent: -repaid }
   })
 }
 
@@ -218,7 +225,7 @@ fn share_repaid(kept: [Share], needs: [Need]) -> List<Share> {
   claim fit_needs(result, needs)
   claim result.sum(share => share.due)
     == kept.sum(share => share.due) + kept.sum(share => share.repaid())
-  claim result.sum(share => share.fraction) == kept.sum(share => share.fraction)
+  claim result.sum(share => share.debt_change) == kept.sum(share => share.debt_change)
 
   // Nobody repays from this sharing, or loses by it.
   claim every i, share in result {
@@ -235,7 +242,7 @@ fn share_repaid(kept: [Share], needs: [Need]) -> List<Share> {
     every i, share in result {
       added = Portion {
         cartons: share.due - kept[i].due,
-        fraction: share.fraction - kept[i].fraction,
+        debt_change: share.debt_change - kept[i].debt_change,
       }
 
       rounding.is_share_at(rate, added, needs[i].due - kept[i].due, needs[i].usual)
@@ -249,7 +256,7 @@ fn share_repaid(kept: [Share], needs: [Need]) -> List<Share> {
   List.filled_by(needs.size, i => Share {
     ..kept[i],
     due: kept[i].due + portions[i].cartons,
-    fraction: kept[i].fraction + portions[i].fraction,
+    debt_change: kept[i].debt_change + portions[i].debt_change,
   })
 }
 
@@ -257,13 +264,17 @@ fn remaining_wants(kept: [Share], needs: [Need]) -> List<Want> {
   List.filled_by(needs.size, i => Want {
     cartons: needs[i].due - kept[i].due,
     weight: needs[i].usual,
-    owed: needs[i].owed + kept[i].fraction,
+    rounding_debt: needs[i].rounding_debt + kept[i].debt_change,
   })
 }
 
 // A pharmacy counts as also waiting for what it has borrowed.
 fn usual_wants(needs: [Need]) -> List<Want> {
-  needs.map(need => Want { cartons: need.due + need.borrowed, weight: need.usual, owed: need.owed })
+  needs.map(need => Want {
+    cartons: need.due + need.borrowed,
+    weight: need.usual,
+    rounding_debt: need.rounding_debt,
+  })
 }
 
 // True if each share is its portion, less as much of it as the pharmacy has to repay.
@@ -271,7 +282,7 @@ spec fn repay_from(portions: [Portion], shares: [Share], needs: [Need]) -> Bool 
   shares.size == needs.size and portions.size == needs.size and every i, share in shares {
     share.lent == -min(needs[i].borrowed, portions[i].cartons)
       and share.due - share.lent == portions[i].cartons
-      and share.fraction == portions[i].fraction
+      and share.debt_change == portions[i].debt_change
   }
 }
 
@@ -283,14 +294,14 @@ spec fn fit_needs(shares: [Share], needs: [Need]) -> Bool {
 
 // A share of usual demand in millionths, counting what's repaid.
 pub spec fn before_rounding(share: Share) -> Int {
-  (share.due - share.lent) * millionths_per_carton + share.fraction
+  (share.due - share.lent) * millionths_per_carton + share.debt_change
 }
 
 // The 1 allows for a lost millionth.
 pub spec fn have_their_parts(shares: [Share], stock: Int, needs: [Need]) -> Bool {
   total_usual = needs.sum(need => need.usual)
   shares.size == needs.size and every i, share in shares {
-    (share.due == needs[i].due and share.fraction == 0)
+    (share.due == needs[i].due and share.debt_change == 0)
       or (before_rounding(share) + 1) * total_usual > stock * millionths_per_carton * needs[i].usual
   }
 }
@@ -306,7 +317,7 @@ pub proof fn inflating_gains_nothing(stock: Cartons, honest: [Need], inflated: [
   require every i in 0..honest.size {
     honest[i].usual == inflated[i].usual
       and honest[i].due == inflated[i].due
-      and honest[i].owed == inflated[i].owed
+      and honest[i].rounding_debt == inflated[i].rounding_debt
       and honest[i].borrowed == inflated[i].borrowed
   }
 

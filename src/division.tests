@@ -1,7 +1,12 @@
 // Each pair is what a pharmacy has on order, and its usual demand, all of which is due.
 fn sent_and_held(stock: Cartons, orders: [(Cartons, Cartons)]) -> (List<Int>, Int) {
-  division =
-    divide(stock, orders.map(((on_order, due)) => Need { usual: due, on_order, due, owed: 0 }))
+  division = divide(stock, orders.map(((on_order, due)) => Need {
+    usual: due,
+    on_order,
+    due,
+    rounding_debt: 0,
+  }))
+
   (division.shares.map(share => share.cartons()), division.held_back)
 }
 
@@ -20,8 +25,8 @@ test "once usual demand is met, the rest goes to larger orders, and then is held
 
 test "cartons beyond usual demand neither pay nor earn a debt" {
   needs = [
-    Need { usual: 1, on_order: 3, due: 1, owed: 0 },
-    Need { usual: 1, on_order: 2, due: 1, owed: 900_000 },
+    Need { usual: 1, on_order: 3, due: 1, rounding_debt: 0 },
+    Need { usual: 1, on_order: 2, due: 1, rounding_debt: 900_000 },
   ]
   expect divide(3, needs).shares == [Share { due: 1, extra: 1 }, Share { due: 1 }]
 }
@@ -36,8 +41,13 @@ test "pharmacies that are alike are rounded up in the order that they were added
   stock: u16,
 ) {
   needs = pharmacies.map(kind => {
-    (usual, due, beyond, owed) = kinds[kind]
-    Need { usual: Int(usual) + 1, on_order: Int(due) + beyond, due, owed: Int(owed) * 10_000 }
+    (usual, due, beyond, debt) = kinds[kind]
+    Need {
+      usual: Int(usual) + 1,
+      on_order: Int(due) + beyond,
+      due,
+      rounding_debt: Int(debt) * 10_000,
+    }
   })
 
   shares = divide(stock % (needs.sum(need => need.on_order) + 1), needs).shares

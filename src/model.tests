@@ -54,7 +54,7 @@ pub fn Model.allocated_from(self, lot: Int, pharmacy: Int) -> Int {
     + @cartons.count(carton => carton == Carton { lot, place: :beyond_usual(pharmacy) })
 }
 
-pub fn Model.owed(self, pharmacy: Int) -> Int {
+pub fn Model.rounding_debt(self, pharmacy: Int) -> Int {
   @debts.filter(debt => debt.pharmacy == pharmacy).sum(debt => debt.millionths)
 }
 
@@ -221,12 +221,12 @@ fn Model.share_out(self, stock: Int, within: [Int], beyond: [Int], to_repay: [In
     return Amounts { within, beyond: spare, repaid: to_repay, millionths: zeros }
   }
 
-  owed = everyone.map(i => @owed(i))
-  first = shares(stock, everyone.map(i => within[i] + to_repay[i]), @usual, owed)
+  debts = everyone.map(i => @rounding_debt(i))
+  first = shares(stock, everyone.map(i => within[i] + to_repay[i]), @usual, debts)
   repaid = everyone.map(i => min(first[i].0, to_repay[i]))
   kept = everyone.map(i => first[i].0 - repaid[i])
   awaited = everyone.map(i => within[i] - kept[i])
-  second = shares(repaid.sum(), awaited, @usual, everyone.map(i => owed[i] + first[i].1))
+  second = shares(repaid.sum(), awaited, @usual, everyone.map(i => debts[i] + first[i].1))
   Amounts {
     within: everyone.map(i => kept[i] + second[i].0),
     beyond: zeros,
@@ -236,7 +236,7 @@ fn Model.share_out(self, stock: Int, within: [Int], beyond: [Int], to_repay: [In
 }
 
 // Returns each pharmacy's cartons, and the millionths by which those fall short of its exact share.
-fn shares(stock: Int, wants: [Int], weights: [Int], owed: [Int]) -> List<(Int, Int)> {
+fn shares(stock: Int, wants: [Int], weights: [Int], debts: [Int]) -> List<(Int, Int)> {
   if stock >= wants.sum() { return wants.map(want => (want, 0)) }
 
   // Somebody whose share reaches what they want gets just that, and the others start again.
@@ -247,7 +247,7 @@ fn shares(stock: Int, wants: [Int], weights: [Int], owed: [Int]) -> List<(Int, I
       is some(met) {
     var others = copy wants
     others[met] = 0
-    var all_shares = shares(stock - wants[met], others, weights, owed)
+    var all_shares = shares(stock - wants[met], others, weights, debts)
     all_shares[met] = (wants[met], 0)
     return all_shares
   }
@@ -261,7 +261,7 @@ fn shares(stock: Int, wants: [Int], weights: [Int], owed: [Int]) -> List<(Int, I
 
   while cartons.sum() < stock {
     rounded_down = everyone.filter(i => cartons[i] * 1_000_000 < exact[i])
-    next = rounded_down.min_by(i => (cartons[i] * 1_000_000 - exact[i] - owed[i], wants[i], i))
+    next = rounded_down.min_by(i => (cartons[i] * 1_000_000 - exact[i] - debts[i], wants[i], i))
       else panic("nobody was rounded down")
     cartons[next] += 1
   }

@@ -33,7 +33,7 @@ pub fn Distributor.needs(self) -> List<Need> {
     usual: accounts[pharmacy].usual,
     on_order: accounts[pharmacy].on_order,
     due: @demands[pharmacy].due,
-    owed: accounts[pharmacy].owed,
+    rounding_debt: accounts[pharmacy].rounding_debt,
     borrowed: max(@demands[pharmacy].borrowed, 0),  // A credit changes no share.
   })
 }

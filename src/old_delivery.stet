@@ -27,7 +27,7 @@ fn Distributor.distribute_as_before(edit self) -> List<Shipment> {
   shipments
 }
 
-// The old division enters its own shares in the book, so its fractions are read back from there.
+// The old division enters its own shares in the book, so its rounding is read back from there.
 fn Distributor.divide_as_before(edit self, cartons: Cartons) -> List<Share> {
   claim rules.divides(cartons, result, @demands) and result.all(share => share.lent == 0)
 
@@ -49,7 +49,7 @@ fn Distributor.divide_as_before(edit self, cartons: Cartons) -> List<Share> {
     shares.push(Share {
       due,
       extra: ration - due,
-      fraction: after[pharmacy].owed - before[pharmacy].owed,
+      debt_change: after[pharmacy].rounding_debt - before[pharmacy].rounding_debt,
     })
   }
 

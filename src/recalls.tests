@@ -20,7 +20,7 @@ test "a recall undoes the lot's rounding debts" {
   events = "{big_and_small}; order Big 9; order Small 1; deliver A 3"
   expect distributor_after("{events}; deliver B 3; recall B", method).accounts()
     == distributor_after(events, method).accounts()
-  expect distributor_after(events, method).accounts()[1].owed == 300_000
+  expect distributor_after(events, method).accounts()[1].rounding_debt == 300_000
 }
 
 test "recalled cartons that were beyond usual demand still are" {

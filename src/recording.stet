@@ -30,7 +30,7 @@ fn Distributor.record_lot(edit self, lot: Size, shares: [Share]) -> List<Shipmen
     invariant @has_shipped(shipments, old self)
     invariant @stock.lots[lot].held >= rules.total(shares[pharmacy..])
     invariant every i in 0..shares.size {
-      rules.fraction_to(i, shipments) == if i < pharmacy { shares[i].fraction } else { 0 }
+      rules.debt_change_of(i, shipments) == if i < pharmacy { shares[i].debt_change } else { 0 }
     }
 
     if share == Share {} { continue }

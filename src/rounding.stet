@@ -4,24 +4,25 @@ part debt_limit, share_proofs
 
 import ./book { Cartons, millionths_per_carton }
 
-pub data Want { cartons: Cartons, weight: Cartons, owed: Int } where cartons == 0 or weight > 0
+pub data Want { cartons: Cartons, weight: Cartons, rounding_debt: Int }
+  where cartons == 0 or weight > 0
 
 // So many cartons for so much weight. The weights together may not fit in an Int.
 pub data Rate { cartons: Cartons, weight: i128 } where weight > 0
 
-// `fraction` is what the rounding adds to the pharmacy's debt: its exact share less `cartons`, in
-// millionths.
-pub data Portion { cartons: Cartons, fraction: Int }
+// `debt_change` is what the rounding adds to the pharmacy's debt: its exact share less `cartons`,
+// in millionths.
+pub data Portion { cartons: Cartons, debt_change: Int }
 
 // True if `cartons` is less than one carton away from the exact share, `stock * weight / total`.
 pub spec fn is_rounded_share(cartons: Int, stock: Int, weight: Int, total: Int) -> Bool {
   (cartons - 1) * total < stock * weight < (cartons + 1) * total
 }
 
-// True if the cartons and the fraction together are the exact share, to within a millionth.
+// True if the cartons and the change in debt are the exact share, to within a millionth.
 pub spec fn accounts_for_share(portion: Portion, stock: Int, weight: Int, total: Int) -> Bool {
   is_rounded_share(
-    portion.cartons * millionths_per_carton + portion.fraction,
+    portion.cartons * millionths_per_carton + portion.debt_change,
     stock * millionths_per_carton,
     weight,
     total,
@@ -32,7 +33,7 @@ pub spec fn accounts_for_share(portion: Portion, stock: Int, weight: Int, total:
 // share reaches it.
 pub spec fn is_share_at(rate: Rate, portion: Portion, wanted: Int, weight: Int) -> Bool {
   if rate.cartons * weight >= wanted * rate.weight {
-    portion.cartons == wanted and portion.fraction == 0
+    portion.cartons == wanted and portion.debt_change == 0
   } else {
     is_rounded_share(portion.cartons, rate.cartons, weight, rate.weight)
       and accounts_for_share(portion, rate.cartons, weight, rate.weight)
@@ -44,14 +45,14 @@ pub spec fn scaled_share(rate: Rate, wanted: Int, weight: Int) -> Int {
   min(rate.cartons * weight, wanted * rate.weight)
 }
 
-// True if nobody who was rounded down was owed more, counting this round's fraction, than somebody
-// who was rounded up.
-pub spec fn favors_most_owed(portions: [Portion], wants: [Want]) -> Bool {
+// True if nobody who was rounded down had a larger debt, counting this round's fraction, than
+// somebody who was rounded up.
+pub spec fn favors_largest_debts(portions: [Portion], wants: [Want]) -> Bool {
   portions.size == wants.size and every up in 0..wants.size {
     every down in 0..wants.size {
-      if portions[up].fraction < 0 < portions[down].fraction {
-        wants[down].owed + portions[down].fraction
-          <= wants[up].owed + portions[up].fraction + millionths_per_carton
+      if portions[up].debt_change < 0 < portions[down].debt_change {
+        wants[down].rounding_debt + portions[down].debt_change
+          <= wants[up].rounding_debt + portions[up].debt_change + millionths_per_carton
       }
     }
   }
@@ -63,9 +64,9 @@ pub fn split(stock: Cartons, wants: [Want]) -> List<Portion> {
   claim result.sum(portion => portion.cartons) == min(stock, wants.sum(want => want.cartons))
   claim every i in 0..wants.size { result[i].cartons <= wants[i].cartons }
 
-  // What one pharmacy gains by rounding, the others are owed.
-  claim result.sum(portion => portion.fraction) == 0
-  claim favors_most_owed(result, wants)
+  // What one pharmacy gains by rounding, the others lose.
+  claim result.sum(portion => portion.debt_change) == 0
+  claim favors_largest_debts(result, wants)
 
   // Of two wants that are alike, the first never gets fewer.
   claim every later, want in wants {
@@ -77,7 +78,7 @@ pub fn split(stock: Cartons, wants: [Want]) -> List<Portion> {
   spec wanted = wants.sum(want => want.cartons)
   claim if stock >= wanted {
     every i in 0..wants.size {
-      result[i].cartons == wants[i].cartons and result[i].fraction == 0
+      result[i].cartons == wants[i].cartons and result[i].debt_change == 0
     }
   }
 
@@ -97,7 +98,7 @@ pub fn split(stock: Cartons, wants: [Want]) -> List<Portion> {
   }
 
   if stock >= wants.sum(want => want.cartons) {
-    return wants.map(want => Portion { cartons: want.cartons, fraction: 0 })
+    return wants.map(want => Portion { cartons: want.cartons, debt_change: 0 })
   }
 
   rate = common_rate(stock, wants)
@@ -148,13 +149,13 @@ pub fn common_rate(stock: Cartons, wants: [Want]) -> Rate {
 fn Rate.meets(self, want: Want) -> Bool { i128(@cartons) * want.weight / @weight >= want.cartons }
 
 // Rounds each exact share, `shares[i] / total`, down. Then it gives one spare carton each to those
-// who are owed most.
+// with the largest rounding debts.
 fn round_shares(stock: Cartons, shares: [i128], total: i128, wants: [Want]) -> List<Portion> {
   proved require shares.size == wants.size and are_exact_shares(shares, total, stock)
   claim result.size == wants.size
   claim result.sum(portion => portion.cartons) == stock
-  claim result.sum(portion => portion.fraction) == 0
-  claim favors_most_owed(result, wants)
+  claim result.sum(portion => portion.debt_change) == 0
+  claim favors_largest_debts(result, wants)
   claim every i, portion in result {
     is_rounded_share(portion.cartons, shares[i], 1, total)
       and accounts_for_share(portion, shares[i], 1, total)
@@ -170,13 +171,13 @@ fn round_shares(stock: Cartons, shares: [i128], total: i128, wants: [Want]) -> L
 
   floors = round_down(stock, shares, total, wants)
   turns = List.filled_by(wants.size, i => Turn {
-    owed: wants[i].owed + Int(floors[i].remainder),
+    rounding_debt: wants[i].rounding_debt + Int(floors[i].remainder),
     wanted: wants[i].cartons,
   })
 
   spare = stock - floors.sum(floor => floor.units)
   round_up_in_turn(floors, millionths_per_carton, spare, turns)
-    .map(share => Portion { cartons: share.units, fraction: Int(share.remainder) })
+    .map(share => Portion { cartons: share.units, debt_change: Int(share.remainder) })
 }
 
 spec fn are_exact_shares(shares: [i128], total: Int, stock: Int) -> Bool {
@@ -214,7 +215,7 @@ fn round_down(stock: Cartons, shares: [i128], total: i128, wants: [Want]) -> Lis
 
   spare = (stock - cartons.sum()) * millionths_per_carton - floors.sum(floor => floor.units)
   proof remainders_add_up(shares, total, cartons, floors)
-  turns = wants.map(want => Turn { owed: 0, wanted: want.cartons })
+  turns = wants.map(want => Turn { rounding_debt: 0, wanted: want.cartons })
   fractions = round_up_in_turn(floors, total, spare, turns)
   List.filled_by(shares.size, i => Rounded { units: cartons[i], remainder: fractions[i].units })
 }
@@ -289,9 +290,9 @@ spec fn follows_turns(amounts: [Rounded], floors: [Rounded], turns: [Turn]) -> B
   }
 }
 
-data Turn { owed: Int, wanted: Cartons }
+data Turn { rounding_debt: Int, wanted: Cartons }
 
 // A tie goes to the smaller want, and then to whoever is listed first, since the sort is stable.
 fn comes_before(a: Turn, b: Turn) -> Bool {
-  a.owed > b.owed or (a.owed == b.owed and a.wanted < b.wanted)
+  a.rounding_debt > b.rounding_debt or (a.rounding_debt == b.rounding_debt and a.wanted < b.wanted)
 }

@@ -1,8 +1,10 @@
 // In these tests, shares go by what's wanted, unless the weights are given.
-fn want(cartons: Cartons, owed: Int = 0) -> Want { Want { cartons, weight: cartons, owed } }
+fn want(cartons: Cartons, debt: Int = 0) -> Want {
+  Want { cartons, weight: cartons, rounding_debt: debt }
+}
 
 fn cartons_for(stock: Cartons, wants: [(Cartons, Int)]) -> List<Int> {
-  split(stock, wants.map(((cartons, owed)) => want(cartons, owed))).map(portion => portion.cartons)
+  split(stock, wants.map(((cartons, debt)) => want(cartons, debt))).map(portion => portion.cartons)
 }
 
 expect cartons_for(5, []) == []
@@ -12,17 +14,17 @@ expect cartons_for(9, [(3, 0), (4, 0)]) == [3, 4]
 
 test "the fractions say who gained and who lost by rounding" {
   expect split(3, [want(9), want(1)])
-    == [Portion { cartons: 3, fraction: -300_000 }, Portion { cartons: 0, fraction: 300_000 }]
+    == [Portion { cartons: 3, debt_change: -300_000 }, Portion { cartons: 0, debt_change: 300_000 }]
 }
 
 test "a share that reaches its want stops there, and the rest is shared afresh" {
   wants = [(1, 10), (4, 9), (20, 20), (20, 10), (0, 50)].map(((cartons, weight)) => Want {
     cartons,
     weight,
-    owed: 0,
+    rounding_debt: 0,
   })
 
-  expect split(21, wants).map(portion => (portion.cartons, portion.fraction))
+  expect split(21, wants).map(portion => (portion.cartons, portion.debt_change))
     == [(1, 0), (4, 0), (11, -333_333), (5, 333_333), (0, 0)]
 }
 
@@ -40,7 +42,7 @@ test "a tie goes to the smaller want, and then to the first" {
 }
 
 test "among equal weights too, a tie goes to the smaller want" {
-  wants = [9, 8, 7].map(cartons => Want { cartons, weight: 5, owed: 0 })
+  wants = [9, 8, 7].map(cartons => Want { cartons, weight: 5, rounding_debt: 0 })
   expect split(4, wants).map(portion => portion.cartons) == [1, 1, 2]
 }
 
@@ -51,7 +53,7 @@ test "the millionths that are left over go to whoever would win a tie" {
 }
 
 test "a millionth of a debt can settle what exact fractions would call a tie" {
-  debts = split(1, [1, 2, 3].map(cartons => want(cartons))).map(portion => portion.fraction)
+  debts = split(1, [1, 2, 3].map(cartons => want(cartons))).map(portion => portion.debt_change)
   expect debts == [166_667, 333_333, -500_000]
 
   // Exactly, the first two are owed 1/6 + 1/2 and 1/3 + 1/3, and the smaller want would win.
@@ -75,7 +77,7 @@ test "any stock can be split by weights of any size" (
   wants = pairs.map(((cartons, weight)) => Want {
     cartons: cartons % most,
     weight: if is_heavy { Int.max_value() - weight + 1 } else { weight },
-    owed: 0,
+    rounding_debt: 0,
   })
 
   wanted = wants.sum(want => want.cartons)
@@ -94,7 +96,7 @@ test "over many rounds, everyone stays within two cartons of their exact share" 
   for stock in deliveries.repeat(10) {
     given += min(Int(stock), total)
     for index, portion in split(stock, wants) {
-      wants[index].owed += portion.fraction
+      wants[index].rounding_debt += portion.debt_change
       received[index] += portion.cartons
       expect (received[index] * total - given * sizes[index]).abs() <= 2 * total
     }
@@ -105,7 +107,7 @@ test "the smallest pharmacy gets exactly its turns" {
   var wants = [60, 39, 1].map(cartons => want(cartons)), received = 0
   for _ in 0..100 {
     portions = split(7, wants)
-    for index, portion in portions { wants[index].owed += portion.fraction }
+    for index, portion in portions { wants[index].rounding_debt += portion.debt_change }
     received += portions[2].cartons
   }
 

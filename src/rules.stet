@@ -10,8 +10,12 @@ pub spec fn due_to(pharmacy: Int, shipments: [Shipment]) -> Int {
 }
 
 // What the shipments add to a pharmacy's rounding debt.
-pub spec fn fraction_to(pharmacy: Int, shipments: [Shipment]) -> Int {
-  shipments.sum(shipment => if shipment.pharmacy == pharmacy { shipment.share.fraction } else { 0 })
+pub spec fn debt_change_of(pharmacy: Int, shipments: [Shipment]) -> Int {
+  shipments.sum(shipment => if shipment.pharmacy == pharmacy {
+    shipment.share.debt_change
+  } else {
+    0
+  })
 }
 
 // True if these shipments leave just `left` of a pharmacy's totals for a delivery.
@@ -19,7 +23,7 @@ pub spec fn leaves(pharmacy: Int, totals: Share, shipments: [Shipment], left: Sh
   left.due == totals.due - due_to(pharmacy, shipments)
     and left.due + left.extra == totals.due + totals.extra - cartons_to(pharmacy, shipments)
     and left.lent == totals.lent - lent_to(pharmacy, shipments)
-    and left.fraction == totals.fraction - fraction_to(pharmacy, shipments)
+    and left.debt_change == totals.debt_change - debt_change_of(pharmacy, shipments)
 }
 
 // True if `now` is what's left of `was` once these shipments have gone out.
@@ -99,7 +103,7 @@ pub spec fn are_urgent_for(pharmacy: Int, shipments: [Shipment], is_loan: Bool) 
   every shipment in shipments {
     shipment.pharmacy == pharmacy
       and shipment.share.extra == 0
-      and shipment.share.fraction == 0
+      and shipment.share.debt_change == 0
       and shipment.share.lent == if is_loan { shipment.share.due } else { 0 }
   }
 }
@@ -135,7 +139,7 @@ pub spec fn settle_with_usual_demand(shipments: [Shipment], was: Stock, due: Int
 }
 
 pub spec fn is_only_extra(share: Share) -> Bool {
-  share.due == 0 and share.lent == 0 and share.fraction == 0
+  share.due == 0 and share.lent == 0 and share.debt_change == 0
 }
 
 pub spec fn is_nobody_waiting(demands: [Demand]) -> Bool {

@@ -57,7 +57,7 @@ proof fn remainders_add_up(shares: [i128], total: Int, cartons: [Int], floors: [
 pub proof fn gets_its_part(rate: Rate, portion: Portion, want: Want, stock: Int, total: Int) {
   require is_share_at(rate, portion, want.cartons, want.weight)
   require total > 0 and rate.cartons * total >= stock * rate.weight
-  claim (portion.cartons == want.cartons and portion.fraction == 0)
-    or (portion.cartons * millionths_per_carton + portion.fraction + 1) * total
+  claim (portion.cartons == want.cartons and portion.debt_change == 0)
+    or (portion.cartons * millionths_per_carton + portion.debt_change + 1) * total
       > stock * millionths_per_carton * want.weight
 }

@@ -183,7 +183,7 @@ test "whatever the back orders, everybody gets their part by usual demand, or al
         repaid = division.divide(divided, needs).shares[who].repaid()
       }
 
-      fraction = shares.sum(share => share.fraction)
+      fraction = shares.sum(share => share.debt_change)
       before_rounding = (due + repaid) * book.millionths_per_carton + fraction
       part = divided * book.millionths_per_carton * usual[who] / max(usual.sum(), 1)
       expect before_rounding >= min(part, needs[who].due * book.millionths_per_carton)

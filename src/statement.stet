@@ -18,7 +18,7 @@ pub fn to_csv(history: History) -> Text {
       "{account.on_order}",
       "{demand.due}",
       "{demand.borrowed}",
-      "{in_cartons(account.owed)}",
+      "{in_cartons(account.rounding_debt)}",
     ]
     output.add("{cells.join(",")}\n")
   }

@@ -85,9 +85,9 @@ test "without recalls, the book's debts stay within the limit that's proved for 
   var real = distributor_for(:fair, usual)
   for event in events_for(steps.filter(step => step is not :recall(_)).repeat(3)) {
     _ = real.apply(event)
-    debts = real.accounts().map(account => account.owed)
+    debts = real.accounts().map(account => account.rounding_debt)
     expect debts.sum() == 0
-    expect debts.all(owed => 2 * owed.abs() <= (pharmacy_count - 1) * millionths_per_carton)
+    expect debts.all(debt => 2 * debt.abs() <= (pharmacy_count - 1) * millionths_per_carton)
   }
 }
 
@@ -102,7 +102,7 @@ test "a pharmacy whose turns were all recalled gets them again, one after anothe
 
   expect real.allocated == [27, 3]
   for lot in turns { _ = real.apply(:recall(lot)) }
-  expect real.accounts()[1].owed > 2 * millionths_per_carton
+  expect real.accounts()[1].rounding_debt > 2 * millionths_per_carton
   for lot in 30..33 { _ = real.apply(:deliver(lot, 1)) }
   expect real.allocated == [27, 3]
 }

@@ -14,8 +14,8 @@ test "each division agrees with the model" (usual: [Few; pharmacy_count], steps:
     model.apply(event)
     expect real.stock.held == model.held()
     for who, account in real.accounts() {
-      expect (real.allocated[who], account.on_order, account.owed)
-        == (model.allocated(who), model.on_order(who), model.owed(who))
+      expect (real.allocated[who], account.on_order, account.rounding_debt)
+        == (model.allocated(who), model.on_order(who), model.rounding_debt(who))
       expect real.demands[who].borrowed == model.borrowed(who)
     }
   }
