@@ -275,11 +275,11 @@ test "with any ceiling, in a shortage, what a borrower repays comes off its lead
     _ = real.apply(:advance(0, advance))
     (lead, borrowed) = (real.allocated[0] - real.allocated[1], real.demands[0].borrowed)
 
-    is_at_ceiling = ceiling is some(limit) and real.demands[1].due == limit * usual
-    divided = max(real.demands.sum(demand => demand.due) - 1 - missing, 0)
+    is_at_ceiling = ceiling is some(limit) and real.demands[1].short == limit * usual
+    divided = max(real.demands.sum(demand => demand.short) - 1 - missing, 0)
     _ = real.apply(:deliver(at + 1, divided + usual - real.stock.held))
     given_up = lead - (real.allocated[0] - real.allocated[1])
-    if is_at_ceiling or real.demands[1].due > 0 {
+    if is_at_ceiling or real.demands[1].short > 0 {
       expect borrowed - real.demands[0].borrowed <= max(given_up, 0) + 2
     }
 

@@ -273,7 +273,7 @@ test "a ceiling cuts a repayment just to fit, and changes no carton or rounding 
 
   expect (limited.allocated, limited.accounts()) == (lifted.allocated, lifted.accounts())
   for who, was in before {
-    room = max(ceiling * usual[who] - (was.due - limited.demands[who].due), 0)
+    room = max(ceiling * usual[who] - (was.short - limited.demands[who].short), 0)
     expect was.borrowed - limited.demands[who].borrowed
       == min(was.borrowed - lifted.demands[who].borrowed, room)
   }

@@ -11,7 +11,7 @@ pub type Demand {
   pub readonly on_order: Cartons = 0,
 
   // Cartons that were ordered within usual demand, and are still awaited.
-  pub readonly due: Cartons = 0,
+  pub readonly short: Cartons = 0,
 
   // How many more cartons count as usual demand in this round.
   pub readonly allowance: Cartons,
@@ -20,7 +20,7 @@ pub type Demand {
   // repaid cartons that were then recalled.
   pub readonly borrowed: Int = 0,
 }
-  claim @due <= @on_order and @allowance <= @usual
+  claim @short <= @on_order and @allowance <= @usual
 
 pub fn Demand.new(usual: Cartons) -> Demand { Demand { usual, allowance: usual } }
 
@@ -33,28 +33,28 @@ pub fn Demand.begin_round(edit self) { @allowance = @usual }
 // Returns the cartons that it adds to the back order. Usual demand that doesn't fit takes the place
 // of cartons that were ordered beyond usual demand. Otherwise an inflated order would crowd it out,
 // and so change everybody's share. The order uses up the allowance as it's written, even where it's
-// cut, or else repeating it would make more cartons due.
+// cut, or else repeating it would count more cartons as usual demand.
 pub fn Demand.order(edit self, cartons: Cartons, ceiling: Rounds?) -> Cartons {
   claim result == @on_order - old @on_order
 
   // Unless cartons beyond usual demand keep some of it out, it counts as an order of what fits.
-  claim if result == cartons or old (@on_order == @due) {
-    @due == old @due + min(result, old @allowance)
+  claim if result == cartons or old (@on_order == @short) {
+    @short == old @short + min(result, old @allowance)
   }
 
-  // However an order is cut up, no more than the round's allowance becomes due.
-  claim @due + @allowance <= old (@due + @allowance)
+  // However an order is cut up, no more than the round's allowance counts as usual demand.
+  claim @short + @allowance <= old (@short + @allowance)
 
   added = @fitting(cartons, waiting: @on_order, ceiling)
   counted = min(cartons, @allowance)
   @on_order += added
-  @due += @fitting(counted, waiting: @due, ceiling)
+  @short += @fitting(counted, waiting: @short, ceiling)
   @allowance -= counted
   added
 }
 
 // Whatever the ceiling, cartons beyond usual demand, whether they're in this order or already on
-// order, make no difference to what's due or to what's left of the allowance.
+// order, make no difference to `short` or to what's left of the allowance.
 pub fn padding_crowds_out_nothing(
   edit honest: Demand,
   edit inflated: Demand,
@@ -63,13 +63,13 @@ pub fn padding_crowds_out_nothing(
   ceiling: Rounds?,
 ) -> Bool {
   require honest.usual == inflated.usual
-  require honest.due == inflated.due and honest.allowance == inflated.allowance
+  require honest.short == inflated.short and honest.allowance == inflated.allowance
   require padded == cartons or padded > cartons >= honest.allowance
   claim result
 
   _ = honest.order(cartons, ceiling)
   _ = inflated.order(padded, ceiling)
-  honest.due == inflated.due and honest.allowance == inflated.allowance
+  honest.short == inflated.short and honest.allowance == inflated.allowance
 }
 
 // Returns how many of these cartons fit under the ceiling, beside those that are `waiting`.
@@ -79,22 +79,22 @@ pub fn Demand.fitting(self, cartons: Cartons, waiting: Cartons, ceiling: Rounds?
   Int(min(max(room, 0), cartons))
 }
 
-// Cuts the back order down to `keeping` cartons, of which as many as possible stay due.
+// Cuts the back order down to `keeping` cartons. Those beyond usual demand go first.
 pub fn Demand.cut_to(edit self, keeping: Cartons) {
   @on_order = min(@on_order, keeping)
-  @due = min(@due, keeping)
+  @short = min(@short, keeping)
 }
 
 // A pharmacy's own cancellation says what to keep, and not how many to drop, since otherwise an
-// inflated order could soak it up. What's dropped from `due` may be ordered again, within this
+// inflated order could soak it up. What's dropped from `short` may be ordered again, within this
 // round's usual demand.
 pub fn Demand.cancel(edit self, keeping: Cartons) {
-  claim @due == min(old @due, keeping)
+  claim @short == min(old @short, keeping)
 
-  // Canceling and ordering again can't make more cartons due.
-  claim @due + @allowance <= old (@due + @allowance)
+  // Canceling and ordering again can't count more cartons as usual demand.
+  claim @short + @allowance <= old (@short + @allowance)
 
-  dropped = @due - min(@due, keeping)
+  dropped = @short - min(@short, keeping)
   @cut_to(keeping)
   @allowance += min(dropped, @usual - @allowance)
 }
@@ -108,20 +108,20 @@ pub fn Demand.lendable(self, cartons: Cartons) -> Cartons {
 // Cuts a delivery's repayment to the room that its cartons within usual demand leave under the
 // ceiling. Beyond that, the pharmacy would be repaying with cartons that it couldn't have had.
 pub fn Demand.limit_repayment(self, share: Share, ceiling: Rounds?) -> Share {
-  Share { ..share, lent: -@fitting(share.repaid(), waiting: share.due, ceiling) }
+  Share { ..share, lent: -@fitting(share.repaid(), waiting: share.within_usual, ceiling) }
 }
 
 pub fn Demand.supply(edit self, share: Share) {
-  require share.due <= @due and share.extra <= @on_order - @due
+  require share.within_usual <= @short and share.beyond_usual <= @on_order - @short
 
   @on_order -= share.cartons()
-  @due -= share.due
+  @short -= share.within_usual
   @borrowed += share.lent
 }
 
-// Recalled cartons that were due are due again, without using this round's allowance.
+// Recalled cartons that were within usual demand still are, without using this round's allowance.
 pub fn Demand.take_back(edit self, share: Share) {
   @on_order += share.cartons()
-  @due += share.due
+  @short += share.within_usual
   @borrowed -= share.lent
 }

@@ -84,14 +84,14 @@ pub fn Distributor.apply(edit self, event: Event) -> List<Shipment> {
 
   // An urgent request is met as far as the held stock goes, but never beyond usual demand.
   claim if event is :urgent(pharmacy, cartons) {
-    cartons_in(result) == min(min(cartons, old @demands[pharmacy].due), old @stock.held)
+    cartons_in(result) == min(min(cartons, old @demands[pharmacy].short), old @stock.held)
       and rules.are_urgent_for(pharmacy, result, is_loan: false)
   }
 
   // So is an advance. The new division lends it, as far as usual demand leaves room.
   claim if event is :advance(pharmacy, cartons) {
     was = (old @demands)[pharmacy]
-    if_urgent = min(min(cartons, was.due), old @stock.held)
+    if_urgent = min(min(cartons, was.short), old @stock.held)
     room = max(was.usual - was.borrowed, 0)
     rules.are_urgent_for(pharmacy, result, is_loan: @method == :fair)
       and cartons_in(result) == if @method == :fair { min(if_urgent, room) } else { if_urgent }
@@ -185,7 +185,7 @@ fn Distributor.set_ceiling(edit self, ceiling: Rounds?) {
   }
 }
 
-// Sends what it can at once, from all that's held back. Only cartons that are due can be sent, or a
+// Sends what it can at once, from all that's held back. Only usual demand can be met, or a
 // pharmacy could inflate its order and call it urgent.
 fn Distributor.send_urgently(
   edit self,
@@ -195,18 +195,18 @@ fn Distributor.send_urgently(
 ) -> List<Shipment> {
   claim pharmacy < @demands.size
   claim @has_shipped(result, old self) and rules.are_urgent_for(pharmacy, result, is_loan)
-  claim cartons_in(result) == min(min(cartons, old @demands[pharmacy].due), old @stock.held)
+  claim cartons_in(result) == min(min(cartons, old @demands[pharmacy].short), old @stock.held)
 
-  var shipments = List<Shipment>(), wanted = min(cartons, @demands[pharmacy].due)
+  var shipments = List<Shipment>(), wanted = min(cartons, @demands[pharmacy].short)
   while wanted > 0 {
     invariant @has_shipped(shipments, old self)
       and rules.are_urgent_for(pharmacy, shipments, is_loan)
-    invariant cartons_in(shipments) + wanted == min(cartons, old @demands[pharmacy].due)
+    invariant cartons_in(shipments) + wanted == min(cartons, old @demands[pharmacy].short)
     invariant cartons_in(shipments) + @stock.held == old @stock.held
 
     batch = @stock.next_batch(0) else break
     sent = min(wanted, batch.cartons)
-    share = Share { due: sent, lent: if is_loan { sent } else { 0 } }
+    share = Share { within_usual: sent, lent: if is_loan { sent } else { 0 } }
     shipment = Shipment { lot: batch.lot, pharmacy, share }
     @record(shipment)
     shipments.push(shipment)

@@ -2,18 +2,18 @@
 import ./book { Cartons, millionths_per_carton }
 import ./rounding { Portion, Want }
 
-// `due` is the part of the back order that was within usual demand when it was placed.
+// `short` is the part of the back order that was within usual demand when it was placed.
 // `borrowed` is the cartons that it has to repay.
 pub data Need {
   usual: Cartons,
   on_order: Cartons,
-  due: Cartons,
+  short: Cartons,
   rounding_debt: Int,
   borrowed: Cartons = 0,
 }
-  where due <= on_order
-    and (usual > 0 or (due == 0 and borrowed == 0))
-    and borrowed <= Int.max_value() - due  // Both were ordered, and the orders' total fits.
+  where short <= on_order
+    and (usual > 0 or (short == 0 and borrowed == 0))
+    and borrowed <= Int.max_value() - short  // Both were ordered, and the orders' total fits.
 
 // The need partway through a delivery, when only `left` of the pharmacy's `total` is still to go
 // out. The lots that have gone have already changed its rounding debt.
@@ -21,7 +21,7 @@ pub fn Need.remaining(self, total: Share, left: Share) -> Need {
   Need {
     usual: @usual,
     on_order: left.cartons(),
-    due: left.due,
+    short: left.within_usual,
     rounding_debt: @rounding_debt + total.debt_change - left.debt_change,
     borrowed: left.repaid(),
   }
@@ -29,16 +29,21 @@ pub fn Need.remaining(self, total: Share, left: Share) -> Need {
 
 // `debt_change` is what the rounding adds to the pharmacy's debt, in millionths. `lent` is what the
 // share adds to the cartons that the pharmacy has borrowed, so it's negative for a repayment.
-pub data Share { due: Cartons = 0, extra: Cartons = 0, debt_change: Int = 0, lent: Int = 0 }
+pub data Share {
+  within_usual: Cartons = 0,
+  beyond_usual: Cartons = 0,
+  debt_change: Int = 0,
+  lent: Int = 0,
+}
 
-pub fn Share.cartons(self) -> Cartons { @due + @extra }
+pub fn Share.cartons(self) -> Cartons { @within_usual + @beyond_usual }
 
 pub fn Share.repaid(self) -> Cartons { max(-@lent, 0) }
 
 pub fn Share.minus(self, part: Share) -> Share {
   Share {
-    due: @due - part.due,
-    extra: @extra - part.extra,
+    within_usual: @within_usual - part.within_usual,
+    beyond_usual: @beyond_usual - part.beyond_usual,
     debt_change: @debt_change - part.debt_change,
     lent: @lent - part.lent,
   }
@@ -50,52 +55,55 @@ pub fn divide(stock: Cartons, needs: [Need]) -> Division {
   claim result.shares.size == needs.size
 
   // No carton is lost or invented.
-  claim result.shares.sum(share => share.due + share.extra) + result.held_back == stock
+  claim result.shares.sum(share => share.within_usual + share.beyond_usual) + result.held_back
+    == stock
 
   // Nobody gets more than they have on order.
   claim every i in 0..needs.size {
-    result.shares[i].due <= needs[i].due
-      and result.shares[i].extra <= needs[i].on_order - needs[i].due
+    result.shares[i].within_usual <= needs[i].short
+      and result.shares[i].beyond_usual <= needs[i].on_order - needs[i].short
   }
 
   // Nothing is held back while somebody is waiting.
   claim if result.held_back > 0 {
     every i in 0..needs.size {
-      result.shares[i].due + result.shares[i].extra == needs[i].on_order
+      result.shares[i].within_usual + result.shares[i].beyond_usual == needs[i].on_order
     }
   }
 
   // Nobody gets anything beyond usual demand while somebody is short of theirs.
   claim if is_anyone_short(result, needs) {
-    every share in result.shares { share.extra == 0 }
+    every share in result.shares { share.beyond_usual == 0 }
   }
 
   // In a shortage with no advances, everybody's share is their usual demand at one rate, up to what
-  // they're due, and the rounding goes to their debt. At that rate, the exact shares add up to the
-  // stock.
+  // they're short, and the rounding goes to their debt. At that rate, the exact shares add up to
+  // the stock.
   spec has_no_advances = every need in needs { need.borrowed == 0 }
   claim if has_no_advances
-      and stock < needs.sum(need => need.due)
+      and stock < needs.sum(need => need.short)
       and rounding.common_rate(stock, usual_wants(needs)) returns rate {
-    needs.sum(need => rounding.scaled_share(rate, need.due, need.usual)) == stock * rate.weight
+    needs.sum(need => rounding.scaled_share(rate, need.short, need.usual)) == stock * rate.weight
       and every i, share in result.shares {
-        portion = Portion { cartons: share.due, debt_change: share.debt_change }
-        rounding.is_share_at(rate, portion, needs[i].due, needs[i].usual)
+        portion = Portion { cartons: share.within_usual, debt_change: share.debt_change }
+        rounding.is_share_at(rate, portion, needs[i].short, needs[i].usual)
       }
   }
 
   // Whatever the back orders and the advances, a share before rounding, counting what's repaid, is
   // at least the pharmacy's part of the stock, going by everybody's usual demand, or else all that
-  // it's due.
+  // it's short.
   claim have_their_parts(result.shares, stock, needs)
 
   // Nobody repays more than they owe, and a division lends nothing.
   claim every i, share in result.shares { -needs[i].borrowed <= share.lent <= 0 }
 
   // Stock that meets all usual demand withholds nothing, and clears every advance.
-  claim if stock >= needs.sum(need => need.due) {
+  claim if stock >= needs.sum(need => need.short) {
     every i, share in result.shares {
-      share.due == needs[i].due and share.debt_change == 0 and share.lent == -needs[i].borrowed
+      share.within_usual == needs[i].short
+        and share.debt_change == 0
+        and share.lent == -needs[i].borrowed
     }
   }
 
@@ -116,8 +124,8 @@ pub fn divide(stock: Cartons, needs: [Need]) -> Division {
   claim every later, need in needs {
     every first in 0..later {
       if has_no_advances and needs[first] == need {
-        result.shares[first].due >= result.shares[later].due
-          and result.shares[first].extra >= result.shares[later].extra
+        result.shares[first].within_usual >= result.shares[later].within_usual
+          and result.shares[first].beyond_usual >= result.shares[later].beyond_usual
       }
     }
   }
@@ -126,25 +134,27 @@ pub fn divide(stock: Cartons, needs: [Need]) -> Division {
   // beyond it.
   claim if has_no_advances and rounding.split(stock, usual_wants(needs)) returns portions {
     every i in 0..needs.size {
-      result.shares[i].due == portions[i].cartons
+      result.shares[i].within_usual == portions[i].cartons
         and result.shares[i].debt_change == portions[i].debt_change
     }
   }
 
-  claim if stock < needs.sum(need => need.due) { result.shares == meet_usual_demand(stock, needs) }
+  claim if stock < needs.sum(need => need.short) {
+    result.shares == meet_usual_demand(stock, needs)
+  }
 
   usual = meet_usual_demand(stock, needs)
-  left = stock - usual.sum(share => share.due)
-  extra = share_beyond_usual(left, needs.map(need => need.on_order - need.due))
-  shares = List.filled_by(needs.size, i => Share { ..usual[i], extra: extra[i].cartons })
+  left = stock - usual.sum(share => share.within_usual)
+  beyond = share_beyond_usual(left, needs.map(need => need.on_order - need.short))
+  shares = List.filled_by(needs.size, i => Share { ..usual[i], beyond_usual: beyond[i].cartons })
   prove every i, share in shares {
-    share.due == usual[i].due
+    share.within_usual == usual[i].within_usual
       and share.debt_change == usual[i].debt_change
       and share.lent == usual[i].lent
   }
 
   prove shares.sum(share => share.debt_change) == usual.sum(share => share.debt_change)
-  Division { shares, held_back: left - extra.sum(portion => portion.cartons) }
+  Division { shares, held_back: left - beyond.sum(portion => portion.cartons) }
 }
 
 // Shares spare cartons in proportion to the orders beyond usual demand. They neither pay nor earn a
@@ -155,7 +165,7 @@ pub fn share_beyond_usual(spare: Cartons, orders: [Cartons]) -> List<Portion> {
 
 fn meet_usual_demand(stock: Cartons, needs: [Need]) -> List<Share> {
   claim fit_needs(result, needs)
-  claim result.sum(share => share.due) == min(stock, needs.sum(need => need.due))
+  claim result.sum(share => share.within_usual) == min(stock, needs.sum(need => need.short))
   claim result.sum(share => share.debt_change) == 0
   claim have_their_parts(result, stock, needs)
   claim if needs.all(need => need.borrowed == 0)
@@ -164,13 +174,13 @@ fn meet_usual_demand(stock: Cartons, needs: [Need]) -> List<Share> {
   }
 
   // In a shortage, each repays as far as its first share goes, and nothing from its second.
-  claim if stock < needs.sum(need => need.due)
+  claim if stock < needs.sum(need => need.short)
       and rounding.split(stock, usual_wants(needs)) returns first {
     every i, share in result { share.lent == -min(needs[i].borrowed, first[i].cartons) }
   }
 
-  if stock >= needs.sum(need => need.due) {
-    return needs.map(need => Share { due: need.due, lent: -need.borrowed })
+  if stock >= needs.sum(need => need.short) {
+    return needs.map(need => Share { within_usual: need.short, lent: -need.borrowed })
   }
 
   share_repaid(withhold_repayments(stock, needs), needs)
@@ -178,25 +188,25 @@ fn meet_usual_demand(stock: Cartons, needs: [Need]) -> List<Share> {
 
 // The first sharing of a shortage. Each pharmacy repays what it can, and keeps the rest.
 fn withhold_repayments(stock: Cartons, needs: [Need]) -> List<Share> {
-  proved require stock < needs.sum(need => need.due)
+  proved require stock < needs.sum(need => need.short)
   claim fit_needs(result, needs)
-  claim result.sum(share => share.due) + result.sum(share => share.repaid()) == stock
+  claim result.sum(share => share.within_usual) + result.sum(share => share.repaid()) == stock
   claim result.sum(share => share.debt_change) == 0
   claim have_their_parts(result, stock, needs)
   claim repay_from(rounding.split(stock, usual_wants(needs)), result, needs)
 
-  // What's kept and repaid is usual demand at one rate, up to what's due and borrowed.
+  // What's kept and repaid is usual demand at one rate, up to what's short and borrowed.
   claim if rounding.common_rate(stock, usual_wants(needs)) returns rate {
     every i, share in result {
-      portion = Portion { cartons: share.due - share.lent, debt_change: share.debt_change }
-      rounding.is_share_at(rate, portion, needs[i].due + needs[i].borrowed, needs[i].usual)
+      portion = Portion { cartons: share.within_usual - share.lent, debt_change: share.debt_change }
+      rounding.is_share_at(rate, portion, needs[i].short + needs[i].borrowed, needs[i].usual)
     }
   }
 
   portions = rounding.split(stock, usual_wants(needs))
   spec total_usual = needs.sum(need => need.usual)
   prove every i, portion in portions {
-    (portion.cartons == needs[i].due + needs[i].borrowed and portion.debt_change == 0)
+    (portion.cartons == needs[i].short + needs[i].borrowed and portion.debt_change == 0)
       or (portion.cartons * millionths_per_carton + portion.debt_change + 1) * total_usual
         > stock * millionths_per_carton * needs[i].usual
   } by {
@@ -213,39 +223,43 @@ fn withhold_repayments(stock: Cartons, needs: [Need]) -> List<Share> {
 
   List.filled_by(needs.size, i => {
     repaid = min(needs[i].borrowed, portions[i].cartons)
-    Share { due: portions[i].cartons - repaid, debt_change: portions[i].debt_change, lent: -repaid }
+    Share {
+      within_usual: portions[i].cartons - repaid,
+      debt_change: portions[i].debt_change,
+      lent: -repaid,
+    }
   })
 }
 
 // The second sharing, which adds the repaid cartons to what was kept from the first.
 fn share_repaid(kept: [Share], needs: [Need]) -> List<Share> {
   proved require fit_needs(kept, needs)
-  proved require kept.sum(share => share.due) + kept.sum(share => share.repaid())
-    < needs.sum(need => need.due)
+  proved require kept.sum(share => share.within_usual) + kept.sum(share => share.repaid())
+    < needs.sum(need => need.short)
   claim fit_needs(result, needs)
-  claim result.sum(share => share.due)
-    == kept.sum(share => share.due) + kept.sum(share => share.repaid())
+  claim result.sum(share => share.within_usual)
+    == kept.sum(share => share.within_usual) + kept.sum(share => share.repaid())
   claim result.sum(share => share.debt_change) == kept.sum(share => share.debt_change)
 
   // Nobody repays from this sharing, or loses by it.
   claim every i, share in result {
     share.lent == kept[i].lent
       and before_rounding(share) >= before_rounding(kept[i])
-      and (kept[i].due < needs[i].due or share == kept[i])
+      and (kept[i].within_usual < needs[i].short or share == kept[i])
   }
 
   claim if kept.all(share => share.lent == 0) { result == kept }
 
-  // What's added is usual demand at one rate, up to what's really still due.
+  // What's added is usual demand at one rate, up to what's really still short.
   spec total = kept.sum(share => share.repaid())
   claim if total > 0 and rounding.common_rate(total, remaining_wants(kept, needs)) returns rate {
     every i, share in result {
       added = Portion {
-        cartons: share.due - kept[i].due,
+        cartons: share.within_usual - kept[i].within_usual,
         debt_change: share.debt_change - kept[i].debt_change,
       }
 
-      rounding.is_share_at(rate, added, needs[i].due - kept[i].due, needs[i].usual)
+      rounding.is_share_at(rate, added, needs[i].short - kept[i].within_usual, needs[i].usual)
     }
   }
 
@@ -255,14 +269,14 @@ fn share_repaid(kept: [Share], needs: [Need]) -> List<Share> {
   portions = rounding.split(repaid, remaining_wants(kept, needs))
   List.filled_by(needs.size, i => Share {
     ..kept[i],
-    due: kept[i].due + portions[i].cartons,
+    within_usual: kept[i].within_usual + portions[i].cartons,
     debt_change: kept[i].debt_change + portions[i].debt_change,
   })
 }
 
 fn remaining_wants(kept: [Share], needs: [Need]) -> List<Want> {
   List.filled_by(needs.size, i => Want {
-    cartons: needs[i].due - kept[i].due,
+    cartons: needs[i].short - kept[i].within_usual,
     weight: needs[i].usual,
     rounding_debt: needs[i].rounding_debt + kept[i].debt_change,
   })
@@ -271,7 +285,7 @@ fn remaining_wants(kept: [Share], needs: [Need]) -> List<Want> {
 // A pharmacy counts as also waiting for what it has borrowed.
 fn usual_wants(needs: [Need]) -> List<Want> {
   needs.map(need => Want {
-    cartons: need.due + need.borrowed,
+    cartons: need.short + need.borrowed,
     weight: need.usual,
     rounding_debt: need.rounding_debt,
   })
@@ -281,34 +295,36 @@ fn usual_wants(needs: [Need]) -> List<Want> {
 spec fn repay_from(portions: [Portion], shares: [Share], needs: [Need]) -> Bool {
   shares.size == needs.size and portions.size == needs.size and every i, share in shares {
     share.lent == -min(needs[i].borrowed, portions[i].cartons)
-      and share.due - share.lent == portions[i].cartons
+      and share.within_usual - share.lent == portions[i].cartons
       and share.debt_change == portions[i].debt_change
   }
 }
 
 spec fn fit_needs(shares: [Share], needs: [Need]) -> Bool {
   shares.size == needs.size and every i, share in shares {
-    share.due <= needs[i].due and share.extra == 0 and -needs[i].borrowed <= share.lent <= 0
+    share.within_usual <= needs[i].short
+      and share.beyond_usual == 0
+      and -needs[i].borrowed <= share.lent <= 0
   }
 }
 
 // A share of usual demand in millionths, counting what's repaid.
 pub spec fn before_rounding(share: Share) -> Int {
-  (share.due - share.lent) * millionths_per_carton + share.debt_change
+  (share.within_usual - share.lent) * millionths_per_carton + share.debt_change
 }
 
 // The 1 allows for a lost millionth.
 pub spec fn have_their_parts(shares: [Share], stock: Int, needs: [Need]) -> Bool {
   total_usual = needs.sum(need => need.usual)
   shares.size == needs.size and every i, share in shares {
-    (share.due == needs[i].due and share.debt_change == 0)
+    (share.within_usual == needs[i].short and share.debt_change == 0)
       or (before_rounding(share) + 1) * total_usual > stock * millionths_per_carton * needs[i].usual
   }
 }
 
 pub spec fn is_anyone_short(division: Division, needs: [Need]) -> Bool {
   division.shares.size == needs.size
-    and any i in 0..needs.size { division.shares[i].due < needs[i].due }
+    and any i in 0..needs.size { division.shares[i].within_usual < needs[i].short }
 }
 
 // However much anyone orders beyond usual demand, no share changes while somebody is short.
@@ -316,7 +332,7 @@ pub proof fn inflating_gains_nothing(stock: Cartons, honest: [Need], inflated: [
   require honest.size == inflated.size
   require every i in 0..honest.size {
     honest[i].usual == inflated[i].usual
-      and honest[i].due == inflated[i].due
+      and honest[i].short == inflated[i].short
       and honest[i].rounding_debt == inflated[i].rounding_debt
       and honest[i].borrowed == inflated[i].borrowed
   }
@@ -327,13 +343,15 @@ pub proof fn inflating_gains_nothing(stock: Cartons, honest: [Need], inflated: [
 
   // Even if nobody is short, only the cartons beyond usual demand can change.
   claim if divide(stock, inflated) returns padded and divide(stock, honest) returns plain {
-    every i, share in padded.shares { share == Share { ..plain.shares[i], extra: share.extra } }
+    every i, share in padded.shares {
+      share == Share { ..plain.shares[i], beyond_usual: share.beyond_usual }
+    }
   }
 
   prove usual_wants(honest) == usual_wants(inflated)
-  prove honest.sum(need => need.due) == inflated.sum(need => need.due)
+  prove honest.sum(need => need.short) == inflated.sum(need => need.short)
 
-  if stock < honest.sum(need => need.due)
+  if stock < honest.sum(need => need.short)
       and withhold_repayments(stock, honest) returns kept
       and withhold_repayments(stock, inflated) returns also_kept {
     prove kept == also_kept

@@ -1,9 +1,9 @@
-// Each pair is what a pharmacy has on order, and its usual demand, all of which is due.
+// Each pair is what a pharmacy has on order, and its usual demand, all of which it has ordered.
 fn sent_and_held(stock: Cartons, orders: [(Cartons, Cartons)]) -> (List<Int>, Int) {
-  division = divide(stock, orders.map(((on_order, due)) => Need {
-    usual: due,
+  division = divide(stock, orders.map(((on_order, short)) => Need {
+    usual: short,
     on_order,
-    due,
+    short: short,
     rounding_debt: 0,
   }))
 
@@ -25,27 +25,28 @@ test "once usual demand is met, the rest goes to larger orders, and then is held
 
 test "cartons beyond usual demand neither pay nor earn a debt" {
   needs = [
-    Need { usual: 1, on_order: 3, due: 1, rounding_debt: 0 },
-    Need { usual: 1, on_order: 2, due: 1, rounding_debt: 900_000 },
+    Need { usual: 1, on_order: 3, short: 1, rounding_debt: 0 },
+    Need { usual: 1, on_order: 2, short: 1, rounding_debt: 900_000 },
   ]
-  expect divide(3, needs).shares == [Share { due: 1, extra: 1 }, Share { due: 1 }]
+  expect divide(3, needs).shares
+    == [Share { within_usual: 1, beyond_usual: 1 }, Share { within_usual: 1 }]
 }
 
 type Kind = Int where 0 <= it < 3
 
-// Each kind is a usual demand, what's due, what's ordered beyond that, and a debt. With so few
-// kinds, many pharmacies are alike.
+// Each kind is a usual demand, how far it's short, what's ordered beyond that, and a debt. With so
+// few kinds, many pharmacies are alike.
 test "pharmacies that are alike are rounded up in the order that they were added" (
   kinds: [(u8, u8, u8, i8); 3],
   pharmacies: List<Kind>,
   stock: u16,
 ) {
   needs = pharmacies.map(kind => {
-    (usual, due, beyond, debt) = kinds[kind]
+    (usual, short, beyond, debt) = kinds[kind]
     Need {
       usual: Int(usual) + 1,
-      on_order: Int(due) + beyond,
-      due,
+      on_order: Int(short) + beyond,
+      short: short,
       rounding_debt: Int(debt) * 10_000,
     }
   })

@@ -227,7 +227,7 @@ test "further orders at any point in a round change no share or advance while so
   var written = [0; pharmacy_count]
   for event in events_for(opening + steps) {
     shipments = (honest.apply(event), inflated.apply(event))
-    if event is :deliver(_, _) and honest.demands.all(demand => demand.due == 0) { return }
+    if event is :deliver(_, _) and honest.demands.all(demand => demand.short == 0) { return }
     expect shipments.0 == shipments.1
 
     match event {
@@ -246,7 +246,7 @@ test "further orders at any point in a round change no share or advance while so
 // Leaves just the cartons within usual demand, the lending and the rounding debts.
 fn within_usual(shipments: [Shipment]) -> List<Shipment> {
   shipments
-    .map(shipment => Shipment { ..shipment, share: Share { ..shipment.share, extra: 0 } })
+    .map(shipment => Shipment { ..shipment, share: Share { ..shipment.share, beyond_usual: 0 } })
     .filter(shipment => shipment.share != Share {})
 }
 
@@ -280,7 +280,7 @@ test "inflating in a good round wins no debt or priority for a later shortage" (
       apply_all(edit inflated, inflate(event, paddings[..] + [Padding.honest], edit model))
     expect within_usual(shipments) == within_usual(honest.apply(event))
     if model.is_anyone_short() and event is not :recall(_) {
-      expect shipments.all(shipment => shipment.share.extra == 0)
+      expect shipments.all(shipment => shipment.share.beyond_usual == 0)
     }
   }
 }
@@ -302,7 +302,7 @@ fn Release.run(self, beyond: [Few; pharmacy_count]) -> (Distributor, List<Shipme
   _ = apply_all(edit real, events_for(@earlier) + [Event.reserve(Int.max_value())])
   for cartons in @lots { _ = real.apply(:deliver(real.stock.lots.size, cartons)) }
   for who, cartons in @usual {
-    _ = real.apply(:cancel(who, real.demands[who].due))
+    _ = real.apply(:cancel(who, real.demands[who].short))
     _ = apply_all(edit real, [:order(who, cartons + beyond[who]), :advance(who, @advances[who])])
   }
 
@@ -327,7 +327,7 @@ test "once its spare cartons are recalled, an inflated order has won nothing in 
   var (inflated, shipments) = release.run(beyond)
   var events = List<Event>()
   for shipment in shipments {
-    if shipment.share.extra > 0 { _ = events.push_unique(:recall(shipment.lot)) }
+    if shipment.share.beyond_usual > 0 { _ = events.push_unique(:recall(shipment.lot)) }
   }
 
   for round, delivered in shortage {
@@ -338,7 +338,7 @@ test "once its spare cartons are recalled, an inflated order has won nothing in 
   for event in events {
     _ = (honest.apply(event), inflated.apply(event))
     if event is not :deliver(_, _) { continue }
-    if honest.demands.all(demand => demand.due == 0) { return }
+    if honest.demands.all(demand => demand.short == 0) { return }
     expect inflated.allocated == honest.allocated
   }
 }

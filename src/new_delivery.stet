@@ -24,7 +24,7 @@ pub fn Distributor.needs(self) -> List<Need> {
   claim result.size == @demands.size
   claim every pharmacy, need in result {
     need.on_order == @demands[pharmacy].on_order
-      and need.due == @demands[pharmacy].due
+      and need.short == @demands[pharmacy].short
       and need.borrowed == max(@demands[pharmacy].borrowed, 0)
   }
 
@@ -32,7 +32,7 @@ pub fn Distributor.needs(self) -> List<Need> {
   List.filled_by(accounts.size, pharmacy => Need {
     usual: accounts[pharmacy].usual,
     on_order: accounts[pharmacy].on_order,
-    due: @demands[pharmacy].due,
+    short: @demands[pharmacy].short,
     rounding_debt: accounts[pharmacy].rounding_debt,
     borrowed: max(@demands[pharmacy].borrowed, 0),  // A credit changes no share.
   })
@@ -48,13 +48,13 @@ fn Distributor.spread_over_lots(edit self, totals: [Share], needs: [Need]) -> Li
 
   // However the stock is split into lots, their parts add up to each pharmacy's totals.
   claim every pharmacy, total in totals { rules.leaves(pharmacy, total, result, left: Share {}) }
-  claim if totals.all(total => total.extra == 0) {
-    result.all(shipment => shipment.share.extra == 0)
+  claim if totals.all(total => total.beyond_usual == 0) {
+    result.all(shipment => shipment.share.beyond_usual == 0)
   }
 
   // A lot that only goes out because of orders beyond usual demand carries nothing else.
-  spec due = totals.sum(total => total.due)
-  claim rules.settle_with_usual_demand(result, old @stock, due)
+  spec within_usual = totals.sum(total => total.within_usual)
+  claim rules.settle_with_usual_demand(result, old @stock, within_usual)
 
   var shipments = List<Shipment>(), left = copy totals
   loop {
@@ -66,8 +66,8 @@ fn Distributor.spread_over_lots(edit self, totals: [Share], needs: [Need]) -> Li
 
     // No lot is passed over, so the cartons that have gone say which lot finishes usual demand.
     invariant @stock.is_left_of(old @stock)
-    invariant is_usual_demand_first(old @stock.held - @stock.held, left, due)
-    invariant rules.settle_with_usual_demand(shipments, old @stock, due)
+    invariant is_usual_demand_first(old @stock.held - @stock.held, left, within_usual)
+    invariant rules.settle_with_usual_demand(shipments, old @stock, within_usual)
 
     spec earlier = @stock
     batch = @stock.next_batch(@reserve) else panic("the totals fit the stock above the reserve")
@@ -87,32 +87,37 @@ fn Distributor.spread_over_lots(edit self, totals: [Share], needs: [Need]) -> Li
 fn divide_lot(cartons: Cartons, left: [Share], totals: [Share], needs: [Need]) -> List<Share> {
   claim result.size == left.size and rules.total(result) <= cartons
   claim every pharmacy, part in result {
-    part.due <= left[pharmacy].due and part.extra <= left[pharmacy].extra
+    part.within_usual <= left[pharmacy].within_usual
+      and part.beyond_usual <= left[pharmacy].beyond_usual
   }
 
-  claim if cartons < left.sum(share => share.due) {
-    result.sum(part => part.due) == cartons
+  claim if cartons < left.sum(share => share.within_usual) {
+    result.sum(part => part.within_usual) == cartons
   } else {
-    every pharmacy, part in result { part == Share { ..left[pharmacy], extra: part.extra } }
+    every pharmacy, part in result {
+      part == Share { ..left[pharmacy], beyond_usual: part.beyond_usual }
+    }
   }
 
-  claim if left.all(share => rules.is_only_extra(share)) {
-    result.all(part => rules.is_only_extra(part))
+  claim if left.all(share => rules.is_only_beyond_usual(share)) {
+    result.all(part => rules.is_only_beyond_usual(part))
   }
 
-  within_usual = left.sum(share => share.due)
+  within_usual = left.sum(share => share.within_usual)
   if cartons < within_usual {
     remaining = List.filled_by(left.size, i => needs[i].remaining(totals[i], left[i]))
     return division.divide(cartons, remaining).shares
   }
 
-  extra = division.share_beyond_usual(cartons - within_usual, left.map(share => share.extra))
-  List.filled_by(left.size, i => Share { ..left[i], extra: extra[i].cartons })
+  beyond =
+    division.share_beyond_usual(cartons - within_usual, left.map(share => share.beyond_usual))
+  List.filled_by(left.size, i => Share { ..left[i], beyond_usual: beyond[i].cartons })
 }
 
 fn subtract(shares: [Share], parts: [Share]) -> List<Share> {
   proved require parts.size == shares.size
-  claim result.sum(left => left.due) == shares.sum(share => share.due) - parts.sum(part => part.due)
+  claim result.sum(left => left.within_usual)
+    == shares.sum(share => share.within_usual) - parts.sum(part => part.within_usual)
 
   List.filled_by(shares.size, pharmacy => shares[pharmacy].minus(parts[pharmacy]))
 }
@@ -124,8 +129,9 @@ spec fn are_parts_of(totals: [Share], shipments: [Shipment], left: [Share]) -> B
     and (every pharmacy, total in totals {
       rules.leaves(pharmacy, total, shipments, left[pharmacy])
     })
-    and if totals.all(total => total.extra == 0) {
-      left.all(share => share.extra == 0) and shipments.all(shipment => shipment.share.extra == 0)
+    and if totals.all(total => total.beyond_usual == 0) {
+      left.all(share => share.beyond_usual == 0)
+        and shipments.all(shipment => shipment.share.beyond_usual == 0)
     } else {
       true
     }
@@ -134,6 +140,7 @@ spec fn are_parts_of(totals: [Share], shipments: [Shipment], left: [Share]) -> B
 // True if only cartons beyond usual demand are left, or else all that have `gone` were among the
 // `within_usual` that the delivery sends, and no lot has finished those yet.
 spec fn is_usual_demand_first(gone: Int, left: [Share], within_usual: Int) -> Bool {
-  left.all(share => rules.is_only_extra(share))
-    or (gone < max(within_usual, 1) and gone + left.sum(share => share.due) == within_usual)
+  left.all(share => rules.is_only_beyond_usual(share))
+    or (gone < max(within_usual, 1)
+      and gone + left.sum(share => share.within_usual) == within_usual)
 }

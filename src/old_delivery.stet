@@ -41,14 +41,14 @@ fn Distributor.divide_as_before(edit self, cartons: Cartons) -> List<Share> {
     invariant shares.size == pharmacy and rules.total(shares) == rations[..pharmacy].sum()
     invariant every i, share in shares {
       rules.fits_order(share, @demands[i])
-        and share.due + share.extra == rations[i]
+        and share.within_usual + share.beyond_usual == rations[i]
         and share.lent == 0
     }
 
-    due = min(ration, @demands[pharmacy].due)
+    within_usual = min(ration, @demands[pharmacy].short)
     shares.push(Share {
-      due,
-      extra: ration - due,
+      within_usual,
+      beyond_usual: ration - within_usual,
       debt_change: after[pharmacy].rounding_debt - before[pharmacy].rounding_debt,
     })
   }

@@ -5,8 +5,12 @@ import ./history { Event, Rounds }
 import ./stock { Shipment, Stock, cartons_to, lent_to }
 
 // The part of `cartons_to` that's within usual demand.
-pub spec fn due_to(pharmacy: Int, shipments: [Shipment]) -> Int {
-  shipments.sum(shipment => if shipment.pharmacy == pharmacy { Int(shipment.share.due) } else { 0 })
+pub spec fn within_usual_to(pharmacy: Int, shipments: [Shipment]) -> Int {
+  shipments.sum(shipment => if shipment.pharmacy == pharmacy {
+    Int(shipment.share.within_usual)
+  } else {
+    0
+  })
 }
 
 // What the shipments add to a pharmacy's rounding debt.
@@ -20,8 +24,9 @@ pub spec fn debt_change_of(pharmacy: Int, shipments: [Shipment]) -> Int {
 
 // True if these shipments leave just `left` of a pharmacy's totals for a delivery.
 pub spec fn leaves(pharmacy: Int, totals: Share, shipments: [Shipment], left: Share) -> Bool {
-  left.due == totals.due - due_to(pharmacy, shipments)
-    and left.due + left.extra == totals.due + totals.extra - cartons_to(pharmacy, shipments)
+  left.within_usual == totals.within_usual - within_usual_to(pharmacy, shipments)
+    and left.within_usual + left.beyond_usual
+      == totals.within_usual + totals.beyond_usual - cartons_to(pharmacy, shipments)
     and left.lent == totals.lent - lent_to(pharmacy, shipments)
     and left.debt_change == totals.debt_change - debt_change_of(pharmacy, shipments)
 }
@@ -29,7 +34,7 @@ pub spec fn leaves(pharmacy: Int, totals: Share, shipments: [Shipment], left: Sh
 // True if `now` is what's left of `was` once these shipments have gone out.
 pub spec fn is_supplied(pharmacy: Int, was: Demand, now: Demand, shipments: [Shipment]) -> Bool {
   now.on_order == was.on_order - cartons_to(pharmacy, shipments)
-    and now.due == was.due - due_to(pharmacy, shipments)
+    and now.short == was.short - within_usual_to(pharmacy, shipments)
     and now.borrowed == was.borrowed + lent_to(pharmacy, shipments)
     and now.usual == was.usual
 }
@@ -40,9 +45,9 @@ pub spec fn after_order(waiting: Int, ordered: Int, usual: Int, ceiling: Rounds?
   max(waiting, min(waiting + ordered, rounds * usual))
 }
 
-// True if the back order was cut down to `keeping` cartons, of which as many as possible stay due.
+// True if the back order was cut down to `keeping` cartons, losing those beyond usual demand first.
 pub spec fn is_cut_to(keeping: Int, was: Demand, now: Demand) -> Bool {
-  now.on_order == min(was.on_order, keeping) and now.due == min(was.due, keeping)
+  now.on_order == min(was.on_order, keeping) and now.short == min(was.short, keeping)
 }
 
 // True if a back order changed only by the pharmacy's own order or cancellation, by a new ceiling,
@@ -58,7 +63,7 @@ pub spec fn keeps_back_order(
   match event {
     :order(who, cartons) if who == pharmacy => {
       now.on_order == after_order(was.on_order, cartons, was.usual, ceiling)
-        and now.due == after_order(was.due, min(cartons, was.allowance), was.usual, ceiling)
+        and now.short == after_order(was.short, min(cartons, was.allowance), was.usual, ceiling)
     }
     :cancel(who, keeping) if who == pharmacy => is_cut_to(keeping, was, now)
     :ceiling(some(rounds)) => is_cut_to(rounds * was.usual, was, now)
@@ -78,9 +83,9 @@ pub spec fn keeps_allowance(pharmacy: Int, was: Demand, now: Demand, event: Even
   }
 }
 
-// True if what's no longer due went back to the allowance, as far as usual demand.
+// True if the usual demand that was canceled went back to the allowance, up to one round's.
 pub spec fn may_order_again(was: Demand, now: Demand) -> Bool {
-  now.allowance == min(was.allowance + was.due - now.due, was.usual)
+  now.allowance == min(was.allowance + was.short - now.short, was.usual)
 }
 
 // True if the lot is written off, all that was shipped from it comes back, and no other lot
@@ -102,9 +107,9 @@ pub spec fn is_whole_recall(recalled: Int, was: Stock, now: Stock, shipments: [S
 pub spec fn are_urgent_for(pharmacy: Int, shipments: [Shipment], is_loan: Bool) -> Bool {
   every shipment in shipments {
     shipment.pharmacy == pharmacy
-      and shipment.share.extra == 0
+      and shipment.share.beyond_usual == 0
       and shipment.share.debt_change == 0
-      and shipment.share.lent == if is_loan { shipment.share.due } else { 0 }
+      and shipment.share.lent == if is_loan { shipment.share.within_usual } else { 0 }
   }
 }
 
@@ -125,21 +130,23 @@ pub spec fn repay_within_ceiling(
   rounds = ceiling else return true
   every pharmacy, demand in demands {
     repaid = -lent_to(pharmacy, shipments)
-    repaid == 0 or due_to(pharmacy, shipments) + repaid <= rounds * demand.usual
+    repaid == 0 or within_usual_to(pharmacy, shipments) + repaid <= rounds * demand.usual
   }
 }
 
 // True if the first lot that can finish the cartons within usual demand, even if there are none, is
 // the last to carry any of them, or any repayment or rounding debt. `was` is the stock before these
 // shipments.
-pub spec fn settle_with_usual_demand(shipments: [Shipment], was: Stock, due: Int) -> Bool {
+pub spec fn settle_with_usual_demand(shipments: [Shipment], was: Stock, within_usual: Int) -> Bool {
   every shipment in shipments {
-    if was.held_before(shipment.lot) >= max(due, 1) { is_only_extra(shipment.share) }
+    if was.held_before(shipment.lot) >= max(within_usual, 1) {
+      is_only_beyond_usual(shipment.share)
+    }
   }
 }
 
-pub spec fn is_only_extra(share: Share) -> Bool {
-  share.due == 0 and share.lent == 0 and share.debt_change == 0
+pub spec fn is_only_beyond_usual(share: Share) -> Bool {
+  share.within_usual == 0 and share.lent == 0 and share.debt_change == 0
 }
 
 pub spec fn is_nobody_waiting(demands: [Demand]) -> Bool {
@@ -148,18 +155,22 @@ pub spec fn is_nobody_waiting(demands: [Demand]) -> Bool {
 
 // True if nothing went out beyond usual demand, or else nobody is left short of theirs.
 pub spec fn meets_usual_first(shipments: [Shipment], left: [Demand]) -> Bool {
-  shipments.all(shipment => shipment.share.extra == 0) or left.all(demand => demand.due == 0)
+  shipments.all(shipment => shipment.share.beyond_usual == 0)
+    or left.all(demand => demand.short == 0)
 }
 
 // True if the shares fit the orders, and use up the cartons unless every order is filled.
 pub spec fn divides(cartons: Int, shares: [Share], demands: [Demand]) -> Bool {
   fit_orders(shares, demands)
     and total(shares) <= cartons
-    and (total(shares) == cartons
-      or every pharmacy, share in shares { share.due + share.extra == demands[pharmacy].on_order })
+    and (total(shares) == cartons or every pharmacy, share in shares {
+      share.within_usual + share.beyond_usual == demands[pharmacy].on_order
+    })
 }
 
-pub spec fn total(shares: [Share]) -> Int { shares.sum(share => share.due + share.extra) }
+pub spec fn total(shares: [Share]) -> Int {
+  shares.sum(share => share.within_usual + share.beyond_usual)
+}
 
 pub spec fn fit_orders(shares: [Share], demands: [Demand]) -> Bool {
   shares.size == demands.size
@@ -167,11 +178,11 @@ pub spec fn fit_orders(shares: [Share], demands: [Demand]) -> Bool {
 }
 
 pub spec fn fits_order(share: Share, demand: Demand) -> Bool {
-  share.due <= demand.due and share.extra <= demand.on_order - demand.due
+  share.within_usual <= demand.short and share.beyond_usual <= demand.on_order - demand.short
 }
 
 pub spec fn has_received(share: Share, was: Demand, now: Demand) -> Bool {
-  now.due == was.due - share.due
-    and now.on_order == was.on_order - share.due - share.extra
+  now.short == was.short - share.within_usual
+    and now.on_order == was.on_order - share.within_usual - share.beyond_usual
     and now.borrowed == was.borrowed + share.lent
 }

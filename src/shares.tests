@@ -161,7 +161,7 @@ test "cartons beyond usual demand still go by the orders, and aren't charged to 
   ]
 }
 
-test "whatever the back orders, everybody gets their part by usual demand, or all that's due" (
+test "whatever the back orders, everybody gets their part by usual demand, or all that they're short" (
   usual: [Few; pharmacy_count],
   steps: List<Step>,
 ) {
@@ -176,17 +176,17 @@ test "whatever the back orders, everybody gets their part by usual demand, or al
     for who in 0..pharmacy_count {
       shares =
         shipments.filter(shipment => shipment.pharmacy == who).map(shipment => shipment.share)
-      due = shares.sum(share => share.due)
+      within_usual = shares.sum(share => share.within_usual)
       var repaid = shares.sum(share => share.repaid())
-      if ceiling is some(rounds) and due + repaid >= rounds * usual[who] {
+      if ceiling is some(rounds) and within_usual + repaid >= rounds * usual[who] {
         // The promise goes by the repayment before the ceiling limits it.
         repaid = division.divide(divided, needs).shares[who].repaid()
       }
 
-      fraction = shares.sum(share => share.debt_change)
-      before_rounding = (due + repaid) * book.millionths_per_carton + fraction
+      debt_change = shares.sum(share => share.debt_change)
+      before_rounding = (within_usual + repaid) * book.millionths_per_carton + debt_change
       part = divided * book.millionths_per_carton * usual[who] / max(usual.sum(), 1)
-      expect before_rounding >= min(part, needs[who].due * book.millionths_per_carton)
+      expect before_rounding >= min(part, needs[who].short * book.millionths_per_carton)
     }
   }
 }

@@ -16,7 +16,7 @@ pub fn to_csv(history: History) -> Text {
       "{account.usual}",
       "{distributor.allocated[pharmacy]}",
       "{account.on_order}",
-      "{demand.due}",
+      "{demand.short}",
       "{demand.borrowed}",
       "{in_cartons(account.rounding_debt)}",
     ]

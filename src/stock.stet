@@ -5,12 +5,12 @@ import ./division { Share }
 pub data Shipment { lot: Size, pharmacy: Size, share: Share }
 
 pub spec fn cartons_in(shipments: [Shipment]) -> Int {
-  shipments.sum(shipment => shipment.share.due + shipment.share.extra)
+  shipments.sum(shipment => shipment.share.within_usual + shipment.share.beyond_usual)
 }
 
 pub spec fn cartons_to(pharmacy: Int, shipments: [Shipment]) -> Int {
   shipments.sum(shipment => if shipment.pharmacy == pharmacy {
-    shipment.share.due + shipment.share.extra
+    shipment.share.within_usual + shipment.share.beyond_usual
   } else {
     0
   })
@@ -34,7 +34,7 @@ pub type Lot {
   claim @recalled == 0 or @recalled == @received
 
 fn Lot.ship(edit self, shipment: Shipment) {
-  require shipment.share.due + shipment.share.extra <= @held
+  require shipment.share.within_usual + shipment.share.beyond_usual <= @held
 
   @held -= shipment.share.cartons()
   @shipments.push(shipment)
@@ -139,7 +139,7 @@ pub fn Stock.next_batch(self, keeping: Cartons) -> Batch? {
 }
 
 pub fn Stock.ship(edit self, shipment: Shipment) {
-  claim @held == old @held - shipment.share.due - shipment.share.extra
+  claim @held == old @held - shipment.share.within_usual - shipment.share.beyond_usual
   claim @lot_sizes() == (old self).lot_sizes()
   claim @is_left_of(old self)
 

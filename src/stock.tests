@@ -4,10 +4,10 @@ test "the oldest lot goes out first, and empty ones are passed over" {
   for cartons in [0, 3, 0, 4] { stock.receive(cartons) }
   expect stock.next_batch(0) == Batch { lot: 1, cartons: 3 }
 
-  stock.ship(Shipment { lot: 1, pharmacy: 0, share: Share { due: 1, extra: 1 } })
+  stock.ship(Shipment { lot: 1, pharmacy: 0, share: Share { within_usual: 1, beyond_usual: 1 } })
   expect stock.next_batch(0) == Batch { lot: 1, cartons: 1 }
 
-  stock.ship(Shipment { lot: 1, pharmacy: 1, share: Share { due: 1 } })
+  stock.ship(Shipment { lot: 1, pharmacy: 1, share: Share { within_usual: 1 } })
   expect stock.next_batch(0) == Batch { lot: 3, cartons: 4 }
   expect stock.held == 4
 }
