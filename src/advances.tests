@@ -5,12 +5,12 @@ import ./helpers { allocation_rows, distributor_after, distributor_for }
 import ./history
 import ./stock { Shipment }
 
-data Lending { received: List<Int>, borrowed: List<Int> }
+data Lending { received: List<Int>, owes: List<Int> }
 
 // The pharmacies are Ash and Birch, who have the same usual demand.
 fn lending(events: Str, method: Method = :fair, usual: Int = 10) -> Lending {
   real = distributor_after("pharmacy Ash {usual}; pharmacy Birch {usual}; {events}", method)
-  Lending { received: real.allocated, borrowed: real.demands.map(demand => demand.borrowed) }
+  Lending { received: real.allocated, owes: real.demands.map(demand => demand.advance) }
 }
 
 test "an advance has a row for each lot, and is cut to what may be owed" {
@@ -46,23 +46,23 @@ test "an advance has a row for each lot, and is cut to what may be owed" {
 }
 
 test "an advance gets nothing that wasn't ordered, is beyond usual demand, or isn't held" {
-  expect lending("deliver A 20; advance Ash 5") == Lending { received: [0, 0], borrowed: [0, 0] }
+  expect lending("deliver A 20; advance Ash 5") == Lending { received: [0, 0], owes: [0, 0] }
   expect lending("deliver A 20; order Ash 50; urgent Ash 7; advance Ash 9")
-    == Lending { received: [10, 0], borrowed: [3, 0] }
+    == Lending { received: [10, 0], owes: [3, 0] }
   expect lending("deliver A 2; order Ash 10; advance Ash 9")
-    == Lending { received: [2, 0], borrowed: [2, 0] }
+    == Lending { received: [2, 0], owes: [2, 0] }
 }
 
 test "the old division treats an advance as urgent, so it's neither cut nor owed" {
   events = "reserve 20; order Ash 10; deliver A 20; order Ash 10; advance Ash 15"
-  expect lending(events) == Lending { received: [10, 0], borrowed: [10, 0] }
-  expect lending(events, :legacy) == Lending { received: [15, 0], borrowed: [0, 0] }
+  expect lending(events) == Lending { received: [10, 0], owes: [10, 0] }
+  expect lending(events, :legacy) == Lending { received: [15, 0], owes: [0, 0] }
 }
 
 test "canceling forgives nothing, but what's advanced from a recalled lot is no longer owed" {
   events = "deliver A 3; deliver B 4; order Ash 10; advance Ash 5; cancel Ash"
-  expect lending(events) == Lending { received: [5, 0], borrowed: [5, 0] }
-  expect lending("{events}; recall A") == Lending { received: [2, 0], borrowed: [2, 0] }
+  expect lending(events) == Lending { received: [5, 0], owes: [5, 0] }
+  expect lending("{events}; recall A") == Lending { received: [2, 0], owes: [2, 0] }
 }
 
 test "an advance is repaid from the next share, and the repaid cartons are shared again" {
@@ -188,34 +188,33 @@ test "what was repaid from a recalled lot is owed again" {
 test "a recall can leave a pharmacy owing more than usual demand, and then it's lent nothing" {
   borrow = "order Ash 10; advance Ash 10"
   events = "deliver A 10; {borrow}; deliver B 1; reserve 40; deliver C 30; {borrow}; recall B"
-  expect lending("{events}; deliver D 0; {borrow}")
-    == Lending { received: [19, 0], borrowed: [19, 0] }
+  expect lending("{events}; deliver D 0; {borrow}") == Lending { received: [19, 0], owes: [19, 0] }
 }
 
 test "a credit changes no share, outlasts a good round, and is set against later advances" {
   events = "deliver A 4; order Ash 4; advance Ash 4; deliver B 2; recall A; order Ash 10"
   expect lending("{events}; order Birch 10; deliver C 18")
-    == Lending { received: [10, 10], borrowed: [-4, 0] }
-  expect lending("{events}; deliver C 50") == Lending { received: [14, 0], borrowed: [-4, 0] }
+    == Lending { received: [10, 10], owes: [-4, 0] }
+  expect lending("{events}; deliver C 50") == Lending { received: [14, 0], owes: [-4, 0] }
   expect lending("{events}; reserve 50; deliver C 40; order Ash 10; advance Ash 20")
-    == Lending { received: [14, 0], borrowed: [10, 0] }
+    == Lending { received: [14, 0], owes: [10, 0] }
 }
 
 test "a credit and usual demand may add up to more than the largest number of cartons" {
   events = "deliver A 4; order Ash 4; advance Ash 4; deliver B 9; recall A; advance Ash 3"
-  expect lending(events, usual: Int.max_value()) == Lending { received: [3, 0], borrowed: [-1, 0] }
+  expect lending(events, usual: Int.max_value()) == Lending { received: [3, 0], owes: [-1, 0] }
 }
 
 test "what's owed counts in a tie" {
   // Ash is waiting for fewer, 3 against 4, until the 2 that it owes are counted.
   events = "deliver A 2; order Ash 5; order Birch 4; advance Ash 2; deliver B 1"
-  expect lending(events) == Lending { received: [2, 1], borrowed: [2, 0] }
+  expect lending(events) == Lending { received: [2, 1], owes: [2, 0] }
 }
 
 test "a delivery that only refills the reserve clears nothing, even if nobody is short" {
   events = "reserve 4; deliver A 4; order Ash 4; advance Ash 4"
-  expect lending("{events}; deliver B {each(0, 4)}").borrowed == [4, 0]
-  expect lending("{events}; deliver B 5").borrowed == [0, 0]
+  expect lending("{events}; deliver B {each(0, 4)}").owes == [4, 0]
+  expect lending("{events}; deliver B 5").owes == [0, 0]
 }
 
 test "when two lots go out together, each begins with its own repayments" {
@@ -251,9 +250,9 @@ test "a pharmacy that borrows in every round is ahead of its equal by just what 
 
   expect lending(events)
     == if request == "urgent" {
-      Lending { received: [132, 44], borrowed: [0, 0] }
+      Lending { received: [132, 44], owes: [0, 0] }
     } else {
-      Lending { received: [92, 84], borrowed: [8, 0] }
+      Lending { received: [92, 84], owes: [8, 0] }
     }
 }
 
@@ -273,26 +272,25 @@ test "with any ceiling, in a shortage, what a borrower repays comes off its lead
   for at, (advance, missing) in rounds {
     for who in 0..2 { _ = real.apply(:order(who, usual)) }
     _ = real.apply(:advance(0, advance))
-    (lead, borrowed) = (real.allocated[0] - real.allocated[1], real.demands[0].borrowed)
+    (lead, owes) = (real.allocated[0] - real.allocated[1], real.demands[0].advance)
 
     is_at_ceiling = ceiling is some(limit) and real.demands[1].short == limit * usual
     divided = max(real.demands.sum(demand => demand.short) - 1 - missing, 0)
     _ = real.apply(:deliver(at + 1, divided + usual - real.stock.held))
     given_up = lead - (real.allocated[0] - real.allocated[1])
     if is_at_ceiling or real.demands[1].short > 0 {
-      expect borrowed - real.demands[0].borrowed <= max(given_up, 0) + 2
+      expect owes - real.demands[0].advance <= max(given_up, 0) + 2
     }
 
-    if ceiling is none { expect lead - given_up <= real.demands[0].borrowed + 1 }
+    if ceiling is none { expect lead - given_up <= real.demands[0].advance + 1 }
   }
 }
 
 test "repaid cartons go back to the borrower if its equal's order is filled" {
   orders = "order Ash 10; order Birch 10"
   events = "reserve 10; deliver A 10; {orders}; advance Ash 10; deliver B 19"
-  expect lending(events) == Lending { received: [10, 9], borrowed: [5, 0] }
-  expect lending("{events}; {orders}; deliver C 20")
-    == Lending { received: [19, 20], borrowed: [0, 0] }
+  expect lending(events) == Lending { received: [10, 9], owes: [5, 0] }
+  expect lending("{events}; {orders}; deliver C 20") == Lending { received: [19, 20], owes: [0, 0] }
 }
 
 // README.md gives these figures, with the advice to raise or lift the ceiling.
@@ -306,7 +304,7 @@ test "if deliveries swing widely, a borrower can still keep what it's lent under
     )
   }
 
-  expect lending(events) == Lending { received: [ash, birch], borrowed: [0, 0] }
+  expect lending(events) == Lending { received: [ash, birch], owes: [0, 0] }
 }
 
 test "what's owed is the advances less the repayments, and neither goes too far" (
@@ -323,17 +321,20 @@ test "what's owed is the advances less the repayments, and neither goes too far"
         ledger.push(shipment)
         balance = balance_of(shipment.pharmacy, ledger)
         if event is :advance(who, _) {
-          expect shipment.share.lent == shipment.share.cartons() and balance <= usual[who]
-        } else if shipment.share.lent != 0 {
-          expect event is :deliver(_, _) and shipment.share.lent < 0 and balance >= 0
+          expect shipment.advanced() == shipment.share.cartons() and shipment.share.repaid == 0
+          expect balance <= usual[who]
+        } else if shipment.is_advance or shipment.share.repaid > 0 {
+          expect event is :deliver(_, _) and not shipment.is_advance and balance >= 0
         }
       }
     }
 
-    for who, demand in real.demands { expect demand.borrowed == balance_of(who, ledger) }
+    for who, demand in real.demands { expect demand.advance == balance_of(who, ledger) }
   }
 }
 
 fn balance_of(who: Int, ledger: [Shipment]) -> Int {
-  ledger.filter(shipment => shipment.pharmacy == who).sum(shipment => shipment.share.lent)
+  ledger
+    .filter(shipment => shipment.pharmacy == who)
+    .sum(shipment => shipment.advanced() - shipment.share.repaid)
 }

@@ -46,8 +46,8 @@ data Row { action: Str, pharmacy: Size, cartons: Int }
 fn rows_for_lot(event: Event, shipments: [Shipment]) -> List<Row> {
   var rows = List<Row>()
   for Shipment { pharmacy, share, .. } in shipments {
-    if share.repaid() > 0 and event is not :recall(_) {
-      rows.push(Row { action: "repay", pharmacy, cartons: share.repaid() })
+    if share.repaid > 0 and event is not :recall(_) {
+      rows.push(Row { action: "repay", pharmacy, cartons: share.repaid })
     }
   }
 

@@ -258,12 +258,13 @@ test "a ceiling cuts a repayment just to fit, and changes no carton or rounding 
   usual: [Few; pharmacy_count],
   steps: List<Step>,
   ceiling: LowCeiling,
-  loan: (Who, Few),
+  advance: (Who, Few),
   orders: [Few; pharmacy_count],
   delivered: Few,
 ) {
-  var events =
-    events_for(steps + [Step.ceiling(ceiling), :borrow(loan.0, loan.1), :round(orders, delivered)])
+  var events = events_for(
+    steps + [Step.ceiling(ceiling), :borrow(advance.0, advance.1), :round(orders, delivered)]
+  )
   delivery = events.pop() else panic("a round ends with a delivery")
   var limited = distributor_for(:fair, usual), lifted = distributor_for(:fair, usual)
   for event in events { _ = limited.apply(event) }
@@ -274,7 +275,7 @@ test "a ceiling cuts a repayment just to fit, and changes no carton or rounding 
   expect (limited.allocated, limited.accounts()) == (lifted.allocated, lifted.accounts())
   for who, was in before {
     room = max(ceiling * usual[who] - (was.short - limited.demands[who].short), 0)
-    expect was.borrowed - limited.demands[who].borrowed
-      == min(was.borrowed - lifted.demands[who].borrowed, room)
+    expect was.advance - limited.demands[who].advance
+      == min(was.advance - lifted.demands[who].advance, room)
   }
 }

@@ -4,6 +4,7 @@
 import ./book { Account, Cartons }
 import ./division { Share }
 import ./history { Rounds }
+import ./stock { Shipment }
 
 pub type Demand {
   // A proof can't see into Python, so these two say what the book has to have.
@@ -18,7 +19,7 @@ pub type Demand {
 
   // Cartons that were advanced, less those repaid. It's negative, a credit, if the pharmacy has
   // repaid cartons that were then recalled.
-  pub readonly borrowed: Int = 0,
+  pub readonly advance: Int = 0,
 }
   claim @short <= @on_order and @allowance <= @usual
 
@@ -99,29 +100,30 @@ pub fn Demand.cancel(edit self, keeping: Cartons) {
   @allowance += min(dropped, @usual - @allowance)
 }
 
-// Cuts an advance so that it doesn't take what's borrowed past usual demand.
-pub fn Demand.lendable(self, cartons: Cartons) -> Cartons {
-  room = i128(@usual) - @borrowed  // With a credit, this may not fit in an Int.
+// Cuts an advance so that it doesn't take what's owed past usual demand.
+pub fn Demand.limit_advance(self, cartons: Cartons) -> Cartons {
+  room = i128(@usual) - @advance  // With a credit, this may not fit in an Int.
   Int(min(max(room, 0), cartons))
 }
 
 // Cuts a delivery's repayment to the room that its cartons within usual demand leave under the
 // ceiling. Beyond that, the pharmacy would be repaying with cartons that it couldn't have had.
 pub fn Demand.limit_repayment(self, share: Share, ceiling: Rounds?) -> Share {
-  Share { ..share, lent: -@fitting(share.repaid(), waiting: share.within_usual, ceiling) }
+  Share { ..share, repaid: @fitting(share.repaid, waiting: share.within_usual, ceiling) }
 }
 
-pub fn Demand.supply(edit self, share: Share) {
-  require share.within_usual <= @short and share.beyond_usual <= @on_order - @short
+pub fn Demand.supply(edit self, shipment: Shipment) {
+  require shipment.share.within_usual <= @short
+  require shipment.share.beyond_usual <= @on_order - @short
 
-  @on_order -= share.cartons()
-  @short -= share.within_usual
-  @borrowed += share.lent
+  @on_order -= shipment.share.cartons()
+  @short -= shipment.share.within_usual
+  @advance += shipment.advanced() - shipment.share.repaid
 }
 
 // Recalled cartons that were within usual demand still are, without using this round's allowance.
-pub fn Demand.take_back(edit self, share: Share) {
-  @on_order += share.cartons()
-  @short += share.within_usual
-  @borrowed -= share.lent
+pub fn Demand.take_back(edit self, shipment: Shipment) {
+  @on_order += shipment.share.cartons()
+  @short += shipment.share.within_usual
+  @advance -= shipment.advanced() - shipment.share.repaid
 }

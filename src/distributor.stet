@@ -10,7 +10,7 @@ import ./demand { Demand }
 import ./division { Need, Share }
 import ./history { Event, Pharmacy, Rounds }
 import ./rules { is_supplied }
-import ./stock { Shipment, Stock, cartons_in, cartons_to, lent_to }
+import ./stock { Shipment, Stock, cartons_in, cartons_to, advance_change_of }
 
 pub type Method = legacy | fair
 
@@ -29,7 +29,7 @@ pub type Distributor {
   claim @stock.accounts_for(@allocated)
 
   // What's owed is exactly what was advanced less what was repaid, leaving out recalled lots.
-  claim every pharmacy, demand in @demands { demand.borrowed == @stock.borrowed_by(pharmacy) }
+  claim every pharmacy, demand in @demands { demand.advance == @stock.advance_of(pharmacy) }
 
 pub fn Distributor.new(method: Method, pharmacies: [Pharmacy]) -> Distributor {
   claim result.method == method and result.demands.size == pharmacies.size
@@ -38,7 +38,7 @@ pub fn Distributor.new(method: Method, pharmacies: [Pharmacy]) -> Distributor {
     demand.usual == pharmacies[pharmacy].usual
       and demand.allowance == demand.usual
       and demand.on_order == 0
-      and demand.borrowed == 0
+      and demand.advance == 0
   }
 
   Distributor {
@@ -85,28 +85,27 @@ pub fn Distributor.apply(edit self, event: Event) -> List<Shipment> {
   // An urgent request is met as far as the held stock goes, but never beyond usual demand.
   claim if event is :urgent(pharmacy, cartons) {
     cartons_in(result) == min(min(cartons, old @demands[pharmacy].short), old @stock.held)
-      and rules.are_urgent_for(pharmacy, result, is_loan: false)
+      and rules.are_urgent_for(pharmacy, result, is_advance: false)
   }
 
   // So is an advance. The new division lends it, as far as usual demand leaves room.
   claim if event is :advance(pharmacy, cartons) {
     was = (old @demands)[pharmacy]
     if_urgent = min(min(cartons, was.short), old @stock.held)
-    room = max(was.usual - was.borrowed, 0)
-    rules.are_urgent_for(pharmacy, result, is_loan: @method == :fair)
+    room = max(was.usual - was.advance, 0)
+    rules.are_urgent_for(pharmacy, result, is_advance: @method == :fair)
       and cartons_in(result) == if @method == :fair { min(if_urgent, room) } else { if_urgent }
   }
 
   // Recalls aside, a pharmacy only comes to owe more by its own advance, and never past its usual
   // demand. It only repays at a delivery, and never more than it owes.
   claim every pharmacy, was in old @demands {
-    borrowed = @demands[pharmacy].borrowed
+    advance = @demands[pharmacy].advance
     match event {
-      :advance(who, _) if who == pharmacy =>
-        was.borrowed <= borrowed <= max(was.borrowed, was.usual)
-      :deliver(_, _) => min(was.borrowed, 0) <= borrowed <= was.borrowed
-      :recall(_) => borrowed == was.borrowed - lent_to(pharmacy, result)
-      else => borrowed == was.borrowed
+      :advance(who, _) if who == pharmacy => was.advance <= advance <= max(was.advance, was.usual)
+      :deliver(_, _) => min(was.advance, 0) <= advance <= was.advance
+      :recall(_) => advance == was.advance - advance_change_of(pharmacy, result)
+      else => advance == was.advance
     }
   }
 
@@ -149,10 +148,10 @@ pub fn Distributor.apply(edit self, event: Event) -> List<Shipment> {
       @set_ceiling(rounds)
       []
     }
-    :urgent(pharmacy, cartons) => @send_urgently(pharmacy, cartons, is_loan: false)
+    :urgent(pharmacy, cartons) => @send_urgently(pharmacy, cartons, is_advance: false)
     :advance(pharmacy, cartons) => match @method {
-      :legacy => @send_urgently(pharmacy, cartons, is_loan: false)
-      :fair => @send_urgently(pharmacy, @demands[pharmacy].lendable(cartons), is_loan: true)
+      :legacy => @send_urgently(pharmacy, cartons, is_advance: false)
+      :fair => @send_urgently(pharmacy, @demands[pharmacy].limit_advance(cartons), is_advance: true)
     }
     :deliver(_, cartons) => @deliver(cartons)
     :recall(lot) => @recall(lot)
@@ -191,23 +190,23 @@ fn Distributor.send_urgently(
   edit self,
   pharmacy: Size,
   cartons: Cartons,
-  is_loan: Bool,
+  is_advance: Bool,
 ) -> List<Shipment> {
   claim pharmacy < @demands.size
-  claim @has_shipped(result, old self) and rules.are_urgent_for(pharmacy, result, is_loan)
+  claim @has_shipped(result, old self) and rules.are_urgent_for(pharmacy, result, is_advance)
   claim cartons_in(result) == min(min(cartons, old @demands[pharmacy].short), old @stock.held)
 
   var shipments = List<Shipment>(), wanted = min(cartons, @demands[pharmacy].short)
   while wanted > 0 {
     invariant @has_shipped(shipments, old self)
-      and rules.are_urgent_for(pharmacy, shipments, is_loan)
+      and rules.are_urgent_for(pharmacy, shipments, is_advance)
     invariant cartons_in(shipments) + wanted == min(cartons, old @demands[pharmacy].short)
     invariant cartons_in(shipments) + @stock.held == old @stock.held
 
     batch = @stock.next_batch(0) else break
     sent = min(wanted, batch.cartons)
-    share = Share { within_usual: sent, lent: if is_loan { sent } else { 0 } }
-    shipment = Shipment { lot: batch.lot, pharmacy, share }
+    share = Share { within_usual: sent }
+    shipment = Shipment { lot: batch.lot, pharmacy, share, is_advance }
     @record(shipment)
     shipments.push(shipment)
     wanted -= sent
@@ -256,7 +255,7 @@ fn Distributor.recall(edit self, lot: Size) -> List<Shipment> {
         and @demands[pharmacy].allowance == was.allowance
     }
 
-    @demands[shipment.pharmacy].take_back(shipment.share)
+    @demands[shipment.pharmacy].take_back(shipment)
     @allocated[shipment.pharmacy] -= shipment.share.cartons()
   }
 

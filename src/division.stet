@@ -3,17 +3,17 @@ import ./book { Cartons, millionths_per_carton }
 import ./rounding { Portion, Want }
 
 // `short` is the part of the back order that was within usual demand when it was placed.
-// `borrowed` is the cartons that it has to repay.
+// `advance` is the cartons that it has to repay.
 pub data Need {
   usual: Cartons,
   on_order: Cartons,
   short: Cartons,
   rounding_debt: Int,
-  borrowed: Cartons = 0,
+  advance: Cartons = 0,
 }
   where short <= on_order
-    and (usual > 0 or (short == 0 and borrowed == 0))
-    and borrowed <= Int.max_value() - short  // Both were ordered, and the orders' total fits.
+    and (usual > 0 or (short == 0 and advance == 0))
+    and advance <= Int.max_value() - short  // Both were ordered, and the orders' total fits.
 
 // The need partway through a delivery, when only `left` of the pharmacy's `total` is still to go
 // out. The lots that have gone have already changed its rounding debt.
@@ -23,29 +23,27 @@ pub fn Need.remaining(self, total: Share, left: Share) -> Need {
     on_order: left.cartons(),
     short: left.within_usual,
     rounding_debt: @rounding_debt + total.debt_change - left.debt_change,
-    borrowed: left.repaid(),
+    advance: left.repaid,
   }
 }
 
-// `debt_change` is what the rounding adds to the pharmacy's debt, in millionths. `lent` is what the
-// share adds to the cartons that the pharmacy has borrowed, so it's negative for a repayment.
+// What one pharmacy gets and repays when some cartons are divided. If those are all the stock of a
+// delivery, its Share is called a total, and if they're one lot, a part of that total.
 pub data Share {
   within_usual: Cartons = 0,
   beyond_usual: Cartons = 0,
-  debt_change: Int = 0,
-  lent: Int = 0,
+  repaid: Cartons = 0,   // What comes off its advance. These cartons aren't sent.
+  debt_change: Int = 0,  // What's added to its rounding debt, in millionths.
 }
 
 pub fn Share.cartons(self) -> Cartons { @within_usual + @beyond_usual }
-
-pub fn Share.repaid(self) -> Cartons { max(-@lent, 0) }
 
 pub fn Share.minus(self, part: Share) -> Share {
   Share {
     within_usual: @within_usual - part.within_usual,
     beyond_usual: @beyond_usual - part.beyond_usual,
     debt_change: @debt_change - part.debt_change,
-    lent: @lent - part.lent,
+    repaid: @repaid - part.repaid,
   }
 }
 
@@ -79,7 +77,7 @@ pub fn divide(stock: Cartons, needs: [Need]) -> Division {
   // In a shortage with no advances, everybody's share is their usual demand at one rate, up to what
   // they're short, and the rounding goes to their debt. At that rate, the exact shares add up to
   // the stock.
-  spec has_no_advances = every need in needs { need.borrowed == 0 }
+  spec has_no_advances = every need in needs { need.advance == 0 }
   claim if has_no_advances
       and stock < needs.sum(need => need.short)
       and rounding.common_rate(stock, usual_wants(needs)) returns rate {
@@ -95,15 +93,15 @@ pub fn divide(stock: Cartons, needs: [Need]) -> Division {
   // it's short.
   claim have_their_parts(result.shares, stock, needs)
 
-  // Nobody repays more than they owe, and a division lends nothing.
-  claim every i, share in result.shares { -needs[i].borrowed <= share.lent <= 0 }
+  // Nobody repays more than they owe.
+  claim every i, share in result.shares { share.repaid <= needs[i].advance }
 
   // Stock that meets all usual demand withholds nothing, and clears every advance.
   claim if stock >= needs.sum(need => need.short) {
     every i, share in result.shares {
       share.within_usual == needs[i].short
         and share.debt_change == 0
-        and share.lent == -needs[i].borrowed
+        and share.repaid == needs[i].advance
     }
   }
 
@@ -150,7 +148,7 @@ pub fn divide(stock: Cartons, needs: [Need]) -> Division {
   prove every i, share in shares {
     share.within_usual == usual[i].within_usual
       and share.debt_change == usual[i].debt_change
-      and share.lent == usual[i].lent
+      and share.repaid == usual[i].repaid
   }
 
   prove shares.sum(share => share.debt_change) == usual.sum(share => share.debt_change)
@@ -168,7 +166,7 @@ fn meet_usual_demand(stock: Cartons, needs: [Need]) -> List<Share> {
   claim result.sum(share => share.within_usual) == min(stock, needs.sum(need => need.short))
   claim result.sum(share => share.debt_change) == 0
   claim have_their_parts(result, stock, needs)
-  claim if needs.all(need => need.borrowed == 0)
+  claim if needs.all(need => need.advance == 0)
       and rounding.split(stock, usual_wants(needs)) returns portions {
     repay_from(portions, result, needs)
   }
@@ -176,11 +174,11 @@ fn meet_usual_demand(stock: Cartons, needs: [Need]) -> List<Share> {
   // In a shortage, each repays as far as its first share goes, and nothing from its second.
   claim if stock < needs.sum(need => need.short)
       and rounding.split(stock, usual_wants(needs)) returns first {
-    every i, share in result { share.lent == -min(needs[i].borrowed, first[i].cartons) }
+    every i, share in result { share.repaid == min(needs[i].advance, first[i].cartons) }
   }
 
   if stock >= needs.sum(need => need.short) {
-    return needs.map(need => Share { within_usual: need.short, lent: -need.borrowed })
+    return needs.map(need => Share { within_usual: need.short, repaid: need.advance })
   }
 
   share_repaid(withhold_repayments(stock, needs), needs)
@@ -190,23 +188,27 @@ fn meet_usual_demand(stock: Cartons, needs: [Need]) -> List<Share> {
 fn withhold_repayments(stock: Cartons, needs: [Need]) -> List<Share> {
   proved require stock < needs.sum(need => need.short)
   claim fit_needs(result, needs)
-  claim result.sum(share => share.within_usual) + result.sum(share => share.repaid()) == stock
+  claim result.sum(share => share.within_usual) + result.sum(share => share.repaid) == stock
   claim result.sum(share => share.debt_change) == 0
   claim have_their_parts(result, stock, needs)
   claim repay_from(rounding.split(stock, usual_wants(needs)), result, needs)
 
-  // What's kept and repaid is usual demand at one rate, up to what's short and borrowed.
+  // What's kept and repaid is usual demand at one rate, up to what's short plus the advance.
   claim if rounding.common_rate(stock, usual_wants(needs)) returns rate {
     every i, share in result {
-      portion = Portion { cartons: share.within_usual - share.lent, debt_change: share.debt_change }
-      rounding.is_share_at(rate, portion, needs[i].short + needs[i].borrowed, needs[i].usual)
+      portion = Portion {
+        cartons: share.within_usual + share.repaid,
+        debt_change: share.debt_change,
+      }
+
+      rounding.is_share_at(rate, portion, needs[i].short + needs[i].advance, needs[i].usual)
     }
   }
 
   portions = rounding.split(stock, usual_wants(needs))
   spec total_usual = needs.sum(need => need.usual)
   prove every i, portion in portions {
-    (portion.cartons == needs[i].short + needs[i].borrowed and portion.debt_change == 0)
+    (portion.cartons == needs[i].short + needs[i].advance and portion.debt_change == 0)
       or (portion.cartons * millionths_per_carton + portion.debt_change + 1) * total_usual
         > stock * millionths_per_carton * needs[i].usual
   } by {
@@ -222,11 +224,11 @@ fn withhold_repayments(stock: Cartons, needs: [Need]) -> List<Share> {
   }
 
   List.filled_by(needs.size, i => {
-    repaid = min(needs[i].borrowed, portions[i].cartons)
+    repaid = min(needs[i].advance, portions[i].cartons)
     Share {
       within_usual: portions[i].cartons - repaid,
       debt_change: portions[i].debt_change,
-      lent: -repaid,
+      repaid,
     }
   })
 }
@@ -234,24 +236,24 @@ fn withhold_repayments(stock: Cartons, needs: [Need]) -> List<Share> {
 // The second sharing, which adds the repaid cartons to what was kept from the first.
 fn share_repaid(kept: [Share], needs: [Need]) -> List<Share> {
   proved require fit_needs(kept, needs)
-  proved require kept.sum(share => share.within_usual) + kept.sum(share => share.repaid())
+  proved require kept.sum(share => share.within_usual) + kept.sum(share => share.repaid)
     < needs.sum(need => need.short)
   claim fit_needs(result, needs)
   claim result.sum(share => share.within_usual)
-    == kept.sum(share => share.within_usual) + kept.sum(share => share.repaid())
+    == kept.sum(share => share.within_usual) + kept.sum(share => share.repaid)
   claim result.sum(share => share.debt_change) == kept.sum(share => share.debt_change)
 
   // Nobody repays from this sharing, or loses by it.
   claim every i, share in result {
-    share.lent == kept[i].lent
+    share.repaid == kept[i].repaid
       and before_rounding(share) >= before_rounding(kept[i])
       and (kept[i].within_usual < needs[i].short or share == kept[i])
   }
 
-  claim if kept.all(share => share.lent == 0) { result == kept }
+  claim if kept.all(share => share.repaid == 0) { result == kept }
 
   // What's added is usual demand at one rate, up to what's really still short.
-  spec total = kept.sum(share => share.repaid())
+  spec total = kept.sum(share => share.repaid)
   claim if total > 0 and rounding.common_rate(total, remaining_wants(kept, needs)) returns rate {
     every i, share in result {
       added = Portion {
@@ -263,7 +265,7 @@ fn share_repaid(kept: [Share], needs: [Need]) -> List<Share> {
     }
   }
 
-  repaid = kept.sum(share => share.repaid())
+  repaid = kept.sum(share => share.repaid)
   if repaid == 0 { return kept }
 
   portions = rounding.split(repaid, remaining_wants(kept, needs))
@@ -282,10 +284,10 @@ fn remaining_wants(kept: [Share], needs: [Need]) -> List<Want> {
   })
 }
 
-// A pharmacy counts as also waiting for what it has borrowed.
+// A pharmacy counts as also waiting for its advance.
 fn usual_wants(needs: [Need]) -> List<Want> {
   needs.map(need => Want {
-    cartons: need.short + need.borrowed,
+    cartons: need.short + need.advance,
     weight: need.usual,
     rounding_debt: need.rounding_debt,
   })
@@ -294,8 +296,8 @@ fn usual_wants(needs: [Need]) -> List<Want> {
 // True if each share is its portion, less as much of it as the pharmacy has to repay.
 spec fn repay_from(portions: [Portion], shares: [Share], needs: [Need]) -> Bool {
   shares.size == needs.size and portions.size == needs.size and every i, share in shares {
-    share.lent == -min(needs[i].borrowed, portions[i].cartons)
-      and share.within_usual - share.lent == portions[i].cartons
+    share.repaid == min(needs[i].advance, portions[i].cartons)
+      and share.within_usual + share.repaid == portions[i].cartons
       and share.debt_change == portions[i].debt_change
   }
 }
@@ -304,13 +306,13 @@ spec fn fit_needs(shares: [Share], needs: [Need]) -> Bool {
   shares.size == needs.size and every i, share in shares {
     share.within_usual <= needs[i].short
       and share.beyond_usual == 0
-      and -needs[i].borrowed <= share.lent <= 0
+      and share.repaid <= needs[i].advance
   }
 }
 
 // A share of usual demand in millionths, counting what's repaid.
 pub spec fn before_rounding(share: Share) -> Int {
-  (share.within_usual - share.lent) * millionths_per_carton + share.debt_change
+  (share.within_usual + share.repaid) * millionths_per_carton + share.debt_change
 }
 
 // The 1 allows for a lost millionth.
@@ -334,7 +336,7 @@ pub proof fn inflating_gains_nothing(stock: Cartons, honest: [Need], inflated: [
     honest[i].usual == inflated[i].usual
       and honest[i].short == inflated[i].short
       and honest[i].rounding_debt == inflated[i].rounding_debt
-      and honest[i].borrowed == inflated[i].borrowed
+      and honest[i].advance == inflated[i].advance
   }
 
   claim if divide(stock, inflated) returns padded and divide(stock, honest) returns plain {

@@ -243,7 +243,7 @@ test "further orders at any point in a round change no share or advance while so
   }
 }
 
-// Leaves just the cartons within usual demand, the lending and the rounding debts.
+// Leaves just the cartons within usual demand, the advances, the repayments and the rounding debts.
 fn within_usual(shipments: [Shipment]) -> List<Shipment> {
   shipments
     .map(shipment => Shipment { ..shipment, share: Share { ..shipment.share, beyond_usual: 0 } })

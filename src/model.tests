@@ -6,7 +6,7 @@ import ./history { Event }
 type Place = warehouse | within_usual(Int) | beyond_usual(Int) | gone
 data Carton { lot: Int, place: Place }
 data Debt { lot: Int, pharmacy: Int, millionths: Int }
-data Loan { lot: Int, pharmacy: Int }  // One carton.
+data AdvanceEntry { lot: Int, pharmacy: Int }  // One carton.
 
 pub type Model {
   method: Method,
@@ -16,8 +16,8 @@ pub type Model {
   counted_this_round: List<Int>,
   cartons: List<Carton> = [],
   debts: List<Debt> = [],
-  advanced: List<Loan> = [],
-  repaid: List<Loan> = [],
+  advanced: List<AdvanceEntry> = [],
+  repaid: List<AdvanceEntry> = [],
   reserve: Int = 0,
   ceiling: Int? = none,
 }
@@ -58,13 +58,13 @@ pub fn Model.rounding_debt(self, pharmacy: Int) -> Int {
   @debts.filter(debt => debt.pharmacy == pharmacy).sum(debt => debt.millionths)
 }
 
-pub fn Model.borrowed(self, pharmacy: Int) -> Int {
-  @advanced.count(loan => loan.pharmacy == pharmacy)
-    - @repaid.count(loan => loan.pharmacy == pharmacy)
+pub fn Model.advance(self, pharmacy: Int) -> Int {
+  @advanced.count(entry => entry.pharmacy == pharmacy)
+    - @repaid.count(entry => entry.pharmacy == pharmacy)
 }
 
 pub fn Model.repaid_from(self, lot: Int, pharmacy: Int) -> Int {
-  @repaid.count(loan => loan == Loan { lot, pharmacy })
+  @repaid.count(entry => entry == AdvanceEntry { lot, pharmacy })
 }
 
 pub fn Model.apply(edit self, event: Event) {
@@ -125,8 +125,8 @@ fn Model.drop_one(edit self, pharmacy: Int) {
 
 fn Model.advance_one(edit self, pharmacy: Int) {
   oldest = @cartons.first_where(carton => carton.place == :warehouse) else return
-  if @within[pharmacy] > 0 and @borrowed(pharmacy) < @usual[pharmacy] {
-    @advanced.push(Loan { lot: oldest.lot, pharmacy })
+  if @within[pharmacy] > 0 and @advance(pharmacy) < @usual[pharmacy] {
+    @advanced.push(AdvanceEntry { lot: oldest.lot, pharmacy })
     @send_oldest(:within_usual(pharmacy))
   }
 }
@@ -180,7 +180,7 @@ data Amounts { within: List<Int>, beyond: List<Int>, repaid: List<Int>, milliont
 fn Model.divide_fairly(edit self) {
   if @held() <= @reserve { return }
 
-  to_repay = List.filled_by(@usual.size, pharmacy => max(@borrowed(pharmacy), 0))
+  to_repay = List.filled_by(@usual.size, pharmacy => max(@advance(pharmacy), 0))
   var left = @share_out(@held() - @reserve, @within, @beyond, to_repay)
   if @ceiling is some(rounds) {
     for pharmacy, usual in @usual {
@@ -208,7 +208,7 @@ fn Model.send_from(edit self, lot: Int, part: Amounts) {
   for pharmacy in 0..@usual.size {
     for _ in 0..part.within[pharmacy] { @send_oldest(:within_usual(pharmacy)) }
     for _ in 0..part.beyond[pharmacy] { @send_oldest(:beyond_usual(pharmacy)) }
-    for _ in 0..part.repaid[pharmacy] { @repaid.push(Loan { lot, pharmacy }) }
+    for _ in 0..part.repaid[pharmacy] { @repaid.push(AdvanceEntry { lot, pharmacy }) }
     @debts.push(Debt { lot, pharmacy, millionths: part.millionths[pharmacy] })
   }
 }
@@ -278,6 +278,6 @@ fn Model.recall(edit self, lot: Int) {
   }
 
   @debts.retain(debt => debt.lot != lot)
-  @advanced.retain(loan => loan.lot != lot)
-  @repaid.retain(loan => loan.lot != lot)
+  @advanced.retain(entry => entry.lot != lot)
+  @repaid.retain(entry => entry.lot != lot)
 }

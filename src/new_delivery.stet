@@ -25,7 +25,7 @@ pub fn Distributor.needs(self) -> List<Need> {
   claim every pharmacy, need in result {
     need.on_order == @demands[pharmacy].on_order
       and need.short == @demands[pharmacy].short
-      and need.borrowed == max(@demands[pharmacy].borrowed, 0)
+      and need.advance == max(@demands[pharmacy].advance, 0)
   }
 
   accounts = @accounts()
@@ -34,7 +34,7 @@ pub fn Distributor.needs(self) -> List<Need> {
     on_order: accounts[pharmacy].on_order,
     short: @demands[pharmacy].short,
     rounding_debt: accounts[pharmacy].rounding_debt,
-    borrowed: max(@demands[pharmacy].borrowed, 0),  // A credit changes no share.
+    advance: max(@demands[pharmacy].advance, 0),  // A credit changes no share.
   })
 }
 

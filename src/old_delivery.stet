@@ -6,13 +6,13 @@ fn Distributor.distribute_as_before(edit self) -> List<Shipment> {
   claim @has_shipped(result, old self)
   claim @stock.held >= min(@reserve, old @stock.held)
   claim @stock.held <= @reserve or rules.is_nobody_waiting(@demands)
-  claim every pharmacy in 0..@demands.size { lent_to(pharmacy, result) == 0 }
+  claim every pharmacy in 0..@demands.size { advance_change_of(pharmacy, result) == 0 }
 
   var shipments = List<Shipment>()
   while @stock.next_batch(@reserve) is some(batch) {
     invariant @has_shipped(shipments, old self)
     invariant @stock.held >= min(@reserve, old @stock.held)
-    invariant every pharmacy in 0..@demands.size { lent_to(pharmacy, shipments) == 0 }
+    invariant every pharmacy in 0..@demands.size { advance_change_of(pharmacy, shipments) == 0 }
 
     shares = @divide_as_before(batch.cartons)
     spec unsent = @stock
@@ -29,7 +29,7 @@ fn Distributor.distribute_as_before(edit self) -> List<Shipment> {
 
 // The old division enters its own shares in the book, so its rounding is read back from there.
 fn Distributor.divide_as_before(edit self, cartons: Cartons) -> List<Share> {
-  claim rules.divides(cartons, result, @demands) and result.all(share => share.lent == 0)
+  claim rules.divides(cartons, result, @demands) and result.all(share => share.repaid == 0)
 
   before = @accounts()
   rations = @bookkeeper.ration(cartons)
@@ -42,7 +42,7 @@ fn Distributor.divide_as_before(edit self, cartons: Cartons) -> List<Share> {
     invariant every i, share in shares {
       rules.fits_order(share, @demands[i])
         and share.within_usual + share.beyond_usual == rations[i]
-        and share.lent == 0
+        and share.repaid == 0
     }
 
     within_usual = min(ration, @demands[pharmacy].short)

@@ -7,7 +7,7 @@ fn Distributor.record(edit self, shipment: Shipment) {
   proved require @stock.lots.get(shipment.lot) is some(lot) and cartons_in([shipment]) <= lot.held
 
   @stock.ship(shipment)
-  @demands[shipment.pharmacy].supply(shipment.share)
+  @demands[shipment.pharmacy].supply(shipment)
   @allocated[shipment.pharmacy] += shipment.share.cartons()
 }
 

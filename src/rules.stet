@@ -2,7 +2,7 @@
 import ./demand { Demand }
 import ./division { Share }
 import ./history { Event, Rounds }
-import ./stock { Shipment, Stock, cartons_to, lent_to }
+import ./stock { Shipment, Stock, cartons_to, advance_change_of }
 
 // The part of `cartons_to` that's within usual demand.
 pub spec fn within_usual_to(pharmacy: Int, shipments: [Shipment]) -> Int {
@@ -27,7 +27,7 @@ pub spec fn leaves(pharmacy: Int, totals: Share, shipments: [Shipment], left: Sh
   left.within_usual == totals.within_usual - within_usual_to(pharmacy, shipments)
     and left.within_usual + left.beyond_usual
       == totals.within_usual + totals.beyond_usual - cartons_to(pharmacy, shipments)
-    and left.lent == totals.lent - lent_to(pharmacy, shipments)
+    and left.repaid == totals.repaid + advance_change_of(pharmacy, shipments)
     and left.debt_change == totals.debt_change - debt_change_of(pharmacy, shipments)
 }
 
@@ -35,7 +35,7 @@ pub spec fn leaves(pharmacy: Int, totals: Share, shipments: [Shipment], left: Sh
 pub spec fn is_supplied(pharmacy: Int, was: Demand, now: Demand, shipments: [Shipment]) -> Bool {
   now.on_order == was.on_order - cartons_to(pharmacy, shipments)
     and now.short == was.short - within_usual_to(pharmacy, shipments)
-    and now.borrowed == was.borrowed + lent_to(pharmacy, shipments)
+    and now.advance == was.advance + advance_change_of(pharmacy, shipments)
     and now.usual == was.usual
 }
 
@@ -103,20 +103,21 @@ pub spec fn is_whole_recall(recalled: Int, was: Stock, now: Stock, shipments: [S
 }
 
 // True if the shipments all go to this pharmacy, within its usual demand, and change no rounding
-// debt. Their cartons are all owed if it's a loan, and otherwise free.
-pub spec fn are_urgent_for(pharmacy: Int, shipments: [Shipment], is_loan: Bool) -> Bool {
+// debt. Their cartons are all owed if it's an advance, and otherwise free.
+pub spec fn are_urgent_for(pharmacy: Int, shipments: [Shipment], is_advance: Bool) -> Bool {
   every shipment in shipments {
     shipment.pharmacy == pharmacy
       and shipment.share.beyond_usual == 0
       and shipment.share.debt_change == 0
-      and shipment.share.lent == if is_loan { shipment.share.within_usual } else { 0 }
+      and shipment.share.repaid == 0
+      and shipment.is_advance == is_advance
   }
 }
 
-// True if nobody has borrowed more, or repaid more than they owed.
+// True if no advance has grown, and nobody has repaid more than they owed.
 pub spec fn only_repays(was: [Demand], now: [Demand]) -> Bool {
   was.size == now.size and every pharmacy, demand in was {
-    min(demand.borrowed, 0) <= now[pharmacy].borrowed <= demand.borrowed
+    min(demand.advance, 0) <= now[pharmacy].advance <= demand.advance
   }
 }
 
@@ -129,7 +130,7 @@ pub spec fn repay_within_ceiling(
 ) -> Bool {
   rounds = ceiling else return true
   every pharmacy, demand in demands {
-    repaid = -lent_to(pharmacy, shipments)
+    repaid = -advance_change_of(pharmacy, shipments)
     repaid == 0 or within_usual_to(pharmacy, shipments) + repaid <= rounds * demand.usual
   }
 }
@@ -146,7 +147,7 @@ pub spec fn settle_with_usual_demand(shipments: [Shipment], was: Stock, within_u
 }
 
 pub spec fn is_only_beyond_usual(share: Share) -> Bool {
-  share.within_usual == 0 and share.lent == 0 and share.debt_change == 0
+  share.within_usual == 0 and share.repaid == 0 and share.debt_change == 0
 }
 
 pub spec fn is_nobody_waiting(demands: [Demand]) -> Bool {
@@ -184,5 +185,5 @@ pub spec fn fits_order(share: Share, demand: Demand) -> Bool {
 pub spec fn has_received(share: Share, was: Demand, now: Demand) -> Bool {
   now.short == was.short - share.within_usual
     and now.on_order == was.on_order - share.within_usual - share.beyond_usual
-    and now.borrowed == was.borrowed + share.lent
+    and now.advance == was.advance - share.repaid
 }

@@ -17,7 +17,7 @@ pub fn to_csv(history: History) -> Text {
       "{distributor.allocated[pharmacy]}",
       "{account.on_order}",
       "{demand.short}",
-      "{demand.borrowed}",
+      "{demand.advance}",
       "{in_cartons(account.rounding_debt)}",
     ]
     output.add("{cells.join(",")}\n")

@@ -45,6 +45,6 @@ test "each row is where the pharmacy stands in the model" (
   for event in events { model.apply(event) }
   expect statement_rows(file_for(usual, events)) == List.filled_by(pharmacy_count, who => {
     cartons = "{model.allocated(who)},{model.on_order(who)},{model.short(who)}"
-    "P{who},{usual[who]},{cartons},{model.borrowed(who)},{in_cartons(model.rounding_debt(who))}"
+    "P{who},{usual[who]},{cartons},{model.advance(who)},{in_cartons(model.rounding_debt(who))}"
   })
 }

@@ -2,7 +2,12 @@
 import ./book { Cartons }
 import ./division { Share }
 
-pub data Shipment { lot: Size, pharmacy: Size, share: Share }
+// One pharmacy's share of one lot. If it's an advance, the pharmacy owes its cartons.
+pub data Shipment { lot: Size, pharmacy: Size, share: Share, is_advance: Bool = false }
+
+pub fn Shipment.advanced(self) -> Cartons {
+  if @is_advance { @share.within_usual } else { 0 }
+}
 
 pub spec fn cartons_in(shipments: [Shipment]) -> Int {
   shipments.sum(shipment => shipment.share.within_usual + shipment.share.beyond_usual)
@@ -17,8 +22,11 @@ pub spec fn cartons_to(pharmacy: Int, shipments: [Shipment]) -> Int {
 }
 
 // What the shipments advance to a pharmacy, less what it repays in them.
-pub spec fn lent_to(pharmacy: Int, shipments: [Shipment]) -> Int {
-  shipments.sum(shipment => if shipment.pharmacy == pharmacy { shipment.share.lent } else { 0 })
+pub spec fn advance_change_of(pharmacy: Int, shipments: [Shipment]) -> Int {
+  shipments.sum(shipment => {
+    advanced = if shipment.is_advance { shipment.share.within_usual } else { 0 }
+    if shipment.pharmacy == pharmacy { advanced - shipment.share.repaid } else { 0 }
+  })
 }
 
 pub type Lot {
@@ -85,8 +93,8 @@ pub spec fn Stock.shipped_to(self, pharmacy: Int) -> Int {
 }
 
 // What the lots' ledgers say that a pharmacy owes. A recalled lot's ledger is empty.
-pub spec fn Stock.borrowed_by(self, pharmacy: Int) -> Int {
-  @lots.sum(lot => lent_to(pharmacy, lot.shipments))
+pub spec fn Stock.advance_of(self, pharmacy: Int) -> Int {
+  @lots.sum(lot => advance_change_of(pharmacy, lot.shipments))
 }
 
 // True if each pharmacy's total is what the ledgers say, and the totals, the cartons held back and

@@ -16,7 +16,7 @@ test "each division agrees with the model" (usual: [Few; pharmacy_count], steps:
     for who, account in real.accounts() {
       expect (real.allocated[who], account.on_order, account.rounding_debt)
         == (model.allocated(who), model.on_order(who), model.rounding_debt(who))
-      expect real.demands[who].borrowed == model.borrowed(who)
+      expect real.demands[who].advance == model.advance(who)
     }
   }
 }
