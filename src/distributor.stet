@@ -111,7 +111,9 @@ pub fn Distributor.apply(edit self, event: Event) -> List<Shipment> {
 
   // No repayment takes a pharmacy's cartons within usual demand plus its repayment, in one
   // delivery, past its ceiling.
-  claim if event is :deliver(_, _) { rules.repay_within_ceiling(result, @demands, @ceiling) }
+  claim if event is :deliver(_, _) {
+    rules.are_repayments_within_ceiling(result, @demands, @ceiling)
+  }
 
   // A delivery fills the reserve first, and holds back no more while somebody is waiting.
   claim if event is :deliver(_, cartons) {
@@ -223,8 +225,8 @@ fn Distributor.deliver(edit self, cartons: Cartons) -> List<Shipment> {
   claim @stock.held >= min(@reserve, old @stock.held + cartons)
   claim @stock.held <= @reserve or rules.is_nobody_waiting(@demands)
   claim if @method == :fair { rules.meets_usual_first(result, @demands) }
-  claim rules.only_repays(old @demands, @demands)
-  claim rules.repay_within_ceiling(result, @demands, @ceiling)
+  claim rules.have_only_repaid(old @demands, @demands)
+  claim rules.are_repayments_within_ceiling(result, @demands, @ceiling)
 
   @stock.receive(cartons)
   shipments = match @method {

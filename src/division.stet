@@ -162,13 +162,13 @@ pub fn share_beyond_usual(spare: Cartons, orders: [Cartons]) -> List<Portion> {
 }
 
 fn meet_usual_demand(stock: Cartons, needs: [Need]) -> List<Share> {
-  claim fit_needs(result, needs)
+  claim are_within_needs(result, needs)
   claim result.sum(share => share.within_usual) == min(stock, needs.sum(need => need.short))
   claim result.sum(share => share.debt_change) == 0
   claim have_their_parts(result, stock, needs)
   claim if needs.all(need => need.advance == 0)
       and rounding.split(stock, usual_wants(needs)) returns portions {
-    repay_from(portions, result, needs)
+    are_portions_less_repayments(portions, result, needs)
   }
 
   // In a shortage, each repays as far as its first share goes, and nothing from its second.
@@ -187,11 +187,11 @@ fn meet_usual_demand(stock: Cartons, needs: [Need]) -> List<Share> {
 // The first sharing of a shortage. Each pharmacy repays what it can, and keeps the rest.
 fn withhold_repayments(stock: Cartons, needs: [Need]) -> List<Share> {
   proved require stock < needs.sum(need => need.short)
-  claim fit_needs(result, needs)
+  claim are_within_needs(result, needs)
   claim result.sum(share => share.within_usual) + result.sum(share => share.repaid) == stock
   claim result.sum(share => share.debt_change) == 0
   claim have_their_parts(result, stock, needs)
-  claim repay_from(rounding.split(stock, usual_wants(needs)), result, needs)
+  claim are_portions_less_repayments(rounding.split(stock, usual_wants(needs)), result, needs)
 
   // What's kept and repaid is usual demand at one rate, up to what's short plus the advance.
   claim if rounding.common_rate(stock, usual_wants(needs)) returns rate {
@@ -235,10 +235,10 @@ fn withhold_repayments(stock: Cartons, needs: [Need]) -> List<Share> {
 
 // The second sharing, which adds the repaid cartons to what was kept from the first.
 fn share_repaid(kept: [Share], needs: [Need]) -> List<Share> {
-  proved require fit_needs(kept, needs)
+  proved require are_within_needs(kept, needs)
   proved require kept.sum(share => share.within_usual) + kept.sum(share => share.repaid)
     < needs.sum(need => need.short)
-  claim fit_needs(result, needs)
+  claim are_within_needs(result, needs)
   claim result.sum(share => share.within_usual)
     == kept.sum(share => share.within_usual) + kept.sum(share => share.repaid)
   claim result.sum(share => share.debt_change) == kept.sum(share => share.debt_change)
@@ -294,7 +294,7 @@ fn usual_wants(needs: [Need]) -> List<Want> {
 }
 
 // True if each share is its portion, less as much of it as the pharmacy has to repay.
-spec fn repay_from(portions: [Portion], shares: [Share], needs: [Need]) -> Bool {
+spec fn are_portions_less_repayments(portions: [Portion], shares: [Share], needs: [Need]) -> Bool {
   shares.size == needs.size and portions.size == needs.size and every i, share in shares {
     share.repaid == min(needs[i].advance, portions[i].cartons)
       and share.within_usual + share.repaid == portions[i].cartons
@@ -302,7 +302,7 @@ spec fn repay_from(portions: [Portion], shares: [Share], needs: [Need]) -> Bool 
   }
 }
 
-spec fn fit_needs(shares: [Share], needs: [Need]) -> Bool {
+spec fn are_within_needs(shares: [Share], needs: [Need]) -> Bool {
   shares.size == needs.size and every i, share in shares {
     share.within_usual <= needs[i].short
       and share.beyond_usual == 0

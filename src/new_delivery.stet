@@ -7,8 +7,8 @@ fn Distributor.distribute_fairly(edit self) -> List<Shipment> {
   claim @stock.held >= min(@reserve, old @stock.held)
   claim @stock.held <= @reserve or rules.is_nobody_waiting(@demands)
   claim rules.meets_usual_first(result, @demands)
-  claim rules.only_repays(old @demands, @demands)
-  claim rules.repay_within_ceiling(result, @demands, @ceiling)
+  claim rules.have_only_repaid(old @demands, @demands)
+  claim rules.are_repayments_within_ceiling(result, @demands, @ceiling)
 
   if @stock.held <= @reserve { return [] }
   needs = @needs()
@@ -42,32 +42,35 @@ pub fn Distributor.needs(self) -> List<Need> {
 // and rounding debt can be traced to one lot.
 fn Distributor.spread_over_lots(edit self, totals: [Share], needs: [Need]) -> List<Shipment> {
   proved require @stock.held > @reserve and rules.total(totals) <= @stock.held - @reserve
-  proved require rules.fit_orders(totals, @demands)
+  proved require rules.are_within_orders(totals, @demands)
   claim @has_shipped(result, old self)
   claim @stock.held == old @stock.held - rules.total(totals)
 
   // However the stock is split into lots, their parts add up to each pharmacy's totals.
-  claim every pharmacy, total in totals { rules.leaves(pharmacy, total, result, left: Share {}) }
+  claim every pharmacy, total in totals {
+    rules.is_left_after(pharmacy, total, result, left: Share {})
+  }
+
   claim if totals.all(total => total.beyond_usual == 0) {
     result.all(shipment => shipment.share.beyond_usual == 0)
   }
 
   // A lot that only goes out because of orders beyond usual demand carries nothing else.
   spec within_usual = totals.sum(total => total.within_usual)
-  claim rules.settle_with_usual_demand(result, old @stock, within_usual)
+  claim rules.are_later_lots_only_beyond_usual(result, old @stock, within_usual)
 
   var shipments = List<Shipment>(), left = copy totals
   loop {
     // What's left is the totals less what has gone out, and still fits the orders and the stock.
     invariant @has_shipped(shipments, old self)
-    invariant @stock.held > @reserve and rules.fit_orders(left, @demands)
+    invariant @stock.held > @reserve and rules.are_within_orders(left, @demands)
     invariant @stock.held - rules.total(left) == old @stock.held - rules.total(totals)
     invariant are_parts_of(totals, shipments, left)
 
     // No lot is passed over, so the cartons that have gone say which lot finishes usual demand.
     invariant @stock.is_left_of(old @stock)
     invariant is_usual_demand_first(old @stock.held - @stock.held, left, within_usual)
-    invariant rules.settle_with_usual_demand(shipments, old @stock, within_usual)
+    invariant rules.are_later_lots_only_beyond_usual(shipments, old @stock, within_usual)
 
     spec earlier = @stock
     batch = @stock.next_batch(@reserve) else panic("the totals fit the stock above the reserve")
@@ -127,7 +130,7 @@ fn subtract(shares: [Share], parts: [Share]) -> List<Share> {
 spec fn are_parts_of(totals: [Share], shipments: [Shipment], left: [Share]) -> Bool {
   left.size == totals.size
     and (every pharmacy, total in totals {
-      rules.leaves(pharmacy, total, shipments, left[pharmacy])
+      rules.is_left_after(pharmacy, total, shipments, left[pharmacy])
     })
     and if totals.all(total => total.beyond_usual == 0) {
       left.all(share => share.beyond_usual == 0)

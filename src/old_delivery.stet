@@ -40,7 +40,7 @@ fn Distributor.divide_as_before(edit self, cartons: Cartons) -> List<Share> {
   for pharmacy, ration in rations {
     invariant shares.size == pharmacy and rules.total(shares) == rations[..pharmacy].sum()
     invariant every i, share in shares {
-      rules.fits_order(share, @demands[i])
+      rules.is_within_order(share, @demands[i])
         and share.within_usual + share.beyond_usual == rations[i]
         and share.repaid == 0
     }

@@ -3,7 +3,7 @@ part of distributor
 
 fn Distributor.record(edit self, shipment: Shipment) {
   proved require @demands.get(shipment.pharmacy) is some(demand)
-    and rules.fits_order(shipment.share, demand)
+    and rules.is_within_order(shipment.share, demand)
   proved require @stock.lots.get(shipment.lot) is some(lot) and cartons_in([shipment]) <= lot.held
 
   @stock.ship(shipment)
@@ -14,13 +14,14 @@ fn Distributor.record(edit self, shipment: Shipment) {
 // Records a shipment for each pharmacy that has any share of the lot.
 fn Distributor.record_lot(edit self, lot: Size, shares: [Share]) -> List<Shipment> {
   proved require lot < @stock.lots.size and @stock.lots[lot].recalled == 0
-  proved require rules.fit_orders(shares, @demands) and rules.total(shares) <= @stock.lots[lot].held
+  proved require rules.are_within_orders(shares, @demands)
+    and rules.total(shares) <= @stock.lots[lot].held
   claim @has_shipped(result, old self)
   claim @stock.held == old @stock.held - rules.total(shares)
   claim @stock.is_left_of(old @stock)
   claim every pharmacy, share in shares {
     rules.has_received(share, (old @demands)[pharmacy], @demands[pharmacy])
-      and rules.leaves(pharmacy, share, result, left: Share {})
+      and rules.is_left_after(pharmacy, share, result, left: Share {})
   }
 
   claim every shipment in result { shipment.lot == lot and shares.has(shipment.share) }

@@ -23,7 +23,12 @@ pub spec fn debt_change_of(pharmacy: Int, shipments: [Shipment]) -> Int {
 }
 
 // True if these shipments leave just `left` of a pharmacy's totals for a delivery.
-pub spec fn leaves(pharmacy: Int, totals: Share, shipments: [Shipment], left: Share) -> Bool {
+pub spec fn is_left_after(
+  pharmacy: Int,
+  totals: Share,
+  shipments: [Shipment],
+  left: Share,
+) -> Bool {
   left.within_usual == totals.within_usual - within_usual_to(pharmacy, shipments)
     and left.within_usual + left.beyond_usual
       == totals.within_usual + totals.beyond_usual - cartons_to(pharmacy, shipments)
@@ -115,7 +120,7 @@ pub spec fn are_urgent_for(pharmacy: Int, shipments: [Shipment], is_advance: Boo
 }
 
 // True if no advance has grown, and nobody has repaid more than they owed.
-pub spec fn only_repays(was: [Demand], now: [Demand]) -> Bool {
+pub spec fn have_only_repaid(was: [Demand], now: [Demand]) -> Bool {
   was.size == now.size and every pharmacy, demand in was {
     min(demand.advance, 0) <= now[pharmacy].advance <= demand.advance
   }
@@ -123,7 +128,7 @@ pub spec fn only_repays(was: [Demand], now: [Demand]) -> Bool {
 
 // True if each pharmacy repays nothing in these shipments, or else its repayment and its cartons
 // within usual demand fit under its ceiling together.
-pub spec fn repay_within_ceiling(
+pub spec fn are_repayments_within_ceiling(
   shipments: [Shipment],
   demands: [Demand],
   ceiling: Rounds?,
@@ -138,7 +143,11 @@ pub spec fn repay_within_ceiling(
 // True if the first lot that can finish the cartons within usual demand, even if there are none, is
 // the last to carry any of them, or any repayment or rounding debt. `was` is the stock before these
 // shipments.
-pub spec fn settle_with_usual_demand(shipments: [Shipment], was: Stock, within_usual: Int) -> Bool {
+pub spec fn are_later_lots_only_beyond_usual(
+  shipments: [Shipment],
+  was: Stock,
+  within_usual: Int,
+) -> Bool {
   every shipment in shipments {
     if was.held_before(shipment.lot) >= max(within_usual, 1) {
       is_only_beyond_usual(shipment.share)
@@ -162,7 +171,7 @@ pub spec fn meets_usual_first(shipments: [Shipment], left: [Demand]) -> Bool {
 
 // True if the shares fit the orders, and use up the cartons unless every order is filled.
 pub spec fn divides(cartons: Int, shares: [Share], demands: [Demand]) -> Bool {
-  fit_orders(shares, demands)
+  are_within_orders(shares, demands)
     and total(shares) <= cartons
     and (total(shares) == cartons or every pharmacy, share in shares {
       share.within_usual + share.beyond_usual == demands[pharmacy].on_order
@@ -173,12 +182,12 @@ pub spec fn total(shares: [Share]) -> Int {
   shares.sum(share => share.within_usual + share.beyond_usual)
 }
 
-pub spec fn fit_orders(shares: [Share], demands: [Demand]) -> Bool {
+pub spec fn are_within_orders(shares: [Share], demands: [Demand]) -> Bool {
   shares.size == demands.size
-    and every pharmacy, share in shares { fits_order(share, demands[pharmacy]) }
+    and every pharmacy, share in shares { is_within_order(share, demands[pharmacy]) }
 }
 
-pub spec fn fits_order(share: Share, demand: Demand) -> Bool {
+pub spec fn is_within_order(share: Share, demand: Demand) -> Bool {
   share.within_usual <= demand.short and share.beyond_usual <= demand.on_order - demand.short
 }
 
