@@ -31,52 +31,51 @@ pub fn Demand.agrees_with(self, account: Account) -> Bool {
 
 pub fn Demand.begin_round(edit self) { @allowance = @usual }
 
-// Returns the cartons that it adds to the back order. Usual demand that doesn't fit takes the place
-// of cartons that were ordered beyond usual demand. Otherwise an inflated order would crowd it out,
-// and so change everybody's share. The order uses up the allowance as it's written, even where it's
-// cut, or else repeating it would count more cartons as usual demand.
-pub fn Demand.order(edit self, cartons: Cartons, ceiling: Rounds?) -> Cartons {
-  claim result == @on_order - old @on_order
-
-  // Unless cartons beyond usual demand keep some of it out, it counts as an order of what fits.
-  claim if result == cartons or old (@on_order == @short) {
-    @short == old @short + min(result, old @allowance)
-  }
-
+// Usual demand that doesn't fit under the ceiling takes the place of cartons that were ordered
+// beyond usual demand. Otherwise an inflated order would crowd it out, and so change everybody's
+// share. The order uses up the allowance as it's written, even where it's cut, or else repeating it
+// would count more cartons as usual demand.
+pub fn Demand.with_order(self, cartons: Cartons, ceiling: Rounds?) -> Demand {
   // However an order is cut up, no more than the round's allowance counts as usual demand.
-  claim @short + @allowance <= old (@short + @allowance)
+  claim result.short + result.allowance <= @short + @allowance
 
-  added = @fitting(cartons, waiting: @on_order, ceiling)
   counted = min(cartons, @allowance)
-  @on_order += added
-  @short += @fitting(counted, waiting: @short, ceiling)
-  @allowance -= counted
-  added
+  Demand {
+    ..self,
+    on_order: @on_order + @limit_to_ceiling(cartons, ceiling, beside: @on_order),
+    short: @short + @limit_to_ceiling(counted, ceiling, beside: @short),
+    allowance: @allowance - counted,
+  }
 }
 
 // Whatever the ceiling, cartons beyond usual demand, whether they're in this order or already on
 // order, make no difference to `short` or to what's left of the allowance.
-pub fn padding_crowds_out_nothing(
-  edit honest: Demand,
-  edit inflated: Demand,
+pub proof fn padding_crowds_out_nothing(
+  honest: Demand,
+  inflated: Demand,
   cartons: Cartons,
   padded: Cartons,
   ceiling: Rounds?,
-) -> Bool {
+) {
   require honest.usual == inflated.usual
   require honest.short == inflated.short and honest.allowance == inflated.allowance
   require padded == cartons or padded > cartons >= honest.allowance
-  claim result
-
-  _ = honest.order(cartons, ceiling)
-  _ = inflated.order(padded, ceiling)
-  honest.short == inflated.short and honest.allowance == inflated.allowance
+  claim if honest.with_order(cartons, ceiling) returns plain
+      and inflated.with_order(padded, ceiling) returns larger {
+    plain.short == larger.short and plain.allowance == larger.allowance
+  }
 }
 
-// Returns how many of these cartons fit under the ceiling, beside those that are `waiting`.
-pub fn Demand.fitting(self, cartons: Cartons, waiting: Cartons, ceiling: Rounds?) -> Cartons {
+// Returns how many of these cartons fit under the pharmacy's ceiling, `beside` any that count
+// toward it already. The one ceiling limits a new order, a whole back order and a repayment.
+pub fn Demand.limit_to_ceiling(
+  self,
+  cartons: Cartons,
+  ceiling: Rounds?,
+  beside: Cartons = 0,
+) -> Cartons {
   rounds = ceiling else return cartons
-  room = i128(rounds) * @usual - waiting  // This may not fit in an Int.
+  room = i128(rounds) * @usual - beside  // This may not fit in an Int.
   Int(min(max(room, 0), cartons))
 }
 
@@ -109,7 +108,7 @@ pub fn Demand.limit_advance(self, cartons: Cartons) -> Cartons {
 // Cuts a delivery's repayment to the room that its cartons within usual demand leave under the
 // ceiling. Beyond that, the pharmacy would be repaying with cartons that it couldn't have had.
 pub fn Demand.limit_repayment(self, share: Share, ceiling: Rounds?) -> Share {
-  Share { ..share, repaid: @fitting(share.repaid, waiting: share.within_usual, ceiling) }
+  Share { ..share, repaid: @limit_to_ceiling(share.repaid, ceiling, beside: share.within_usual) }
 }
 
 pub fn Demand.supply(edit self, shipment: Shipment) {

@@ -133,8 +133,9 @@ pub fn Distributor.apply(edit self, event: Event) -> List<Shipment> {
 
   shipments: List<Shipment> = match event {
     :order(pharmacy, cartons) => {
-      added = @demands[pharmacy].order(cartons, @ceiling)
-      @bookkeeper.add_order(pharmacy, added)
+      ordered = @demands[pharmacy].with_order(cartons, @ceiling)
+      @bookkeeper.add_order(pharmacy, ordered.on_order - @demands[pharmacy].on_order)
+      @demands[pharmacy] = ordered
       []
     }
     :cancel(pharmacy, keeping) => {
@@ -178,7 +179,7 @@ fn Distributor.set_ceiling(edit self, ceiling: Rounds?) {
   @ceiling = ceiling
   for pharmacy in 0..@demands.size {
     on_order = @demands[pharmacy].on_order
-    keeping = @demands[pharmacy].fitting(on_order, waiting: 0, ceiling)
+    keeping = @demands[pharmacy].limit_to_ceiling(on_order, ceiling)
     if keeping < on_order {
       @bookkeeper.cut_order(pharmacy, keeping)
       @demands[pharmacy].cut_to(keeping)
