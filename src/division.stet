@@ -2,6 +2,7 @@
 import ./book { Cartons, millionths_per_carton }
 import ./rounding { Portion, Want }
 
+// What a division knows of one pharmacy.
 // `short` is the part of the back order that was within usual demand when it was placed.
 // `advance` is the cartons that it has to repay.
 pub data Need {
@@ -47,31 +48,29 @@ pub fn Share.minus(self, part: Share) -> Share {
   }
 }
 
-pub data Division { shares: List<Share>, held_back: Cartons }
+pub fn divide(stock: Cartons, needs: [Need]) -> List<Share> {
+  claim result.size == needs.size
 
-pub fn divide(stock: Cartons, needs: [Need]) -> Division {
-  claim result.shares.size == needs.size
-
-  // No carton is lost or invented.
-  claim result.shares.sum(share => share.within_usual + share.beyond_usual) + result.held_back
-    == stock
+  // No carton is invented.
+  spec given = result.sum(share => share.within_usual + share.beyond_usual)
+  claim given <= stock
 
   // Nobody gets more than they have on order.
   claim every i in 0..needs.size {
-    result.shares[i].within_usual <= needs[i].short
-      and result.shares[i].beyond_usual <= needs[i].on_order - needs[i].short
+    result[i].within_usual <= needs[i].short
+      and result[i].beyond_usual <= needs[i].on_order - needs[i].short
   }
 
   // Nothing is held back while somebody is waiting.
-  claim if result.held_back > 0 {
+  claim if given < stock {
     every i in 0..needs.size {
-      result.shares[i].within_usual + result.shares[i].beyond_usual == needs[i].on_order
+      result[i].within_usual + result[i].beyond_usual == needs[i].on_order
     }
   }
 
   // Nobody gets anything beyond usual demand while somebody is short of theirs.
   claim if is_anyone_short(result, needs) {
-    every share in result.shares { share.beyond_usual == 0 }
+    every share in result { share.beyond_usual == 0 }
   }
 
   // In a shortage with no advances, everybody's share is their usual demand at one rate, up to what
@@ -82,7 +81,7 @@ pub fn divide(stock: Cartons, needs: [Need]) -> Division {
       and stock < needs.sum(need => need.short)
       and rounding.common_rate(stock, usual_wants(needs)) returns rate {
     needs.sum(need => rounding.scaled_share(rate, need.short, need.usual)) == stock * rate.weight
-      and every i, share in result.shares {
+      and every i, share in result {
         portion = Portion { cartons: share.within_usual, debt_change: share.debt_change }
         rounding.is_share_at(rate, portion, needs[i].short, needs[i].usual)
       }
@@ -91,26 +90,26 @@ pub fn divide(stock: Cartons, needs: [Need]) -> Division {
   // Whatever the back orders and the advances, a share before rounding, counting what's repaid, is
   // at least the pharmacy's part of the stock, going by everybody's usual demand, or else all that
   // it's short.
-  claim have_their_parts(result.shares, stock, needs)
+  claim have_their_parts(result, stock, needs)
 
   // Nobody repays more than they owe.
-  claim every i, share in result.shares { share.repaid <= needs[i].advance }
+  claim every i, share in result { share.repaid <= needs[i].advance }
 
   // Stock that meets all usual demand withholds nothing, and clears every advance.
   claim if stock >= needs.sum(need => need.short) {
-    every i, share in result.shares {
+    every i, share in result {
       share.within_usual == needs[i].short
         and share.debt_change == 0
         and share.repaid == needs[i].advance
     }
   }
 
-  claim result.shares.sum(share => share.debt_change) == 0
+  claim result.sum(share => share.debt_change) == 0
 
   // Nobody who's rounded down is left with over a carton more debt than one who's rounded up. With
   // advances there are two roundings, and `split` claims this and the next rule of each.
-  claim every up, favored in result.shares {
-    every down, passed_over in result.shares {
+  claim every up, favored in result {
+    every down, passed_over in result {
       if has_no_advances and favored.debt_change < 0 < passed_over.debt_change {
         needs[down].rounding_debt + passed_over.debt_change
           <= needs[up].rounding_debt + favored.debt_change + millionths_per_carton
@@ -122,8 +121,8 @@ pub fn divide(stock: Cartons, needs: [Need]) -> Division {
   claim every later, need in needs {
     every first in 0..later {
       if has_no_advances and needs[first] == need {
-        result.shares[first].within_usual >= result.shares[later].within_usual
-          and result.shares[first].beyond_usual >= result.shares[later].beyond_usual
+        result[first].within_usual >= result[later].within_usual
+          and result[first].beyond_usual >= result[later].beyond_usual
       }
     }
   }
@@ -132,18 +131,16 @@ pub fn divide(stock: Cartons, needs: [Need]) -> Division {
   // beyond it.
   claim if has_no_advances and rounding.split(stock, usual_wants(needs)) returns portions {
     every i in 0..needs.size {
-      result.shares[i].within_usual == portions[i].cartons
-        and result.shares[i].debt_change == portions[i].debt_change
+      result[i].within_usual == portions[i].cartons
+        and result[i].debt_change == portions[i].debt_change
     }
   }
 
-  claim if stock < needs.sum(need => need.short) {
-    result.shares == meet_usual_demand(stock, needs)
-  }
+  claim if stock < needs.sum(need => need.short) { result == meet_usual_demand(stock, needs) }
 
   usual = meet_usual_demand(stock, needs)
-  left = stock - usual.sum(share => share.within_usual)
-  beyond = share_beyond_usual(left, needs.map(need => need.on_order - need.short))
+  spare = stock - usual.sum(share => share.within_usual)
+  beyond = share_beyond_usual(spare, needs.map(need => need.on_order - need.short))
   shares = List.filled_by(needs.size, i => Share { ..usual[i], beyond_usual: beyond[i].cartons })
   prove every i, share in shares {
     share.within_usual == usual[i].within_usual
@@ -152,7 +149,7 @@ pub fn divide(stock: Cartons, needs: [Need]) -> Division {
   }
 
   prove shares.sum(share => share.debt_change) == usual.sum(share => share.debt_change)
-  Division { shares, held_back: left - beyond.sum(portion => portion.cartons) }
+  shares
 }
 
 // Shares spare cartons in proportion to the orders beyond usual demand. They neither pay nor earn a
@@ -324,9 +321,8 @@ pub spec fn have_their_parts(shares: [Share], stock: Int, needs: [Need]) -> Bool
   }
 }
 
-pub spec fn is_anyone_short(division: Division, needs: [Need]) -> Bool {
-  division.shares.size == needs.size
-    and any i in 0..needs.size { division.shares[i].within_usual < needs[i].short }
+pub spec fn is_anyone_short(shares: [Share], needs: [Need]) -> Bool {
+  shares.size == needs.size and any i in 0..needs.size { shares[i].within_usual < needs[i].short }
 }
 
 // However much anyone orders beyond usual demand, no share changes while somebody is short.
@@ -340,13 +336,13 @@ pub proof fn inflating_gains_nothing(stock: Cartons, honest: [Need], inflated: [
   }
 
   claim if divide(stock, inflated) returns padded and divide(stock, honest) returns plain {
-    if is_anyone_short(padded, inflated) { padded.shares == plain.shares }
+    if is_anyone_short(padded, inflated) { padded == plain }
   }
 
   // Even if nobody is short, only the cartons beyond usual demand can change.
   claim if divide(stock, inflated) returns padded and divide(stock, honest) returns plain {
-    every i, share in padded.shares {
-      share == Share { ..plain.shares[i], beyond_usual: share.beyond_usual }
+    every i, share in padded {
+      share == Share { ..plain[i], beyond_usual: share.beyond_usual }
     }
   }
 

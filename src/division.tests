@@ -1,13 +1,14 @@
 // Each pair is what a pharmacy has on order, and its usual demand, all of which it has ordered.
 fn sent_and_held(stock: Cartons, orders: [(Cartons, Cartons)]) -> (List<Int>, Int) {
-  division = divide(stock, orders.map(((on_order, short)) => Need {
+  shares = divide(stock, orders.map(((on_order, short)) => Need {
     usual: short,
     on_order,
-    short: short,
+    short,
     rounding_debt: 0,
   }))
 
-  (division.shares.map(share => share.cartons()), division.held_back)
+  sent = shares.map(share => Int(share.cartons()))
+  (sent, stock - sent.sum())
 }
 
 expect sent_and_held(7, []) == ([], 7)
@@ -28,8 +29,7 @@ test "cartons beyond usual demand neither pay nor earn a debt" {
     Need { usual: 1, on_order: 3, short: 1, rounding_debt: 0 },
     Need { usual: 1, on_order: 2, short: 1, rounding_debt: 900_000 },
   ]
-  expect divide(3, needs).shares
-    == [Share { within_usual: 1, beyond_usual: 1 }, Share { within_usual: 1 }]
+  expect divide(3, needs) == [Share { within_usual: 1, beyond_usual: 1 }, Share { within_usual: 1 }]
 }
 
 type Kind = Int where 0 <= it < 3
@@ -46,12 +46,12 @@ test "pharmacies that are alike are rounded up in the order that they were added
     Need {
       usual: Int(usual) + 1,
       on_order: Int(short) + beyond,
-      short: short,
+      short,
       rounding_debt: Int(debt) * 10_000,
     }
   })
 
-  shares = divide(stock % (needs.sum(need => need.on_order) + 1), needs).shares
+  shares = divide(stock % (needs.sum(need => need.on_order) + 1), needs)
   for later, need in needs {
     if needs[..later].find_last_where(earlier => earlier == need) is some(first) {
       expect shares[first].cartons() - shares[later].cartons() is 0 | 1

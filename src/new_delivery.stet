@@ -12,7 +12,7 @@ fn Distributor.distribute_fairly(edit self) -> List<Shipment> {
 
   if @stock.held <= @reserve { return [] }
   needs = @needs()
-  shares = division.divide(@stock.held - @reserve, needs).shares
+  shares = division.divide(@stock.held - @reserve, needs)
   totals = List.filled_by(shares.size, pharmacy => {
     @demands[pharmacy].limit_repayment(shares[pharmacy], @ceiling)
   })
@@ -41,10 +41,10 @@ pub fn Distributor.needs(self) -> List<Need> {
 // Sends each pharmacy its totals for a delivery, a lot at a time, so that every carton, repayment
 // and rounding debt can be traced to one lot.
 fn Distributor.spread_over_lots(edit self, totals: [Share], needs: [Need]) -> List<Shipment> {
-  proved require @stock.held > @reserve and rules.total(totals) <= @stock.held - @reserve
+  proved require @stock.held > @reserve and rules.cartons_shared(totals) <= @stock.held - @reserve
   proved require rules.are_within_orders(totals, @demands)
   claim @has_shipped(result, old self)
-  claim @stock.held == old @stock.held - rules.total(totals)
+  claim @stock.held == old @stock.held - rules.cartons_shared(totals)
 
   // However the stock is split into lots, their parts add up to each pharmacy's totals.
   claim every pharmacy, total in totals {
@@ -64,7 +64,8 @@ fn Distributor.spread_over_lots(edit self, totals: [Share], needs: [Need]) -> Li
     // What's left is the totals less what has gone out, and still fits the orders and the stock.
     invariant @has_shipped(shipments, old self)
     invariant @stock.held > @reserve and rules.are_within_orders(left, @demands)
-    invariant @stock.held - rules.total(left) == old @stock.held - rules.total(totals)
+    invariant @stock.held - rules.cartons_shared(left)
+      == old @stock.held - rules.cartons_shared(totals)
     invariant are_parts_of(totals, shipments, left)
 
     // No lot is passed over, so the cartons that have gone say which lot finishes usual demand.
@@ -88,7 +89,7 @@ fn Distributor.spread_over_lots(edit self, totals: [Share], needs: [Need]) -> Li
 // totals. A lot that can finish usual demand takes all the remaining repayments and rounding debts.
 // If any were left for a later lot, an inflated order could choose which recall undoes them.
 fn divide_lot(cartons: Cartons, left: [Share], totals: [Share], needs: [Need]) -> List<Share> {
-  claim result.size == left.size and rules.total(result) <= cartons
+  claim result.size == left.size and rules.cartons_shared(result) <= cartons
   claim every pharmacy, part in result {
     part.within_usual <= left[pharmacy].within_usual
       and part.beyond_usual <= left[pharmacy].beyond_usual
@@ -109,7 +110,7 @@ fn divide_lot(cartons: Cartons, left: [Share], totals: [Share], needs: [Need]) -
   within_usual = left.sum(share => share.within_usual)
   if cartons < within_usual {
     remaining = List.filled_by(left.size, i => needs[i].remaining(totals[i], left[i]))
-    return division.divide(cartons, remaining).shares
+    return division.divide(cartons, remaining)
   }
 
   beyond =

@@ -15,9 +15,9 @@ fn Distributor.distribute_as_before(edit self) -> List<Shipment> {
     invariant every pharmacy in 0..@demands.size { advance_change_of(pharmacy, shipments) == 0 }
 
     shares = @divide_as_before(batch.cartons)
-    spec unsent = @stock
+    spec earlier = @stock
     sent = @record_lot(batch.lot, shares)
-    proof stock.records_join(old @stock, shipments, unsent, sent, @stock)
+    proof stock.records_join(old @stock, shipments, earlier, sent, @stock)
     shipments.append(sent)
 
     is_everyone_served = shares.sum(share => share.cartons()) < batch.cartons
@@ -29,7 +29,15 @@ fn Distributor.distribute_as_before(edit self) -> List<Shipment> {
 
 // The old division enters its own shares in the book, so its rounding is read back from there.
 fn Distributor.divide_as_before(edit self, cartons: Cartons) -> List<Share> {
-  claim rules.divides(cartons, result, @demands) and result.all(share => share.repaid == 0)
+  claim rules.are_within_orders(result, @demands) and rules.cartons_shared(result) <= cartons
+  claim result.all(share => share.repaid == 0)
+
+  // Nothing is held back while somebody is waiting.
+  claim if rules.cartons_shared(result) < cartons {
+    every pharmacy, share in result {
+      share.within_usual + share.beyond_usual == @demands[pharmacy].on_order
+    }
+  }
 
   before = @accounts()
   rations = @bookkeeper.ration(cartons)
@@ -38,7 +46,7 @@ fn Distributor.divide_as_before(edit self, cartons: Cartons) -> List<Share> {
   after = @bookkeeper.accounts()
   var shares = List<Share>()
   for pharmacy, ration in rations {
-    invariant shares.size == pharmacy and rules.total(shares) == rations[..pharmacy].sum()
+    invariant shares.size == pharmacy and rules.cartons_shared(shares) == rations[..pharmacy].sum()
     invariant every i, share in shares {
       rules.is_within_order(share, @demands[i])
         and share.within_usual + share.beyond_usual == rations[i]

@@ -15,9 +15,9 @@ fn Distributor.record(edit self, shipment: Shipment) {
 fn Distributor.record_lot(edit self, lot: Size, shares: [Share]) -> List<Shipment> {
   proved require lot < @stock.lots.size and @stock.lots[lot].recalled == 0
   proved require rules.are_within_orders(shares, @demands)
-    and rules.total(shares) <= @stock.lots[lot].held
+    and rules.cartons_shared(shares) <= @stock.lots[lot].held
   claim @has_shipped(result, old self)
-  claim @stock.held == old @stock.held - rules.total(shares)
+  claim @stock.held == old @stock.held - rules.cartons_shared(shares)
   claim @stock.is_left_of(old @stock)
   claim every pharmacy, share in shares {
     rules.has_received(share, (old @demands)[pharmacy], @demands[pharmacy])
@@ -29,7 +29,7 @@ fn Distributor.record_lot(edit self, lot: Size, shares: [Share]) -> List<Shipmen
   var shipments = List<Shipment>()
   for pharmacy, share in shares {
     invariant @has_shipped(shipments, old self)
-    invariant @stock.lots[lot].held >= rules.total(shares[pharmacy..])
+    invariant @stock.lots[lot].held >= rules.cartons_shared(shares[pharmacy..])
     invariant every i in 0..shares.size {
       rules.debt_change_of(i, shipments) == if i < pharmacy { shares[i].debt_change } else { 0 }
     }

@@ -169,16 +169,7 @@ pub spec fn meets_usual_first(shipments: [Shipment], left: [Demand]) -> Bool {
     or left.all(demand => demand.short == 0)
 }
 
-// True if the shares fit the orders, and use up the cartons unless every order is filled.
-pub spec fn divides(cartons: Int, shares: [Share], demands: [Demand]) -> Bool {
-  are_within_orders(shares, demands)
-    and total(shares) <= cartons
-    and (total(shares) == cartons or every pharmacy, share in shares {
-      share.within_usual + share.beyond_usual == demands[pharmacy].on_order
-    })
-}
-
-pub spec fn total(shares: [Share]) -> Int {
+pub spec fn cartons_shared(shares: [Share]) -> Int {
   shares.sum(share => share.within_usual + share.beyond_usual)
 }
 

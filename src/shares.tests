@@ -180,7 +180,7 @@ test "whatever the back orders, everybody gets their part by usual demand, or al
       var repaid = shares.sum(share => share.repaid)
       if ceiling is some(rounds) and within_usual + repaid >= rounds * usual[who] {
         // The promise goes by the repayment before the ceiling limits it.
-        repaid = division.divide(divided, needs).shares[who].repaid
+        repaid = division.divide(divided, needs)[who].repaid
       }
 
       debt_change = shares.sum(share => share.debt_change)

@@ -3,7 +3,7 @@
 set -e
 set -u
 
-# Two years of weekly rounds for 1,000 pharmacies, with every kind of event but an advance.
+# Two years of weekly rounds for 1,000 pharmacies, with no advance or ceiling. Those are added below.
 awk 'BEGIN {
   for (p = 0; p < 1000; p++) print "pharmacy P" p, 1 + p % 40
   print "reserve 50"
