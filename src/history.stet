@@ -28,6 +28,8 @@ pub data History {
   events: List<Event> = [],
 }
 
+pub fn History.pharmacy_names(self) -> List<Str> { @pharmacies.map(pharmacy => pharmacy.name[..]) }
+
 pub table Problem   | message: Str {
   unknown_event     | "expected pharmacy, order, cancel, deliver, reserve, ceiling, urgent, advance or recall"
   bad_pharmacy      | "expected: pharmacy NAME USUAL"

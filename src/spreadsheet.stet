@@ -1,38 +1,63 @@
-// Writes rows of CSV for a spreadsheet, which mustn't read a name such as JAN08 as a date.
+// Writes all of the program's CSV, for a spreadsheet that mustn't run a name or change it.
 import csv
 import time
 
 const date_parts = ascii_set("0123456789-/.")
 
-// A csv.Writer for people, which also puts one ' before each cell that looks like a date. The
-// Writer can't add those itself. It would double a ' that it was given, and in a :codes column it
-// would also mark L1.
-pub type Sheet { writer: csv.Writer, text: Text = "" }
+// `text` is what's printed, with any quotes and marks. A cell `is_risky` if a spreadsheet could
+// misread it, as it could =a, 007 or a;b.
+pub type Cell { text: Text, is_risky: Bool = false }
 
-pub fn Sheet.new(take columns: List<csv.ColumnFormat>) -> Sheet {
-  Sheet { writer: csv.Writer.for_people(',', columns, :lf) }
-}
+// One of the program's own words or numbers, which need no quotes or marks.
+pub fn Cell.plain(take text: Text) -> Cell { Cell { text } }
 
-pub fn Sheet.write_row(edit self, cells: [Text]) {
-  has_date = cells.any(cell => looks_like_date(cell))
-  if has_date { @text.add(@writer.take_text()) }  // This leaves the Writer with just the new row.
-  @writer.write_row(cells)
-  if has_date { @text.add(mark_dates(@writer.take_text(), cells)) }
-}
+// Returns a cell for each name. A csv.Writer for people decides how it's quoted and marked, and
+// shows that it's risky by also quoting an empty cell beside it.
+pub fn name_cells(names: [Str]) -> List<Cell> {
+  var writer = csv.Writer.for_people(',', [:words], :lf), cells = List<Cell>()
+  for name in names {
+    writer.write_row([name, ""])
+    line = writer.take_text()
+    cell = if line.strip_suffix(",\"\"\n") is some(text) {
+      Cell { text, is_risky: true }
+    } else {
+      Cell { text: line.trim_suffix(",\n") }
+    }
 
-pub fn Sheet.take_text(edit self) -> Text { replace(edit @text, "") + @writer.take_text() }
-
-// `line` is what the Writer made of these cells.
-fn mark_dates(line: Str, cells: [Text]) -> Text {
-  var pieces = line.split(',').map(piece => Text(piece)), at = 0
-  for cell in cells {
-    edit piece = pieces[at]  // It may be in quotes, and has its ' already if it begins with -.
-    if looks_like_date(cell) and not piece.contains("'") { piece = piece.replace(cell, "'{cell}") }
-    at += 1 + cell.count(",")
+    cells.push(if looks_like_date(name) { date_cell(name, cell.is_risky) } else { cell })
   }
 
-  pieces.join(",")
+  cells
 }
+
+// The Writer can't mark a date such as JAN08. It would double a ' that it was given, and in a
+// :codes column it would also mark L1.
+fn date_cell(name: Str, is_risky: Bool) -> Cell {
+  Cell { text: if is_risky { "\"'{name}\"" } else { "'{name}" }, is_risky }
+}
+
+// What's put in quotes when a row has a risky cell.
+pub type Quoting = whole_row | cell_only
+
+pub type Sheet { quoting: Quoting, text: Text }
+
+pub fn Sheet.new(heading: Str, quoting: Quoting) -> Sheet { Sheet { quoting, text: "{heading}\n" } }
+
+pub fn Sheet.write_row(edit self, cells: [Cell]) {
+  quotes_all = @quoting == :whole_row and cells.any(cell => cell.is_risky)
+  for column, cell in cells {
+    if column > 0 { @text.push(',') }
+    if quotes_all and not cell.text.starts_with("\"") {
+      @text.add("\"{cell.text}\"")
+    } else {
+      @text.add(cell.text)
+    }
+  }
+
+  @text.push('\n')
+}
+
+pub fn Sheet.into_text(take self) -> Text { @text }
 
 fn looks_like_date(cell: Str) -> Bool {
   is_month(cell.trim_chars(date_parts)) and cell.bytes.any(byte => byte.is_digit())

@@ -2,35 +2,28 @@
 import ./book { millionths_per_carton }
 import ./distributor { Distributor }
 import ./history { History }
-import ./spreadsheet { Sheet }
+import ./spreadsheet { Cell, Sheet }
 
 pub fn to_csv(history: History) -> Text {
   var distributor = Distributor(:fair, history.pharmacies)
   for event in history.events { _ = distributor.apply(event) }
 
-  var output = "pharmacy,usual,sent,on_order,short,advance,fraction\n"
+  names = spreadsheet.name_cells(history.pharmacy_names())
+  var sheet = Sheet("pharmacy,usual,sent,on_order,short,advance,fraction", :cell_only)
   for pharmacy, account in distributor.accounts() {
     demand = distributor.demands[pharmacy]
-    cells = [
-      name_cell(history.pharmacies[pharmacy].name),
-      "{account.usual}",
-      "{distributor.allocated[pharmacy]}",
-      "{account.on_order}",
-      "{demand.short}",
-      "{demand.advance}",
-      "{in_cartons(account.rounding_debt)}",
-    ]
-    output.add("{cells.join(",")}\n")
+    sheet.write_row([
+      names[pharmacy],
+      Cell.plain("{account.usual}"),
+      Cell.plain("{distributor.allocated[pharmacy]}"),
+      Cell.plain("{account.on_order}"),
+      Cell.plain("{demand.short}"),
+      Cell.plain("{demand.advance}"),
+      Cell.plain("{in_cartons(account.rounding_debt)}"),
+    ])
   }
 
-  output
-}
-
-// The Sheet is given only the name, since it would quote every cell beside a negative number.
-fn name_cell(name: Str) -> Text {
-  var sheet = Sheet([:words])
-  sheet.write_row([name])
-  sheet.take_text().trim_suffix("\n")
+  sheet.into_text()
 }
 
 type Hundredths = Decimal(2)
