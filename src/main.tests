@@ -244,6 +244,22 @@ test "in a replay, both sides have the ceiling" with scenarios {
   })
 }
 
+const two_rounds: Str = embed "../examples/two_rounds.txt"
+
+test "the first example in README.md runs as shown" with scenarios {
+  rows = """
+    round,action,lot,pharmacy,cartons
+    1,send,A,Central,4
+    1,held,,,0
+    2,send,B,Central,3
+    2,send,B,Village,1
+    2,held,,,0
+    """
+  with_events(two_rounds, () => {
+    expect run_command("allocate in") == CommandResult { stdout: "{rows}\n" }
+  })
+}
+
 test "allocate lists what to send" with scenarios {
   with_events(inflated_order, () => {
     expect run_command("allocate in").stdout
