@@ -149,6 +149,10 @@ pub fn divide(stock: Cartons, needs: [Need]) -> List<Share> {
   }
 
   prove shares.sum(share => share.debt_change) == usual.sum(share => share.debt_change)
+
+  // What's held back is what the orders beyond usual demand left. Saying so shortens the search.
+  prove stock - shares.sum(share => share.within_usual + share.beyond_usual)
+    == spare - beyond.sum(portion => portion.cartons)
   shares
 }
 
