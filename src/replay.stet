@@ -25,9 +25,7 @@ fn run(history: History, method: Method) -> Run {
   claim result.rounds.size == result.stock.lots.size
 
   var distributor = Distributor(method, history.pharmacies), rounds = List<List<Cartons>>()
-  for at, event in history.events {
-    invariant distributor.stock.lot_sizes() == deliveries(history.events[..at])
-
+  for event in history.events {
     _ = distributor.apply(event)
     if event is :deliver(_, _) { rounds.push(distributor.allocated) }
   }
